@@ -1,0 +1,79 @@
+// A format's versions, and the sets of them that a schema's annotations name.
+
+import json
+import ./problems { mistake_at }
+
+// A position in the schema's list of versions, where the oldest is 0.
+pub type Version = Size
+
+pub type VersionSet { members: List<Bool> }
+
+pub fn VersionSet.all(names: [Text]) -> VersionSet {
+  VersionSet { members: List.filled(names.size, true) }
+}
+
+pub fn VersionSet.has(self, version: Version) -> Bool {
+  version < @members.size and @members[version]
+}
+
+// Reads the list of a format's versions. Their order is the list's, and not their spelling's.
+pub fn read_names(node: json.Node) -> List<Text> {
+  var names = List<Text>()
+  for item in node.items() {
+    name = item.text()
+    if not is_unambiguous(name) {
+      fail mistake_at(item, `can't be empty, have "," or "..", or begin or end with "." or a space`)
+    }
+
+    if names.has(name) { fail mistake_at(item, "repeats version {name}") }
+    names.push(name)
+  }
+
+  if names.is_empty() { fail mistake_at(node, "needs at least one version") }
+  names
+}
+
+// Whether a set that has this name in it can be read in only one way.
+fn is_unambiguous(name: Str) -> Bool {
+  not name.is_empty()
+    and name == name.trim()
+    and not name.has(',')
+    and not name.contains("..")
+    and not name.starts_with(".")
+    and not name.ends_with(".")
+}
+
+// Reads a set such as "..1.1, 2.0, 3.0..". A range includes both its ends, and a blank text is the
+// empty set. A mistake is reported at `node`.
+pub fn parse_set(names: [Text], text: Str, node: json.Node) -> VersionSet {
+  var members = List.filled(names.size, false)
+  if text.is_blank() { return VersionSet { members } }
+
+  for part in text.split(',') {
+    (first, last) = parse_range(names, part.trim(), node)
+    if first > last {
+      fail mistake_at(node, "the range {part.trim()} runs from newer to older")
+    }
+
+    for version in first..=last { members[version] = true }
+  }
+
+  VersionSet { members }
+}
+
+fn parse_range(names: [Text], text: Str, node: json.Node) -> (Int, Int) {
+  (start, rest) = text.cut_text("..")
+  end = rest else {
+    only = position_of(names, text, node)
+    return (only, only)
+  }
+
+  first = if start.is_blank() { 0 } else { position_of(names, start.trim(), node) }
+  last = if end.is_blank() { names.size - 1 } else { position_of(names, end.trim(), node) }
+  (first, last)
+}
+
+fn position_of(names: [Text], name: Str, node: json.Node) -> Version {
+  names.find_where(each => each == name)
+    else fail mistake_at(node, "{json.quote(name)} isn't one of the versions")
+}
