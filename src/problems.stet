@@ -1,6 +1,7 @@
 // The ways in which the package refuses what it's given.
 
 import json
+import ./places
 
 // A mistake in a schema. The place is a path in its JSON, such as `root.fields.width.in`.
 pub data InvalidSchema { place: Text, reason: Text }
@@ -13,4 +14,12 @@ pub InvalidSchema is Shown {
 
 pub fn mistake_at(node: json.Node, reason: Str) -> InvalidSchema {
   InvalidSchema { place: node.error("is wrong").path, reason }
+}
+
+// A document that doesn't have its schema's shape, whatever the version. The place is a JSON
+// Pointer, such as `/layers/0/name`.
+pub data InvalidDocument { place: Text, reason: Text }
+
+pub InvalidDocument is Shown {
+  fn text(self) -> Text { "{places.shown(@place)} {@reason}" }
 }

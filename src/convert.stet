@@ -1,0 +1,59 @@
+// Converts between JSON and Values. Only the shape is checked here, and nothing about versions.
+
+import decimal { Unbounded }
+import json { Tree }
+import ./model { Field, Model, TypeId, Value }
+import ./places
+import ./problems { InvalidDocument }
+
+pub fn decode(model: Model, id: TypeId, tree: Tree) -> Value {
+  match (model.types[id].kind, tree) {
+    (:boolean, :bool(flag)) => :bool(flag)
+    (:boolean, _) => fail refusal("must be true or false")
+    (:integer, :number(number)) => :number(whole_number(number))
+    (:integer, _) => fail refusal("must be a whole number")
+    (:number, :number(number)) => :number(exact_number(number))
+    (:number, _) => fail refusal("must be a number")
+    (:text, :text(text)) => :text(text)
+    (:text, _) => fail refusal("must be text")
+    (:object(fields), :object(members)) => :object(decode_fields(model, fields, members))
+    (:object(_), _) => fail refusal("must be an object")
+  }
+}
+
+fn decode_fields(model: Model, fields: [Field], members: json.Fields) -> List<Value> {
+  var values = List.filled(fields.size, Value.absent)
+  for position, name in members.names {
+    at = fields.find_where(field => field.name == name)
+      else fail inside(places.step_to(name), refusal("isn't a field of the schema"))
+    values[at] = decode(
+      model,
+      fields[at].type_id,
+      members.values[position],
+    ) catch InvalidDocument(e) {
+      fail inside(fields[at].step, e)
+    }
+  }
+
+  values
+}
+
+fn exact_number(number: json.Number) -> Unbounded {
+  // Unbounded caps an enormous exponent, which would make different numbers equal. `compare`
+  // returns none well before that.
+  if number.compare(number) is none { fail refusal("has an exponent of over 15 digits") }
+  Unbounded.read(number.source) else panic("every JSON number is a decimal")
+}
+
+fn whole_number(number: json.Number) -> Unbounded {
+  exact = exact_number(number)
+  if exact.size().1 > 0 { fail refusal("must be a whole number") }
+  exact
+}
+
+// A refusal starts with an empty place, and gains a step at each level that it passes up through.
+fn refusal(reason: Str) -> InvalidDocument { InvalidDocument { place: "", reason } }
+
+fn inside(step: Str, problem: InvalidDocument) -> InvalidDocument {
+  InvalidDocument { place: "{step}{problem.place}", reason: problem.reason }
+}

@@ -1,0 +1,30 @@
+// A schema and a document, in the form that the rest of the package works on.
+
+import decimal { Unbounded }
+import ./versions { VersionSet }
+
+// A document, or a part of one. Each meaning has just one Value, so `==` ignores how numbers were
+// spelled and the order that members came in.
+pub type Value =
+  | absent
+  | bool(Bool)
+  | number(Unbounded)
+  | text(Text)
+  | object(List<Value>)  // One for each of its type's fields, in their order.
+
+// A position in a Model's types.
+pub type TypeId = Size
+
+pub data Model { versions: List<Text>, types: List<Type>, root: TypeId }
+
+pub data Type { kind: Kind }
+
+pub type Kind = boolean | integer | number | text | object(List<Field>)
+
+pub data Field {
+  name: Text,
+  step: Text,  // The name as a step of a JSON Pointer.
+  feature: Text,
+  type_id: TypeId,
+  stored_in: VersionSet,
+}
