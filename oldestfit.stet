@@ -2,3 +2,62 @@
 // rest.
 
 pub module
+
+import json { Tree }
+import ./src/convert
+import ./src/fit
+import ./src/load
+import ./src/model { Model, Value }
+import ./src/obstacle
+import ./src/problems
+import ./src/versions { Version }
+
+pub type Obstacle = obstacle.Obstacle
+pub type Reason = obstacle.Reason
+
+pub type InvalidSchema = problems.InvalidSchema
+pub type InvalidDocument = problems.InvalidDocument
+pub type UnknownVersion = problems.UnknownVersion
+
+// Every version of one format.
+pub type Schema { model: Frozen<Model> }
+
+// Reads a schema from JSON text, in the notation that README.md describes.
+pub fn Schema.parse(source: [u8]) -> Schema fails InvalidSchema {
+  Schema { model: Frozen.of(load.load(source)) }
+}
+
+// Returns the names of all the format's versions, oldest first.
+pub fn Schema.versions(self) -> [Text] { @model.versions }
+
+// Finds the versions that can hold a document. The document has to state all that it means: a field
+// that it leaves out has no value, and doesn't take any version's default.
+pub fn Schema.examine(self, document: Tree) -> Report fails InvalidDocument {
+  value = convert.decode(@model, @model.root, document)
+  var suitable = List<Text>()
+  for version, name in @model.versions {
+    if fit.find_obstacles(@model, value, version).is_empty() { suitable.push(name) }
+  }
+
+  Report { suitable, model: @model, document: value }
+}
+
+// How one document stands with each version.
+pub type Report {
+  // The versions that can hold the document, oldest first. There may be gaps between them.
+  pub readonly suitable: List<Text>,
+  model: Frozen<Model>,
+  document: Value,
+}
+
+// Returns the oldest version that can hold the document, or none if no version can.
+pub fn Report.oldest(self) -> Text? { @suitable.first() }
+
+// Returns all that would have to change for this version to hold the document.
+pub fn Report.obstacles(self, version: Str) -> List<Obstacle> fails UnknownVersion {
+  fit.find_obstacles(@model, @document, position_of(@model, version))
+}
+
+fn position_of(model: Model, name: Str) -> Version {
+  model.versions.find_where(each => each == name) else fail UnknownVersion { name }
+}

@@ -1,7 +1,7 @@
 // Reads a schema from its JSON. README.md describes the notation.
 
 import json { Node }
-import ./model { Field, Kind, Model, Type, TypeId }
+import ./model { Field, Kind, Model, Type, TypeId, Value }
 import ./places
 import ./problems { InvalidSchema, mistake_at }
 import ./versions { VersionSet }
@@ -21,7 +21,7 @@ fn read_model(schema: Node) -> Model {
   Model { versions: loader.versions, types: loader.types, root }
 }
 
-const field_keys: List<Str> = ["in", "feature"]
+const field_keys: List<Str> = ["in", "feature", "optional"]
 
 // The label names the type's features where the schema doesn't. A field and its type share one JSON
 // object, so `other_keys` has the keys that the caller reads.
@@ -52,12 +52,30 @@ fn Loader.read_fields(edit self, node: Node, owner: Str) -> List<Field> {
 
 fn Loader.read_field(edit self, name: Str, node: Node, owner: Str) -> Field {
   label = if owner.is_empty() { "{name}" } else { "{owner}.{name}" }
+  stored_in = @read_in(node)
+  optional_in = @read_optional(node.at("optional"))
   Field {
     name,
     step: places.step_to(name),
     feature: read_feature(node, label),
     type_id: @add_type(node, label, field_keys),
-    stored_in: @read_in(node),
+    implied: List.filled_by(@versions.size, version => {
+      if stored_in.has(version) and not optional_in.has(version) {
+        none
+      } else {
+        some(Value.absent)
+      }
+    }),
+    stored_in,
+  }
+}
+
+fn Loader.read_optional(self, node: Node) -> VersionSet {
+  match node.value() {
+    :missing | :bool(false) => VersionSet.empty()
+    :bool(true) => VersionSet.all(@versions)
+    :text(set) => versions.parse_set(@versions, set, node)
+    else => fail mistake_at(node, "must be true, false or a set of versions")
   }
 }
 

@@ -1,7 +1,7 @@
 // A schema and a document, in the form that the rest of the package works on.
 
 import decimal { Unbounded }
-import ./versions { VersionSet }
+import ./versions { Version, VersionSet }
 
 // A document, or a part of one. Each meaning has just one Value, so `==` ignores how numbers were
 // spelled and the order that members came in.
@@ -27,4 +27,11 @@ pub data Field {
   feature: Text,
   type_id: TypeId,
   stored_in: VersionSet,
+  // For each version, what a file means by leaving the field out, or none if it mustn't.
+  implied: List<Value?>,
+}
+
+// Whether a file of this version that leaves the field out gives it exactly this value.
+pub fn Field.implies(self, version: Version, value: Value) -> Bool {
+  version < @implied.size and @implied[version] is some(meant) and meant == value
 }

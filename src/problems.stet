@@ -23,3 +23,10 @@ pub data InvalidDocument { place: Text, reason: Text }
 pub InvalidDocument is Shown {
   fn text(self) -> Text { "{places.shown(@place)} {@reason}" }
 }
+
+// A name that isn't in the schema's list of versions.
+pub data UnknownVersion { name: Text }
+
+pub UnknownVersion is Shown {
+  fn text(self) -> Text { "the schema has no version {json.quote(@name)}" }
+}

@@ -8,6 +8,8 @@ pub type Version = Size
 
 pub type VersionSet { members: List<Bool> }
 
+pub fn VersionSet.empty() -> VersionSet { VersionSet { members: [] } }
+
 pub fn VersionSet.all(names: [Text]) -> VersionSet {
   VersionSet { members: List.filled(names.size, true) }
 }

@@ -1,0 +1,42 @@
+// Decides whether one version can hold a document, by looking for everything that's in the way.
+
+import ./model { Field, Model, TypeId, Value }
+import ./obstacle { Obstacle, Reason, obstacle_at }
+import ./versions { Version }
+
+pub fn find_obstacles(model: Model, document: Value, version: Version) -> List<Obstacle> {
+  var search = Search {}
+  search.visit(model, model.root, document, version)
+  search.found
+}
+
+// The place is that of the value that's being visited.
+type Search { place: Text = "", found: List<Obstacle> = [] }
+
+fn Search.report(edit self, feature: Str, take reason: Reason) {
+  @found.push(obstacle_at(@place, feature, reason))
+}
+
+fn Search.visit(edit self, model: Model, id: TypeId, value: Value, version: Version) {
+  start = @place.size
+  if (model.types[id].kind, value) is (:object(fields), :object(values)) {
+    for at, field in fields {
+      @place.add(field.step)
+      @visit_field(model, field, values[at], version)
+      @place.truncate(start)
+    }
+  }
+}
+
+fn Search.visit_field(edit self, model: Model, field: Field, value: Value, version: Version) {
+  // The field can be left out, so it doesn't matter whether the version could spell its value.
+  if field.implies(version, value) { return }
+
+  if not field.stored_in.has(version) {
+    @report(field.feature, :unknown_field)
+  } else if value is :absent {
+    @report(field.feature, :missing_value)
+  } else {
+    @visit(model, field.type_id, value, version)
+  }
+}

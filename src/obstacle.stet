@@ -1,0 +1,28 @@
+// What keeps a version from holding a document.
+
+import ./places
+
+pub type Obstacle { pub readonly feature: Text, pub readonly reason: Reason, place: Text }
+
+pub type Reason =
+  | unknown_field  // The version has no such field, so the value would be lost.
+  | missing_value  // The field has no value, and the version has no way to say so.
+
+pub fn obstacle_at(place: Str, feature: Str, take reason: Reason) -> Obstacle {
+  Obstacle { feature, reason, place }
+}
+
+// Returns the places that are at fault, as JSON Pointers into the document.
+pub fn Obstacle.places(self) -> List<Text> { [@place] }
+
+pub Obstacle is Shown {
+  fn text(self) -> Text {
+    place = places.shown(@place)
+    problem = match @reason {
+      :unknown_field => "{place} can't be stored"
+      :missing_value => "{place} needs a value"
+    }
+
+    "{problem} ({@feature})"
+  }
+}

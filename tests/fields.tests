@@ -1,0 +1,41 @@
+import oldestfit { InvalidDocument, UnknownVersion }
+import ./helpers { examine, fits, obstacles, schema_of }
+
+test "a field fits the versions that had it, even with a gap" {
+  schema = schema_of(`"note": {"type": "text", "in": "2, 4", "optional": true}`)
+  expect schema.versions() == ["1", "2", "3", "4"]
+  expect fits(schema, "\{}") == "1 2 3 4"
+
+  report = examine(schema, `{"note": "hi"}`)
+  expect report.suitable == ["2", "4"] and report.oldest() == "2"
+  expect report.obstacles("2").is_empty()
+  expect obstacles(schema, `{"note": "hi"}`, "3") == ["/note can't be stored (note)"]
+}
+
+test "a field that became required rules out later versions" {
+  schema = schema_of(`"id": {"type": "integer", "optional": "..2", "feature": "ids"}`)
+  expect fits(schema, "\{}") == "1 2"
+  expect fits(schema, `{"id": 7}`) == "1 2 3 4"
+  expect obstacles(schema, "\{}", "3") == ["/id needs a value (ids)"]
+}
+
+test "every place is listed, and there may be no version that fits" {
+  schema = schema_of(`
+    "old": {"type": "boolean", "in": "..2"},
+    "a/b": {"type": "object", "fields": {
+      "x": {"type": "number", "in": "3.."},
+      "y": {"type": "number", "in": "4"}
+    }}
+    `)
+
+  report = examine(schema, `{"old": true, "a/b": {"y": 2, "x": 1}}`)
+  expect report.oldest() is none
+  expect report.obstacles("1").flat_map(each => each.places()) == ["/a~1b/x", "/a~1b/y"]
+  expect report.obstacles("3").map(each => each.feature) == ["old", "a/b.y"]
+}
+
+test "an unknown field or version is refused" {
+  schema = schema_of("")
+  expect examine(schema, `{"x": 1}`) fails InvalidDocument { place: "/x", .. }
+  expect examine(schema, "\{}").obstacles("5") fails UnknownVersion { name: "5" }
+}

@@ -1,0 +1,20 @@
+import json
+import oldestfit { Report, Schema }
+
+// Returns a schema of versions 1 to 4, whose root is an object. `root` has the rest of its members.
+pub fn schema_with(root: Str) -> Schema {
+  Schema.parse(`{"versions": ["1", "2", "3", "4"], "root": {"type": "object", ` + root + "}}")
+}
+
+pub fn schema_of(fields: Str) -> Schema { schema_with(`"fields": {` + fields + "}") }
+
+pub fn examine(schema: Schema, document: Str) -> Report {
+  schema.examine(json.parse(document).tree())
+}
+
+// Returns the suitable versions, as in "1 2 4".
+pub fn fits(schema: Schema, document: Str) -> Text { examine(schema, document).suitable.join(" ") }
+
+pub fn obstacles(schema: Schema, document: Str, version: Str) -> List<Text> {
+  examine(schema, document).obstacles(version).map(obstacle => "{obstacle}")
+}
