@@ -38,6 +38,28 @@ fn decode_fields(model: Model, fields: [Field], members: json.Fields) -> List<Va
   values
 }
 
+// An absent field is left out.
+pub fn encode(model: Model, id: TypeId, value: Value) -> Tree {
+  match (model.types[id].kind, value) {
+    (_, :bool(flag)) => :bool(flag)
+    (_, :number(number)) => :number(json.Number.of(number.text()) else panic("a decimal is JSON"))
+    (_, :text(text)) => :text(text)
+    (:object(fields), :object(values)) => encode_fields(model, fields, values)
+    else => panic("a value has the shape of the type that decoded it")
+  }
+}
+
+fn encode_fields(model: Model, fields: [Field], values: [Value]) -> Tree {
+  var members = List<(Str, Tree)>()
+  for at, field in fields {
+    if values[at] is not :absent {
+      members.push((field.name, encode(model, field.type_id, values[at])))
+    }
+  }
+
+  json.from_members(members)
+}
+
 fn exact_number(number: json.Number) -> Unbounded {
   // Unbounded caps an enormous exponent, which would make different numbers equal. `compare`
   // returns none well before that.

@@ -1,5 +1,6 @@
 // Decides whether one version can hold a document, by looking for everything that's in the way.
 
+import ./convert
 import ./model { Field, Model, TypeId, Value }
 import ./obstacle { Obstacle, Reason, obstacle_at }
 import ./versions { Version }
@@ -33,10 +34,15 @@ fn Search.visit_field(edit self, model: Model, field: Field, value: Value, versi
   if field.implies(version, value) { return }
 
   if not field.stored_in.has(version) {
-    @report(field.feature, :unknown_field)
+    @report(field.feature, why_not_stored(model, field, version))
   } else if value is :absent {
     @report(field.feature, :missing_value)
   } else {
     @visit(model, field.type_id, value, version)
   }
+}
+
+fn why_not_stored(model: Model, field: Field, version: Version) -> Reason {
+  fixed = field.implied_value(version) else return :unknown_field
+  :fixed(convert.encode(model, field.type_id, fixed))
 }

@@ -1,9 +1,10 @@
 // Reads a schema from its JSON. README.md describes the notation.
 
 import json { Node }
+import ./defaults { Declared }
 import ./model { Field, Kind, Model, Type, TypeId, Value }
 import ./places
-import ./problems { InvalidSchema, mistake_at }
+import ./problems { InvalidSchema, mistake_at, path_of }
 import ./versions { VersionSet }
 
 pub fn load(source: [u8]) -> Model {
@@ -12,20 +13,25 @@ pub fn load(source: [u8]) -> Model {
   }
 }
 
-type Loader { versions: List<Text>, types: List<Type> = [] }
+type Loader { versions: List<Text>, types: List<Type> = [], declared: List<Declared> = [] }
 
 fn read_model(schema: Node) -> Model {
   schema.deny_unknown_names(["versions", "root"])
   var loader = Loader { versions: versions.read_names(schema.at("versions")) }
   root = loader.add_type(schema.at("root"), "", [])
-  Model { versions: loader.versions, types: loader.types, root }
+  var model = Model { versions: loader.versions, types: loader.types, root }
+  defaults.apply(edit model, loader.declared)
+  model
 }
 
-const field_keys: List<Str> = ["in", "feature", "optional"]
+const field_keys: List<Str> = [
+  "in", "feature", "optional", "default", "default_by_version", "fixed", "fixed_by_version",
+]
 
 // The label names the type's features where the schema doesn't. A field and its type share one JSON
 // object, so `other_keys` has the keys that the caller reads.
 fn Loader.add_type(edit self, node: Node, label: Str, other_keys: [Str]) -> TypeId {
+  id = @reserve_type()
   var keys = other_keys + ["type"]
   kind: Kind = match node.at("type").text() {
     "boolean" => :boolean
@@ -34,45 +40,143 @@ fn Loader.add_type(edit self, node: Node, label: Str, other_keys: [Str]) -> Type
     "text" => :text
     "object" => {
       keys.push("fields")
-      :object(@read_fields(node.at("fields"), label))
+      :object(@read_fields(id, node.at("fields"), label))
     }
     else => fail mistake_at(node.at("type"), "isn't a type")
   }
 
   node.deny_unknown_names(keys)
-  @types.push(Type { kind })
+  @types[id] = Type { kind }
+  id
+}
+
+// A type needs its id before its parts are read, so it starts as a placeholder.
+fn Loader.reserve_type(edit self) -> TypeId {
+  @types.push(Type { kind: :boolean })
   @types.size - 1
 }
 
-fn Loader.read_fields(edit self, node: Node, owner: Str) -> List<Field> {
+fn Loader.read_fields(edit self, owner: TypeId, node: Node, label: Str) -> List<Field> {
   var fields = List<Field>()
-  for member in node.entries() { fields.push(@read_field(member.name, member.value, owner)) }
+  for member in node.entries() {
+    fields.push(@read_field(owner, fields.size, member, qualified(label, member.name)))
+  }
+
   fields
 }
 
-fn Loader.read_field(edit self, name: Str, node: Node, owner: Str) -> Field {
-  label = if owner.is_empty() { "{name}" } else { "{owner}.{name}" }
+fn qualified(label: Str, name: Str) -> Text {
+  if label.is_empty() { name } else { "{label}.{name}" }
+}
+
+fn Loader.read_field(
+  edit self,
+  owner: TypeId,
+  position: Size,
+  member: json.Member,
+  label: Str,
+) -> Field {
+  node = member.value
+  type_id = @add_type(node, label, field_keys)
   stored_in = @read_in(node)
   optional_in = @read_optional(node.at("optional"))
+
+  var taken = List<VersionSet>()
+  for (value, set) in @read_defaults(node, stored_in, optional_in) + @read_fixed(node, stored_in) {
+    if taken.any(other => other.overlaps(set)) {
+      fail mistake_at(value, "is a second value for one of its versions")
+    }
+
+    taken.push(set)
+    @declared.push(Declared {
+      owner,
+      field: position,
+      versions: set,
+      tree: value.tree(),
+      place: path_of(value),
+    })
+  }
+
+  // `defaults.apply` adds the declared values to these.
+  implied = List.filled_by(@versions.size, version => {
+    is_required = stored_in.has(version) and not optional_in.has(version)
+    if is_required { none } else { some(Value.absent) }
+  })
+
+  name = member.name
   Field {
     name,
     step: places.step_to(name),
     feature: read_feature(node, label),
-    type_id: @add_type(node, label, field_keys),
-    implied: List.filled_by(@versions.size, version => {
-      if stored_in.has(version) and not optional_in.has(version) {
-        none
-      } else {
-        some(Value.absent)
-      }
-    }),
+    type_id,
     stored_in,
+    implied,
   }
+}
+
+fn Loader.read_defaults(
+  self,
+  field: Node,
+  stored_in: VersionSet,
+  optional_in: VersionSet,
+) -> List<(Node, VersionSet)> {
+  from field
+
+  values = @read_by_version(field, "default", stored_in)
+  for (value, set) in values {
+    if set.overlaps(stored_in.opposite()) {
+      fail mistake_at(value, `is for a version that lacks the field, which takes "fixed"`)
+    }
+
+    if set.overlaps(optional_in) {
+      fail mistake_at(value, "is for a version in which leaving the field out means no value")
+    }
+  }
+
+  values
+}
+
+fn Loader.read_fixed(self, field: Node, stored_in: VersionSet) -> List<(Node, VersionSet)> {
+  from field
+
+  values = @read_by_version(field, "fixed", stored_in.opposite())
+  for (value, set) in values {
+    if set.overlaps(stored_in) {
+      fail mistake_at(value, `is for a version that has the field, which takes "default"`)
+    }
+  }
+
+  values
+}
+
+// Returns the field's values under `key`, which is for the versions in `usual`, and under
+// `key`_by_version, which names its own.
+fn Loader.read_by_version(
+  self,
+  field: Node,
+  key: Str,
+  usual: VersionSet,
+) -> List<(Node, VersionSet)> {
+  from field
+
+  var values = List<(Node, VersionSet)>()
+  if field.get(key) is some(value) { values.push((value, usual)) }
+  if field.get("{key}_by_version") is some(by_version) {
+    for member in by_version.entries() {
+      values.push((member.value, versions.parse_set(@versions, member.name, member.value)))
+    }
+  }
+
+  for (value, set) in values {
+    if set.list().is_empty() { fail mistake_at(value, "applies to no version") }
+  }
+
+  values
 }
 
 fn Loader.read_optional(self, node: Node) -> VersionSet {
   match node.value() {
-    :missing | :bool(false) => VersionSet.empty()
+    :missing | :bool(false) => VersionSet.all(@versions).opposite()
     :bool(true) => VersionSet.all(@versions)
     :text(set) => versions.parse_set(@versions, set, node)
     else => fail mistake_at(node, "must be true, false or a set of versions")

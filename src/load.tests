@@ -24,3 +24,28 @@ test "a mistyped annotation is refused, and not ignored" {
   expect field_complaint(`{"type": "text", "fields": {}}`).starts_with(".fields:")
   expect field_complaint(`{"type": "string"}`) == ".type: isn't a type"
 }
+
+test "a version can't have two meanings for a field that's left out" {
+  expect field_complaint(`{"type": "integer", "default_by_version": {"..2": 1, "2..": 2}}`)
+    == ".default_by_version.2..: is a second value for one of its versions"
+  expect field_complaint(`{"type": "integer", "default": 1, "default_by_version": {"3": 2}}`)
+    == ".default_by_version.3: is a second value for one of its versions"
+  expect field_complaint(`{"type": "integer", "default": 1, "optional": "2"}`)
+    == ".default: is for a version in which leaving the field out means no value"
+}
+
+test "a default is for versions that have the field, and a fixed value is for the rest" {
+  expect field_complaint(`{"type": "integer", "in": "2..", "default_by_version": {"..2": 1}}`)
+    .ends_with(`lacks the field, which takes "fixed"`)
+  expect field_complaint(`{"type": "integer", "in": "2..", "fixed_by_version": {"..2": 1}}`)
+    .ends_with(`has the field, which takes "default"`)
+  expect field_complaint(`{"type": "integer", "fixed": 1}`) == ".fixed: applies to no version"
+}
+
+test "a default has to be a whole value of the field's type" {
+  expect field_complaint(`{"type": "integer", "default": "1"}`)
+    == ".default: must be a whole number"
+  expect field_complaint(
+    `{"type": "object", "default": {}, "fields": {"y": {"type": "text", "optional": "1"}}}`
+  ) == `.default: leaves out "y", which version 2 requires`
+}

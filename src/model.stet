@@ -31,6 +31,11 @@ pub data Field {
   implied: List<Value?>,
 }
 
+// Returns what a file of this version means by leaving the field out, if that's a value.
+pub fn Field.implied_value(self, version: Version) -> read Value? {
+  if @implied[version] is some(value) and value is not :absent { value } else { none }
+}
+
 // Whether a file of this version that leaves the field out gives it exactly this value.
 pub fn Field.implies(self, version: Version, value: Value) -> Bool {
   version < @implied.size and @implied[version] is some(meant) and meant == value

@@ -1,11 +1,13 @@
 // What keeps a version from holding a document.
 
+import json { Tree }
 import ./places
 
 pub type Obstacle { pub readonly feature: Text, pub readonly reason: Reason, place: Text }
 
 pub type Reason =
   | unknown_field  // The version has no such field, so the value would be lost.
+  | fixed(Tree)    // The version has no such field, and always behaves as if it had this value.
   | missing_value  // The field has no value, and the version has no way to say so.
 
 pub fn obstacle_at(place: Str, feature: Str, take reason: Reason) -> Obstacle {
@@ -20,6 +22,7 @@ pub Obstacle is Shown {
     place = places.shown(@place)
     problem = match @reason {
       :unknown_field => "{place} can't be stored"
+      :fixed(value) => "{place} must be {value.json()}"
       :missing_value => "{place} needs a value"
     }
 

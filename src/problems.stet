@@ -13,8 +13,11 @@ pub InvalidSchema is Shown {
 }
 
 pub fn mistake_at(node: json.Node, reason: Str) -> InvalidSchema {
-  InvalidSchema { place: node.error("is wrong").path, reason }
+  InvalidSchema { place: path_of(node), reason }
 }
+
+// A Node only tells its path through an error.
+pub fn path_of(node: json.Node) -> Text { node.error("is wrong").path }
 
 // A document that doesn't have its schema's shape, whatever the version. The place is a JSON
 // Pointer, such as `/layers/0/name`.

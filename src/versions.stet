@@ -8,14 +8,29 @@ pub type Version = Size
 
 pub type VersionSet { members: List<Bool> }
 
-pub fn VersionSet.empty() -> VersionSet { VersionSet { members: [] } }
-
 pub fn VersionSet.all(names: [Text]) -> VersionSet {
   VersionSet { members: List.filled(names.size, true) }
 }
 
 pub fn VersionSet.has(self, version: Version) -> Bool {
   version < @members.size and @members[version]
+}
+
+pub fn VersionSet.list(self) -> List<Version> {
+  var list = List<Version>()
+  for version, is_member in @members {
+    if is_member { list.push(version) }
+  }
+
+  list
+}
+
+pub fn VersionSet.opposite(self) -> VersionSet {
+  VersionSet { members: @members.map(is_member => not is_member) }
+}
+
+pub fn VersionSet.overlaps(self, other: VersionSet) -> Bool {
+  @list().any(version => other.has(version))
 }
 
 // Reads the list of a format's versions. Their order is the list's, and not their spelling's.

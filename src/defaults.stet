@@ -1,0 +1,66 @@
+// Works out what each version means by a field that's left out.
+//
+// A default or a fixed value may be an object that leaves out fields of its own. Those take that
+// version's defaults, so one declaration can have a different meaning in each version.
+
+import json { Tree }
+import ./convert
+import ./model { Field, Model, TypeId, Value }
+import ./problems { InvalidDocument, InvalidSchema }
+import ./versions { Version, VersionSet }
+
+// A default or a fixed value as the schema gives it. It can't be read until every type is known.
+pub data Declared { owner: TypeId, field: Size, versions: VersionSet, tree: Tree, place: Text }
+
+// Fills in each field's `implied` from its declarations.
+pub fn apply(edit model: Model, declarations: [Declared]) {
+  for declared in declarations {
+    value = convert.decode(model, field_of(model, declared).type_id, declared.tree) catch e {
+      fail InvalidSchema { place: declared.place, reason: "{e.place} {e.reason}".trim_start() }
+    }
+
+    for version in declared.versions.list() { imply(edit model, declared, version, value) }
+  }
+
+  for declared in declarations {
+    for version in declared.versions.list() {
+      value = completed(model, declared, version)
+      imply(edit model, declared, version, value)
+    }
+  }
+}
+
+fn field_of(model: Model, declared: Declared) -> read Field {
+  :object(fields) = model.types[declared.owner].kind else panic("only an object has fields")
+  fields[declared.field]
+}
+
+fn imply(edit model: Model, declared: Declared, version: Version, take value: Value) {
+  :object(fields) = edit model.types[declared.owner].kind else panic("only an object has fields")
+  fields[declared.field].implied[version] = value
+}
+
+data LeftOut { name: Text }
+
+fn completed(model: Model, declared: Declared, version: Version) -> Value {
+  field = field_of(model, declared)
+  var value = copy field.implied[version] else panic("every declared value has been read")
+  complete(model, field.type_id, edit value, version) catch e {
+    reason = "leaves out {json.quote(e.name)}, which version {model.versions[version]} requires"
+    fail InvalidSchema { place: declared.place, reason }
+  }
+
+  value
+}
+
+fn complete(model: Model, id: TypeId, edit value: Value, version: Version) {
+  :object(fields) = model.types[id].kind else return
+  :object(values) = edit value else return
+  for at, field in fields {
+    if values[at] is :absent {
+      values[at] = field.implied[version] else fail LeftOut { name: field.name }
+    }
+
+    complete(model, field.type_id, edit values[at], version)
+  }
+}
