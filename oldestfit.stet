@@ -4,6 +4,7 @@
 pub module
 
 import json { Tree }
+import ./src/bounds
 import ./src/convert
 import ./src/fit
 import ./src/load
@@ -14,6 +15,9 @@ import ./src/versions { Version }
 
 pub type Obstacle = obstacle.Obstacle
 pub type Reason = obstacle.Reason
+pub type Bound = bounds.Bound
+pub type BoundKind = bounds.BoundKind
+pub type Measure = bounds.Measure
 
 pub type InvalidSchema = problems.InvalidSchema
 pub type InvalidDocument = problems.InvalidDocument

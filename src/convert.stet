@@ -2,7 +2,7 @@
 
 import decimal { Unbounded }
 import json { Tree }
-import ./model { Field, Model, TypeId, Value }
+import ./model { Choice, Field, Model, TypeId, Value }
 import ./places
 import ./problems { InvalidDocument }
 
@@ -16,8 +16,30 @@ pub fn decode(model: Model, id: TypeId, tree: Tree) -> Value {
     (:number, _) => fail refusal("must be a number")
     (:text, :text(text)) => :text(text)
     (:text, _) => fail refusal("must be text")
+    (:choice(choices), _) => decode_choice(choices, tree)
     (:object(fields), :object(members)) => :object(decode_fields(model, fields, members))
     (:object(_), _) => fail refusal("must be an object")
+  }
+}
+
+fn decode_choice(choices: [Choice], tree: Tree) -> Value {
+  if decode_scalar(tree) is some(value) and choices.any(choice => choice.value == value) {
+    return value
+  }
+
+  fail refusal(
+    "must be one of {choices.map(choice => encode_scalar(choice.value).json()).join(", ")}"
+  )
+}
+
+// Returns none for a list or an object.
+pub fn decode_scalar(tree: Tree) -> Value? {
+  match tree {
+    :null => Value.null
+    :bool(flag) => Value.bool(flag)
+    :number(number) => Value.number(exact_number(number))
+    :text(text) => Value.text(text)
+    :list(_) | :object(_) => none
   }
 }
 
@@ -41,10 +63,17 @@ fn decode_fields(model: Model, fields: [Field], members: json.Fields) -> List<Va
 // An absent field is left out.
 pub fn encode(model: Model, id: TypeId, value: Value) -> Tree {
   match (model.types[id].kind, value) {
-    (_, :bool(flag)) => :bool(flag)
-    (_, :number(number)) => :number(json.Number.of(number.text()) else panic("a decimal is JSON"))
-    (_, :text(text)) => :text(text)
     (:object(fields), :object(values)) => encode_fields(model, fields, values)
+    else => encode_scalar(value)
+  }
+}
+
+pub fn encode_scalar(value: Value) -> Tree {
+  match value {
+    :null => :null
+    :bool(flag) => :bool(flag)
+    :number(number) => :number(json.Number.of(number.text()) else panic("a decimal is JSON"))
+    :text(text) => :text(text)
     else => panic("a value has the shape of the type that decoded it")
   }
 }
@@ -60,7 +89,7 @@ fn encode_fields(model: Model, fields: [Field], values: [Value]) -> Tree {
   json.from_members(members)
 }
 
-fn exact_number(number: json.Number) -> Unbounded {
+pub fn exact_number(number: json.Number) -> Unbounded {
   // Unbounded caps an enormous exponent, which would make different numbers equal. `compare`
   // returns none well before that.
   if number.compare(number) is none { fail refusal("has an exponent of over 15 digits") }

@@ -1,7 +1,7 @@
 // Decides whether one version can hold a document, by looking for everything that's in the way.
 
 import ./convert
-import ./model { Field, Model, TypeId, Value }
+import ./model { Choice, Field, Limit, Model, TypeId, Value }
 import ./obstacle { Obstacle, Reason, obstacle_at }
 import ./versions { Version }
 
@@ -19,13 +19,43 @@ fn Search.report(edit self, feature: Str, take reason: Reason) {
 }
 
 fn Search.visit(edit self, model: Model, id: TypeId, value: Value, version: Version) {
-  start = @place.size
-  if (model.types[id].kind, value) is (:object(fields), :object(values)) {
-    for at, field in fields {
-      @place.add(field.step)
-      @visit_field(model, field, values[at], version)
-      @place.truncate(start)
+  type = model.types[id]
+  @check_limits(type.limits, value, version)
+  match (type.kind, value) {
+    (:choice(choices), _) => @check_choice(choices, value, version)
+    (:object(fields), :object(values)) => @visit_fields(model, fields, values, version)
+    else => {}
+  }
+}
+
+fn Search.check_limits(edit self, limits: [Limit], value: Value, version: Version) {
+  for limit in limits {
+    if limit.applies_in.has(version) and not limit.bound.admits(value) {
+      @report(limit.feature, :limit(limit.bound))
     }
+  }
+}
+
+fn Search.check_choice(edit self, choices: [Choice], value: Value, version: Version) {
+  for choice in choices {
+    if not choice.allowed_in.has(version) and choice.value == value {
+      @report(choice.feature, :unknown_choice(convert.encode_scalar(value)))
+    }
+  }
+}
+
+fn Search.visit_fields(
+  edit self,
+  model: Model,
+  fields: [Field],
+  values: [Value],
+  version: Version,
+) {
+  start = @place.size
+  for at, field in fields {
+    @place.add(field.step)
+    @visit_field(model, field, values[at], version)
+    @place.truncate(start)
   }
 }
 

@@ -1,10 +1,12 @@
 // Reads a schema from its JSON. README.md describes the notation.
 
 import json { Node }
+import ./bounds
+import ./convert
 import ./defaults { Declared }
-import ./model { Field, Kind, Model, Type, TypeId, Value }
+import ./model { Choice, Field, Kind, Limit, Model, Type, TypeId, Value }
 import ./places
-import ./problems { InvalidSchema, mistake_at, path_of }
+import ./problems { InvalidDocument, InvalidSchema, mistake_at, path_of }
 import ./versions { VersionSet }
 
 pub fn load(source: [u8]) -> Model {
@@ -32,12 +34,16 @@ const field_keys: List<Str> = [
 // object, so `other_keys` has the keys that the caller reads.
 fn Loader.add_type(edit self, node: Node, label: Str, other_keys: [Str]) -> TypeId {
   id = @reserve_type()
-  var keys = other_keys + ["type"]
+  var keys = other_keys + ["type", "limits"]
   kind: Kind = match node.at("type").text() {
     "boolean" => :boolean
     "integer" => :integer
     "number" => :number
     "text" => :text
+    "choice" => {
+      keys.push("choices")
+      :choice(@read_choices(node.at("choices"), label))
+    }
     "object" => {
       keys.push("fields")
       :object(@read_fields(id, node.at("fields"), label))
@@ -46,7 +52,7 @@ fn Loader.add_type(edit self, node: Node, label: Str, other_keys: [Str]) -> Type
   }
 
   node.deny_unknown_names(keys)
-  @types[id] = Type { kind }
+  @types[id] = Type { limits: @read_limits(node, kind, label), kind }
   id
 }
 
@@ -54,6 +60,55 @@ fn Loader.add_type(edit self, node: Node, label: Str, other_keys: [Str]) -> Type
 fn Loader.reserve_type(edit self) -> TypeId {
   @types.push(Type { kind: :boolean })
   @types.size - 1
+}
+
+fn Loader.read_limits(self, owner: Node, kind: Kind, label: Str) -> List<Limit> {
+  var limits = List<Limit>()
+  entries = owner.get("limits") else return limits
+  for node in entries.items() {
+    found = bounds.read_bounds(node, ["in", "feature"])
+    if found.is_empty() { fail mistake_at(node, `needs a bound, such as "max"`) }
+
+    for bound in found {
+      if not bound.can_measure(kind) {
+        fail mistake_at(node.at(bound.kind.name), "doesn't apply to this type")
+      }
+
+      feature = read_feature(node, "{label} {bound.kind.name} {bound.amount}".trim_start())
+      limits.push(Limit { bound, feature, applies_in: @read_in(node) })
+    }
+  }
+
+  limits
+}
+
+// A choice that every version has can be written as just its value.
+fn Loader.read_choices(self, entries: Node, label: Str) -> List<Choice> {
+  var choices = List<Choice>()
+  for node in entries.items() {
+    is_annotated = node.value() is :object(_)
+    if is_annotated { node.deny_unknown_names(["value", "in", "feature"]) }
+    value = read_scalar(if is_annotated { node.at("value") } else { node })
+    if choices.any(choice => choice.value == value) { fail mistake_at(node, "repeats a choice") }
+    choices.push(@annotate_choice(value, node, label))
+  }
+
+  if choices.is_empty() { fail mistake_at(entries, "needs at least one choice") }
+  choices
+}
+
+fn Loader.annotate_choice(self, take value: Value, node: Node, label: Str) -> Choice {
+  feature = read_feature(node, "{label} {convert.encode_scalar(value).json()}".trim_start())
+  Choice { value, feature, allowed_in: @read_in(node) }
+}
+
+fn read_scalar(node: Node) -> Value {
+  if node.value() is :missing { fail mistake_at(node, "is needed") }
+  value = convert.decode_scalar(node.tree()) catch InvalidDocument(e) {
+    fail mistake_at(node, e.reason)
+  }
+
+  value else fail mistake_at(node, "must be text, a number, true, false or null")
 }
 
 fn Loader.read_fields(edit self, owner: TypeId, node: Node, label: Str) -> List<Field> {
@@ -189,4 +244,6 @@ fn Loader.read_in(self, node: Node) -> VersionSet {
   versions.parse_set(@versions, set.text(), set)
 }
 
-fn read_feature(node: Node, label: Str) -> Text { node.at("feature").opt_text(1) else label }
+fn read_feature(node: Node, label: Str) -> Text {
+  if node.get("feature") is some(name) { name.text(1) } else { label }
+}

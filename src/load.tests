@@ -49,3 +49,29 @@ test "a default has to be a whole value of the field's type" {
     `{"type": "object", "default": {}, "fields": {"y": {"type": "text", "optional": "1"}}}`
   ) == `.default: leaves out "y", which version 2 requires`
 }
+
+test "choices are distinct single values" {
+  expect field_complaint(`{"type": "choice", "choices": []}`)
+    == ".choices: needs at least one choice"
+  expect field_complaint(`{"type": "choice", "choices": [1, {"value": 1.0}]}`)
+    == ".choices[1]: repeats a choice"
+  expect field_complaint(`{"type": "choice", "choices": [{"in": "1"}]}`)
+    == ".choices[0].value: is needed"
+  expect field_complaint(`{"type": "choice", "choices": [[1]]}`)
+    .starts_with(".choices[0]: must be text")
+  expect field_complaint(`{"type": "choice", "choices": ["a"], "default": "b"}`)
+    == `.default: must be one of "a"`
+}
+
+test "a limit has a bound that suits its type" {
+  expect field_complaint(`{"type": "text", "limits": [{"max": 3}]}`)
+    == ".limits[0].max: doesn't apply to this type"
+  expect field_complaint(`{"type": "text", "limits": [{"in": "1"}]}`)
+    == `.limits[0]: needs a bound, such as "max"`
+  expect field_complaint(`{"type": "text", "limits": [{"max_bytes": -1}]}`)
+    .starts_with(".limits[0].max_bytes:")
+  expect field_complaint(`{"type": "number", "limits": [{"max": "3"}]}`)
+    == ".limits[0].max: must be a number"
+  expect field_complaint(`{"type": "number", "limits": [{"maximum": 3}]}`)
+    .starts_with(".limits[0].maximum:")
+}

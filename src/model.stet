@@ -1,12 +1,14 @@
 // A schema and a document, in the form that the rest of the package works on.
 
 import decimal { Unbounded }
+import ./bounds { Bound }
 import ./versions { Version, VersionSet }
 
 // A document, or a part of one. Each meaning has just one Value, so `==` ignores how numbers were
 // spelled and the order that members came in.
 pub type Value =
   | absent
+  | null
   | bool(Bool)
   | number(Unbounded)
   | text(Text)
@@ -17,9 +19,14 @@ pub type TypeId = Size
 
 pub data Model { versions: List<Text>, types: List<Type>, root: TypeId }
 
-pub data Type { kind: Kind }
+pub data Type { kind: Kind, limits: List<Limit> = [] }
 
-pub type Kind = boolean | integer | number | text | object(List<Field>)
+pub type Kind = boolean | integer | number | text | choice(List<Choice>) | object(List<Field>)
+
+pub data Limit { bound: Bound, feature: Text, applies_in: VersionSet }
+
+// The value is null, a Bool, a number or a text, and no two of a type's choices have the same one.
+pub data Choice { value: Value, feature: Text, allowed_in: VersionSet }
 
 pub data Field {
   name: Text,

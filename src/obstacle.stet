@@ -1,14 +1,17 @@
 // What keeps a version from holding a document.
 
 import json { Tree }
+import ./bounds { Bound }
 import ./places
 
 pub type Obstacle { pub readonly feature: Text, pub readonly reason: Reason, place: Text }
 
 pub type Reason =
   | unknown_field  // The version has no such field, so the value would be lost.
-  | fixed(Tree)    // The version has no such field, and always behaves as if it had this value.
+  | fixed(Tree)  // The version has no such field, and always behaves as if it had this value.
   | missing_value  // The field has no value, and the version has no way to say so.
+  | unknown_choice(Tree)  // The version doesn't have this choice.
+  | limit(Bound)  // The value is outside this bound of the version's.
 
 pub fn obstacle_at(place: Str, feature: Str, take reason: Reason) -> Obstacle {
   Obstacle { feature, reason, place }
@@ -24,6 +27,8 @@ pub Obstacle is Shown {
       :unknown_field => "{place} can't be stored"
       :fixed(value) => "{place} must be {value.json()}"
       :missing_value => "{place} needs a value"
+      :unknown_choice(value) => "{place} can't be {value.json()}"
+      :limit(bound) => "{place} must {bound.demand()}"
     }
 
     "{problem} ({@feature})"

@@ -1,0 +1,75 @@
+// Bounds on a number, or on the size of a value.
+
+import decimal { Unbounded }
+import json { Node }
+import ./convert
+import ./model { Kind, Value }
+import ./problems { mistake_at }
+
+pub type Measure = number | places | chars | bytes
+
+// A case's name is its key in a schema.
+pub table BoundKind | measure: Measure | words: Str  | unit: Str {
+  min               | :number          | "at least"  | ""
+  max               | :number          | "at most"   | ""
+  above             | :number          | "more than" | ""
+  below             | :number          | "less than" | ""
+  max_places        | :places          | "at most"   | "decimal place"
+  min_chars         | :chars           | "at least"  | "character"
+  max_chars         | :chars           | "at most"   | "character"
+  min_bytes         | :bytes           | "at least"  | "byte"
+  max_bytes         | :bytes           | "at most"   | "byte"
+}
+
+pub data Bound { kind: BoundKind, amount: Unbounded }
+
+// Whether the value is within the bound. One that the bound can't measure isn't.
+internal fn Bound.admits(self, value: Value) -> Bool {
+  order = match (@kind.measure, value) {
+    (:number, :number(number)) => number.compare(@amount)
+    (:places, :number(number)) => @compare_count(number.size().1)
+    (:chars, :text(text)) => @compare_count(text.char_count())
+    (:bytes, :text(text)) => @compare_count(text.size)
+    else => return false
+  }
+
+  match @kind {
+    :min | :min_chars | :min_bytes => order >= 0
+    :max | :max_places | :max_chars | :max_bytes => order <= 0
+    :above => order > 0
+    :below => order < 0
+  }
+}
+
+fn Bound.compare_count(self, count: Int) -> Int { Unbounded.of_int(count).compare(@amount) }
+
+// Returns words that can follow "must", such as "have at most 8 bytes".
+internal fn Bound.demand(self) -> Text {
+  if @kind.measure == :number { return "be {@kind.words} {@amount}" }
+  "have {@kind.words} {@amount} {@kind.unit}{if @amount.int() == 1 { "" } else { "s" }}"
+}
+
+internal fn Bound.can_measure(self, kind: Kind) -> Bool {
+  match @kind.measure {
+    :number | :places => kind is :integer | :number
+    :chars | :bytes => kind is :text
+  }
+}
+
+// Reads the bounds among an object's members. Any other member has to be one of `other_keys`.
+pub fn read_bounds(node: Node, other_keys: [Str]) -> List<Bound> {
+  node.deny_unknown_names(other_keys + BoundKind.all.map(kind => kind.name))
+  var bounds = List<Bound>()
+  for member in node.entries() {
+    kind = BoundKind.from_name(member.name) else continue
+    bounds.push(Bound { kind, amount: read_amount(member.value, kind.measure) })
+  }
+
+  bounds
+}
+
+fn read_amount(node: Node, measure: Measure) -> Unbounded {
+  if measure != :number { return Unbounded.of_int(node.int(min: 0)) }
+  :number(number) = node.tree() else fail mistake_at(node, "must be a number")
+  convert.exact_number(number) catch e { fail mistake_at(node, e.reason) }
+}
