@@ -6,7 +6,7 @@ import ./convert
 import ./model { Kind, Value }
 import ./problems { mistake_at }
 
-pub type Measure = number | places | chars | bytes
+pub type Measure = number | places | chars | bytes | items
 
 // A case's name is its key in a schema.
 pub table BoundKind | measure: Measure | words: Str  | unit: Str {
@@ -19,6 +19,8 @@ pub table BoundKind | measure: Measure | words: Str  | unit: Str {
   max_chars         | :chars           | "at most"   | "character"
   min_bytes         | :bytes           | "at least"  | "byte"
   max_bytes         | :bytes           | "at most"   | "byte"
+  min_items         | :items           | "at least"  | "item"
+  max_items         | :items           | "at most"   | "item"
 }
 
 pub data Bound { kind: BoundKind, amount: Unbounded }
@@ -30,12 +32,13 @@ internal fn Bound.admits(self, value: Value) -> Bool {
     (:places, :number(number)) => @compare_count(number.size().1)
     (:chars, :text(text)) => @compare_count(text.char_count())
     (:bytes, :text(text)) => @compare_count(text.size)
+    (:items, :list(items)) | (:items, :map(_, items)) => @compare_count(items.size)
     else => return false
   }
 
   match @kind {
-    :min | :min_chars | :min_bytes => order >= 0
-    :max | :max_places | :max_chars | :max_bytes => order <= 0
+    :min | :min_chars | :min_bytes | :min_items => order >= 0
+    :max | :max_places | :max_chars | :max_bytes | :max_items => order <= 0
     :above => order > 0
     :below => order < 0
   }
@@ -53,6 +56,7 @@ internal fn Bound.can_measure(self, kind: Kind) -> Bool {
   match @kind.measure {
     :number | :places => kind is :integer | :number
     :chars | :bytes => kind is :text
+    :items => kind is :list(_) | :map(_)
   }
 }
 

@@ -17,8 +17,11 @@ pub fn decode(model: Model, id: TypeId, tree: Tree) -> Value {
     (:text, :text(text)) => :text(text)
     (:text, _) => fail refusal("must be text")
     (:choice(choices), _) => decode_choice(choices, tree)
+    (:list(item_id), :list(trees)) => decode_list(model, item_id, trees)
+    (:list(_), _) => fail refusal("must be a list")
+    (:map(item_id), :object(members)) => decode_map(model, item_id, members)
     (:object(fields), :object(members)) => :object(decode_fields(model, fields, members))
-    (:object(_), _) => fail refusal("must be an object")
+    (:map(_) | :object(_), _) => fail refusal("must be an object")
   }
 }
 
@@ -43,6 +46,28 @@ pub fn decode_scalar(tree: Tree) -> Value? {
   }
 }
 
+fn decode_list(model: Model, item_id: TypeId, trees: [Tree]) -> Value {
+  var items = List<Value>()
+  for at, tree in trees {
+    items.push(decode(model, item_id, tree) catch InvalidDocument(e) { fail inside("/{at}", e) })
+  }
+
+  :list(items)
+}
+
+fn decode_map(model: Model, item_id: TypeId, members: json.Fields) -> Value {
+  var keys = List<Text>(), items = List<Value>()
+  for at in List.filled_by(members.names.size, at => at).sorted_by(at => members.names[at][..]) {
+    key = members.names[at]
+    keys.push(key)
+    items.push(decode(model, item_id, members.values[at]) catch InvalidDocument(e) {
+      fail inside(places.step_to(key), e)
+    })
+  }
+
+  :map(keys, items)
+}
+
 fn decode_fields(model: Model, fields: [Field], members: json.Fields) -> List<Value> {
   var values = List.filled(fields.size, Value.absent)
   for position, name in members.names {
@@ -63,6 +88,12 @@ fn decode_fields(model: Model, fields: [Field], members: json.Fields) -> List<Va
 // An absent field is left out.
 pub fn encode(model: Model, id: TypeId, value: Value) -> Tree {
   match (model.types[id].kind, value) {
+    (:list(item_id), :list(items)) => :list(items.map(item => encode(model, item_id, item)))
+    (:map(item_id), :map(keys, items)) => {
+      json.from_members(
+        List.filled_by(keys.size, at => (keys[at][..], encode(model, item_id, items[at])))
+      )
+    }
     (:object(fields), :object(values)) => encode_fields(model, fields, values)
     else => encode_scalar(value)
   }

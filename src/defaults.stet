@@ -54,8 +54,18 @@ fn completed(model: Model, declared: Declared, version: Version) -> Value {
 }
 
 fn complete(model: Model, id: TypeId, edit value: Value, version: Version) {
-  :object(fields) = model.types[id].kind else return
-  :object(values) = edit value else return
+  match model.types[id].kind {
+    :boolean | :integer | :number | :text | :choice(_) => {}
+    :list(item_id) | :map(item_id) => if edit value is :list(items) | :map(_, items) {
+      for edit item in items { complete(model, item_id, edit item, version) }
+    }
+    :object(fields) => if edit value is :object(values) {
+      complete_fields(model, fields, edit values, version)
+    }
+  }
+}
+
+fn complete_fields(model: Model, fields: [Field], edit values: List<Value>, version: Version) {
   for at, field in fields {
     if values[at] is :absent {
       values[at] = field.implied[version] else fail LeftOut { name: field.name }

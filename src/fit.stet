@@ -3,6 +3,7 @@
 import ./convert
 import ./model { Choice, Field, Limit, Model, TypeId, Value }
 import ./obstacle { Obstacle, Reason, obstacle_at }
+import ./places
 import ./versions { Version }
 
 pub fn find_obstacles(model: Model, document: Value, version: Version) -> List<Obstacle> {
@@ -23,6 +24,8 @@ fn Search.visit(edit self, model: Model, id: TypeId, value: Value, version: Vers
   @check_limits(type.limits, value, version)
   match (type.kind, value) {
     (:choice(choices), _) => @check_choice(choices, value, version)
+    (:list(item_id), :list(items)) => @visit_list(model, item_id, items, version)
+    (:map(item_id), :map(keys, items)) => @visit_map(model, item_id, keys, items, version)
     (:object(fields), :object(values)) => @visit_fields(model, fields, values, version)
     else => {}
   }
@@ -41,6 +44,31 @@ fn Search.check_choice(edit self, choices: [Choice], value: Value, version: Vers
     if not choice.allowed_in.has(version) and choice.value == value {
       @report(choice.feature, :unknown_choice(convert.encode_scalar(value)))
     }
+  }
+}
+
+fn Search.visit_list(edit self, model: Model, id: TypeId, items: [Value], version: Version) {
+  start = @place.size
+  for at, item in items {
+    @place.add("/{at}")
+    @visit(model, id, item, version)
+    @place.truncate(start)
+  }
+}
+
+fn Search.visit_map(
+  edit self,
+  model: Model,
+  id: TypeId,
+  keys: [Text],
+  items: [Value],
+  version: Version,
+) {
+  start = @place.size
+  for at, item in items {
+    @place.add(places.step_to(keys[at]))
+    @visit(model, id, item, version)
+    @place.truncate(start)
   }
 }
 

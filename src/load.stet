@@ -44,6 +44,14 @@ fn Loader.add_type(edit self, node: Node, label: Str, other_keys: [Str]) -> Type
       keys.push("choices")
       :choice(@read_choices(node.at("choices"), label))
     }
+    "list" => {
+      keys.push("items")
+      :list(@add_type(node.at("items"), "{label}[]", []))
+    }
+    "map" => {
+      keys.push("items")
+      :map(@add_type(node.at("items"), "{label}[]", []))
+    }
     "object" => {
       keys.push("fields")
       :object(@read_fields(id, node.at("fields"), label))

@@ -12,7 +12,9 @@ pub type Value =
   | bool(Bool)
   | number(Unbounded)
   | text(Text)
-  | object(List<Value>)  // One for each of its type's fields, in their order.
+  | list(List<Value>)
+  | map(keys: List<Text>, items: List<Value>)  // Sorted by key.
+  | object(List<Value>)                        // One for each of its type's fields, in their order.
 
 // A position in a Model's types.
 pub type TypeId = Size
@@ -21,7 +23,15 @@ pub data Model { versions: List<Text>, types: List<Type>, root: TypeId }
 
 pub data Type { kind: Kind, limits: List<Limit> = [] }
 
-pub type Kind = boolean | integer | number | text | choice(List<Choice>) | object(List<Field>)
+pub type Kind =
+  | boolean
+  | integer
+  | number
+  | text
+  | choice(List<Choice>)
+  | list(TypeId)
+  | map(TypeId)
+  | object(List<Field>)
 
 pub data Limit { bound: Bound, feature: Text, applies_in: VersionSet }
 
