@@ -6,7 +6,18 @@ import ./model { Choice, Field, Model, TypeId, Value }
 import ./places
 import ./problems { InvalidDocument }
 
-pub fn decode(model: Model, id: TypeId, tree: Tree) -> Value {
+// Every walk over a Value recurses, so this keeps them all within the stack.
+pub const max_levels = 1_000
+
+pub fn decode(model: Model, id: TypeId, tree: Tree) -> Value fails InvalidDocument {
+  decode_part(model, id, tree) catch TooDeep(_) {
+    fail refusal("is nested more than {max_levels} levels deep")
+  }
+}
+
+fn decode_part(model: Model, id: TypeId, tree: Tree) -> Value {
+  max_depth max_levels
+
   match (model.types[id].kind, tree) {
     (:boolean, :bool(flag)) => :bool(flag)
     (:boolean, _) => fail refusal("must be true or false")
@@ -49,7 +60,9 @@ pub fn decode_scalar(tree: Tree) -> Value? {
 fn decode_list(model: Model, item_id: TypeId, trees: [Tree]) -> Value {
   var items = List<Value>()
   for at, tree in trees {
-    items.push(decode(model, item_id, tree) catch InvalidDocument(e) { fail inside("/{at}", e) })
+    items.push(decode_part(model, item_id, tree) catch InvalidDocument(e) {
+      fail inside("/{at}", e)
+    })
   }
 
   :list(items)
@@ -60,7 +73,7 @@ fn decode_map(model: Model, item_id: TypeId, members: json.Fields) -> Value {
   for at in List.filled_by(members.names.size, at => at).sorted_by(at => members.names[at][..]) {
     key = members.names[at]
     keys.push(key)
-    items.push(decode(model, item_id, members.values[at]) catch InvalidDocument(e) {
+    items.push(decode_part(model, item_id, members.values[at]) catch InvalidDocument(e) {
       fail inside(places.step_to(key), e)
     })
   }
@@ -73,11 +86,8 @@ fn decode_fields(model: Model, fields: [Field], members: json.Fields) -> List<Va
   for position, name in members.names {
     at = fields.find_where(field => field.name == name)
       else fail inside(places.step_to(name), refusal("isn't a field of the schema"))
-    values[at] = decode(
-      model,
-      fields[at].type_id,
-      members.values[position],
-    ) catch InvalidDocument(e) {
+    tree = members.values[position]
+    values[at] = decode_part(model, fields[at].type_id, tree) catch InvalidDocument(e) {
       fail inside(fields[at].step, e)
     }
   }

@@ -46,7 +46,12 @@ fn completed(model: Model, declared: Declared, version: Version) -> Value {
   field = field_of(model, declared)
   var value = copy field.implied[version] else panic("every declared value has been read")
   complete(model, field.type_id, edit value, version) catch e {
-    reason = "leaves out {json.quote(e.name)}, which version {model.versions[version]} requires"
+    name = model.versions[version]
+    reason = match e {
+      LeftOut(inner) => "leaves out {json.quote(inner.name)}, which version {name} requires"
+      TooDeep(_) => "contains itself in version {name}, or is over {convert.max_levels} levels deep"
+    }
+
     fail InvalidSchema { place: declared.place, reason }
   }
 
@@ -54,6 +59,8 @@ fn completed(model: Model, declared: Declared, version: Version) -> Value {
 }
 
 fn complete(model: Model, id: TypeId, edit value: Value, version: Version) {
+  max_depth convert.max_levels
+
   match model.types[id].kind {
     :boolean | :integer | :number | :text | :choice(_) => {}
     :list(item_id) | :map(item_id) => if edit value is :list(items) | :map(_, items) {

@@ -15,11 +15,20 @@ pub fn load(source: [u8]) -> Model {
   }
 }
 
-type Loader { versions: List<Text>, types: List<Type> = [], declared: List<Declared> = [] }
+// The built-in types, by their names in a schema.
+type BuiltIn = boolean | integer | number | text | choice | list | map | object
+
+type Loader {
+  versions: List<Text>,
+  named: Map<Text, TypeId> = Map(),
+  types: List<Type> = [],
+  declared: List<Declared> = [],
+}
 
 fn read_model(schema: Node) -> Model {
-  schema.deny_unknown_names(["versions", "root"])
+  schema.deny_unknown_names(["versions", "types", "root"])
   var loader = Loader { versions: versions.read_names(schema.at("versions")) }
+  if schema.get("types") is some(types) { loader.add_named_types(types) }
   root = loader.add_type(schema.at("root"), "", [])
   var model = Model { versions: loader.versions, types: loader.types, root }
   defaults.apply(edit model, loader.declared)
@@ -30,38 +39,65 @@ const field_keys: List<Str> = [
   "in", "feature", "optional", "default", "default_by_version", "fixed", "fixed_by_version",
 ]
 
+// Every name gets its id first, so that types can refer to each other and to themselves.
+fn Loader.add_named_types(edit self, types: Node) {
+  for member in types.entries() {
+    if BuiltIn.from_name(member.name) is not none {
+      fail mistake_at(member.value, "is the name of a built-in type")
+    }
+
+    id = @reserve_type()
+    @named[member.name] = id
+  }
+
+  for member in types.entries() {
+    id = @named.get(member.name) else panic("every name has an id")
+    @define_type(id, member.value, member.name, [])
+  }
+}
+
 // The label names the type's features where the schema doesn't. A field and its type share one JSON
 // object, so `other_keys` has the keys that the caller reads.
 fn Loader.add_type(edit self, node: Node, label: Str, other_keys: [Str]) -> TypeId {
-  id = @reserve_type()
-  var keys = other_keys + ["type", "limits"]
-  kind: Kind = match node.at("type").text() {
-    "boolean" => :boolean
-    "integer" => :integer
-    "number" => :number
-    "text" => :text
-    "choice" => {
-      keys.push("choices")
-      :choice(@read_choices(node.at("choices"), label))
-    }
-    "list" => {
-      keys.push("items")
-      :list(@add_type(node.at("items"), "{label}[]", []))
-    }
-    "map" => {
-      keys.push("items")
-      :map(@add_type(node.at("items"), "{label}[]", []))
-    }
-    "object" => {
-      keys.push("fields")
-      :object(@read_fields(id, node.at("fields"), label))
-    }
-    else => fail mistake_at(node.at("type"), "isn't a type")
+  if @named.get(node.at("type").text()) is some(id) {
+    node.deny_unknown_names(other_keys + ["type"])
+    return id
   }
 
-  node.deny_unknown_names(keys)
-  @types[id] = Type { limits: @read_limits(node, kind, label), kind }
+  id = @reserve_type()
+  @define_type(id, node, label, other_keys)
   id
+}
+
+fn Loader.define_type(edit self, id: TypeId, node: Node, label: Str, other_keys: [Str]) {
+  name = node.at("type").text()
+  built_in = BuiltIn.from_name(name) else {
+    reason = if @named.has(name) { "must be a built-in type here" } else { "isn't a type" }
+    fail mistake_at(node.at("type"), reason)
+  }
+
+  node.deny_unknown_names(other_keys + ["type", "limits"] + built_in.keys())
+  kind: Kind = match built_in {
+    :boolean => :boolean
+    :integer => :integer
+    :number => :number
+    :text => :text
+    :choice => :choice(@read_choices(node.at("choices"), label))
+    :list => :list(@add_type(node.at("items"), "{label}[]", []))
+    :map => :map(@add_type(node.at("items"), "{label}[]", []))
+    :object => :object(@read_fields(id, node.at("fields"), label))
+  }
+
+  @types[id] = Type { limits: @read_limits(node, kind, label), kind }
+}
+
+fn BuiltIn.keys(self) -> List<Str> {
+  match self {
+    :boolean | :integer | :number | :text => []
+    :choice => ["choices"]
+    :list | :map => ["items"]
+    :object => ["fields"]
+  }
 }
 
 // A type needs its id before its parts are read, so it starts as a placeholder.

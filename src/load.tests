@@ -75,3 +75,25 @@ test "a limit has a bound that suits its type" {
   expect field_complaint(`{"type": "number", "limits": [{"maximum": 3}]}`)
     .starts_with(".limits[0].maximum:")
 }
+
+fn types_complaint(types: Str) -> Text {
+  complaint(`{"versions": ["1"], "root": {"type": "a"}, "types": {` + types + "}}")
+}
+
+test "a named type is defined once, by a built-in type" {
+  expect types_complaint(`"a": {"type": "a"}`) == "types.a.type: must be a built-in type here"
+  expect types_complaint(`"text": {"type": "number"}`)
+    == "types.text: is the name of a built-in type"
+  expect types_complaint(`"a": {"type": "list", "items": {"type": "a", "limits": []}}`)
+    .starts_with("types.a.items.limits:")
+}
+
+test "a default can't contain itself" {
+  expect types_complaint(`
+    "a": {"type": "object", "fields": {
+      "left": {"type": "a", "default": {}},
+      "right": {"type": "a", "default": {}}
+    }}
+    `)
+    .starts_with("types.a.fields.left.default: contains itself in version 1")
+}
