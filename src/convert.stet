@@ -2,7 +2,7 @@
 
 import decimal { Unbounded }
 import json { Tree }
-import ./model { Choice, Field, Model, TypeId, Value }
+import ./model { Case, Choice, Field, Model, TypeId, Value }
 import ./places
 import ./problems { InvalidDocument }
 
@@ -32,7 +32,8 @@ fn decode_part(model: Model, id: TypeId, tree: Tree) -> Value {
     (:list(_), _) => fail refusal("must be a list")
     (:map(item_id), :object(members)) => decode_map(model, item_id, members)
     (:object(fields), :object(members)) => :object(decode_fields(model, fields, members))
-    (:map(_) | :object(_), _) => fail refusal("must be an object")
+    (:variant(tag, cases), :object(members)) => decode_case(model, tag, cases, tree, members)
+    (:map(_) | :object(_) | :variant(_, _), _) => fail refusal("must be an object")
   }
 }
 
@@ -41,9 +42,7 @@ fn decode_choice(choices: [Choice], tree: Tree) -> Value {
     return value
   }
 
-  fail refusal(
-    "must be one of {choices.map(choice => encode_scalar(choice.value).json()).join(", ")}"
-  )
+  fail not_among(choices.map(choice => encode_scalar(choice.value).json()))
 }
 
 // Returns none for a list or an object.
@@ -81,6 +80,14 @@ fn decode_map(model: Model, item_id: TypeId, members: json.Fields) -> Value {
   :map(keys, items)
 }
 
+fn decode_case(model: Model, tag: Str, cases: [Case], tree: Tree, members: json.Fields) -> Value {
+  name = tree.at(tag).as_text()
+  at = cases.find_where(case => name is some(given) and case.name == given)
+    else fail inside(places.step_to(tag), not_among(cases.map(case => json.quote(case.name))))
+
+  :case(at, :object(decode_fields(model, model.fields_of(cases[at].type_id), members)))
+}
+
 fn decode_fields(model: Model, fields: [Field], members: json.Fields) -> List<Value> {
   var values = List.filled(fields.size, Value.absent)
   for position, name in members.names {
@@ -105,6 +112,7 @@ pub fn encode(model: Model, id: TypeId, value: Value) -> Tree {
       )
     }
     (:object(fields), :object(values)) => encode_fields(model, fields, values)
+    (:variant(_, cases), :case(at, object)) => encode(model, cases[at].type_id, object)
     else => encode_scalar(value)
   }
 }
@@ -145,6 +153,8 @@ fn whole_number(number: json.Number) -> Unbounded {
 
 // A refusal starts with an empty place, and gains a step at each level that it passes up through.
 fn refusal(reason: Str) -> InvalidDocument { InvalidDocument { place: "", reason } }
+
+fn not_among(choices: [Text]) -> InvalidDocument { refusal("must be one of {choices.join(", ")}") }
 
 fn inside(step: Str, problem: InvalidDocument) -> InvalidDocument {
   InvalidDocument { place: "{step}{problem.place}", reason: problem.reason }

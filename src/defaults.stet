@@ -31,8 +31,7 @@ pub fn apply(edit model: Model, declarations: [Declared]) {
 }
 
 fn field_of(model: Model, declared: Declared) -> read Field {
-  :object(fields) = model.types[declared.owner].kind else panic("only an object has fields")
-  fields[declared.field]
+  model.fields_of(declared.owner)[declared.field]
 }
 
 fn imply(edit model: Model, declared: Declared, version: Version, take value: Value) {
@@ -68,6 +67,9 @@ fn complete(model: Model, id: TypeId, edit value: Value, version: Version) {
     }
     :object(fields) => if edit value is :object(values) {
       complete_fields(model, fields, edit values, version)
+    }
+    :variant(_, cases) => if edit value is :case(at, object) {
+      complete(model, cases[at].type_id, edit object, version)
     }
   }
 }

@@ -27,6 +27,7 @@ fn Search.visit(edit self, model: Model, id: TypeId, value: Value, version: Vers
     (:list(item_id), :list(items)) => @visit_list(model, item_id, items, version)
     (:map(item_id), :map(keys, items)) => @visit_map(model, item_id, keys, items, version)
     (:object(fields), :object(values)) => @visit_fields(model, fields, values, version)
+    (:variant(_, cases), :case(at, object)) => @visit(model, cases[at].type_id, object, version)
     else => {}
   }
 }

@@ -4,7 +4,7 @@ import json { Node }
 import ./bounds
 import ./convert
 import ./defaults { Declared }
-import ./model { Choice, Field, Kind, Limit, Model, Type, TypeId, Value }
+import ./model { Case, Choice, Field, Kind, Limit, Model, Type, TypeId, Value }
 import ./places
 import ./problems { InvalidDocument, InvalidSchema, mistake_at, path_of }
 import ./versions { VersionSet }
@@ -16,7 +16,7 @@ pub fn load(source: [u8]) -> Model {
 }
 
 // The built-in types, by their names in a schema.
-type BuiltIn = boolean | integer | number | text | choice | list | map | object
+type BuiltIn = boolean | integer | number | text | choice | list | map | object | variant
 
 type Loader {
   versions: List<Text>,
@@ -85,7 +85,12 @@ fn Loader.define_type(edit self, id: TypeId, node: Node, label: Str, other_keys:
     :choice => :choice(@read_choices(node.at("choices"), label))
     :list => :list(@add_type(node.at("items"), "{label}[]", []))
     :map => :map(@add_type(node.at("items"), "{label}[]", []))
-    :object => :object(@read_fields(id, node.at("fields"), label))
+    :object => {
+      var fields = List<Field>()
+      @add_fields(edit fields, id, node.at("fields"), label)
+      :object(fields)
+    }
+    :variant => :variant(node.at("tag").text(), @read_cases(node, label))
   }
 
   @types[id] = Type { limits: @read_limits(node, kind, label), kind }
@@ -97,6 +102,7 @@ fn BuiltIn.keys(self) -> List<Str> {
     :choice => ["choices"]
     :list | :map => ["items"]
     :object => ["fields"]
+    :variant => ["tag", "fields", "cases"]
   }
 }
 
@@ -155,13 +161,54 @@ fn read_scalar(node: Node) -> Value {
   value else fail mistake_at(node, "must be text, a number, true, false or null")
 }
 
-fn Loader.read_fields(edit self, owner: TypeId, node: Node, label: Str) -> List<Field> {
-  var fields = List<Field>()
-  for member in node.entries() {
-    fields.push(@read_field(owner, fields.size, member, qualified(label, member.name)))
+fn Loader.read_cases(edit self, variant: Node, label: Str) -> List<Case> {
+  var cases = List<Case>()
+  for member in variant.at("cases").entries() {
+    cases.push(Case { name: member.name, type_id: @add_case(variant, member, label) })
   }
 
-  fields
+  if cases.is_empty() {
+    fail mistake_at(variant.at("cases"), "needs at least one case")
+  }
+
+  cases
+}
+
+// A case has the tag, then the fields that all the variant's cases share, and then its own.
+fn Loader.add_case(edit self, variant: Node, case: json.Member, label: Str) -> TypeId {
+  case.value.deny_unknown_names(["in", "feature", "fields"])
+  id = @reserve_type()
+  var fields: List<Field> = [@tag_field(variant.at("tag").text(), case, label)]
+  if variant.get("fields") is some(shared) { @add_fields(edit fields, id, shared, label) }
+  if case.value.get("fields") is some(own) {
+    @add_fields(edit fields, id, own, qualified(label, case.name))
+  }
+
+  @types[id] = Type { kind: :object(fields) }
+  id
+}
+
+fn Loader.tag_field(edit self, tag: Str, case: json.Member, label: Str) -> Field {
+  feature = qualified(label, tag)
+  @types.push(Type { kind: :choice([@annotate_choice(:text(case.name), case.value, feature)]) })
+  Field {
+    name: tag,
+    step: places.step_to(tag),
+    feature,
+    type_id: @types.size - 1,
+    stored_in: VersionSet.all(@versions),
+    implied: List.filled(@versions.size, none),
+  }
+}
+
+fn Loader.add_fields(edit self, edit fields: List<Field>, owner: TypeId, node: Node, label: Str) {
+  for member in node.entries() {
+    if fields.any(field => field.name == member.name) {
+      fail mistake_at(member.value, "is already the variant's tag or one of its shared fields")
+    }
+
+    fields.push(@read_field(owner, fields.size, member, qualified(label, member.name)))
+  }
 }
 
 fn qualified(label: Str, name: Str) -> Text {

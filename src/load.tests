@@ -97,3 +97,11 @@ test "a default can't contain itself" {
     `)
     .starts_with("types.a.fields.left.default: contains itself in version 1")
 }
+
+test "a variant has cases, whose fields have distinct names" {
+  expect field_complaint(`{"type": "variant", "tag": "t", "cases": {}}`)
+    == ".cases: needs at least one case"
+  expect field_complaint(
+    `{"type": "variant", "tag": "t", "cases": {"a": {"fields": {"t": {"type": "text"}}}}}`
+  ) == ".cases.a.fields.t: is already the variant's tag or one of its shared fields"
+}

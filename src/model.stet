@@ -14,12 +14,18 @@ pub type Value =
   | text(Text)
   | list(List<Value>)
   | map(keys: List<Text>, items: List<Value>)  // Sorted by key.
-  | object(List<Value>)                        // One for each of its type's fields, in their order.
+  | object(List<Value>)  // One for each of its type's fields, in their order.
+  | case(Size, Value)  // Which of a variant's cases it is, and that case's object.
 
 // A position in a Model's types.
 pub type TypeId = Size
 
 pub data Model { versions: List<Text>, types: List<Type>, root: TypeId }
+
+pub fn Model.fields_of(self, id: TypeId) -> [Field] {
+  :object(fields) = @types[id].kind else panic("only an object has fields")
+  fields
+}
 
 pub data Type { kind: Kind, limits: List<Limit> = [] }
 
@@ -32,6 +38,11 @@ pub type Kind =
   | list(TypeId)
   | map(TypeId)
   | object(List<Field>)
+  | variant(tag: Text, cases: List<Case>)
+
+// A case's type is an object whose first field is the tag. That's a choice with one value, the
+// case's name, which is allowed in the versions that have the case.
+pub data Case { name: Text, type_id: TypeId }
 
 pub data Limit { bound: Bound, feature: Text, applies_in: VersionSet }
 
