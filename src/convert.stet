@@ -4,7 +4,7 @@ import decimal { Unbounded }
 import json { Tree }
 import ./model { Case, Choice, Field, Model, TypeId, Value }
 import ./places
-import ./problems { InvalidDocument }
+import ./problems { InvalidDocument, mistake_at }
 
 // Every walk over a Value recurses, so this keeps them all within the stack.
 pub const max_levels = 1_000
@@ -45,8 +45,16 @@ fn decode_choice(choices: [Choice], tree: Tree) -> Value {
   fail not_among(choices.map(choice => encode_scalar(choice.value).json()))
 }
 
+// Reads a choice, or a value to compare with, from a schema.
+pub fn read_scalar(node: json.Node) -> Value {
+  if node.value() is :missing { fail mistake_at(node, "is needed") }
+  value = decode_scalar(node.tree()) catch InvalidDocument(e) { fail mistake_at(node, e.reason) }
+
+  value else fail mistake_at(node, "must be text, a number, true, false or null")
+}
+
 // Returns none for a list or an object.
-pub fn decode_scalar(tree: Tree) -> Value? {
+fn decode_scalar(tree: Tree) -> Value? {
   match tree {
     :null => Value.null
     :bool(flag) => Value.bool(flag)

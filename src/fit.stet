@@ -1,7 +1,8 @@
 // Decides whether one version can hold a document, by looking for everything that's in the way.
 
+import ./conditions
 import ./convert
-import ./model { Choice, Field, Limit, Model, TypeId, Value }
+import ./model { Choice, Combination, Field, Limit, Model, TypeId, Value }
 import ./obstacle { Obstacle, Reason, obstacle_at }
 import ./places
 import ./versions { Version }
@@ -30,6 +31,10 @@ fn Search.visit(edit self, model: Model, id: TypeId, value: Value, version: Vers
     (:variant(_, cases), :case(at, object)) => @visit(model, cases[at].type_id, object, version)
     else => {}
   }
+
+  for combination in type.combinations {
+    if not combination.allowed_in.has(version) { @check_unused(model, id, combination, value) }
+  }
 }
 
 fn Search.check_limits(edit self, limits: [Limit], value: Value, version: Version) {
@@ -46,6 +51,24 @@ fn Search.check_choice(edit self, choices: [Choice], value: Value, version: Vers
       @report(choice.feature, :unknown_choice(convert.encode_scalar(value)))
     }
   }
+}
+
+fn Search.check_unused(
+  edit self,
+  model: Model,
+  id: TypeId,
+  combination: Combination,
+  value: Value,
+) {
+  var groups = List<List<Text>>()
+  for condition in combination.conditions {
+    group = conditions.find_places(model, id, value, condition.path, condition.tests)
+    if group.is_empty() { return }
+    groups.push(group)
+  }
+
+  in_full = groups.map(group => group.map(place => "{@place}{place}"))
+  @report(combination.feature, :combination(in_full))
 }
 
 fn Search.visit_list(edit self, model: Model, id: TypeId, items: [Value], version: Version) {

@@ -4,9 +4,10 @@ import json { Node }
 import ./bounds
 import ./convert
 import ./defaults { Declared }
-import ./model { Case, Choice, Field, Kind, Limit, Model, Type, TypeId, Value }
+import ./load_conditions { read_conditions }
+import ./model { Case, Choice, Combination, Field, Kind, Limit, Model, Type, TypeId, Value }
 import ./places
-import ./problems { InvalidDocument, InvalidSchema, mistake_at, path_of }
+import ./problems { InvalidSchema, mistake_at, path_of }
 import ./versions { VersionSet }
 
 pub fn load(source: [u8]) -> Model {
@@ -23,6 +24,8 @@ type Loader {
   named: Map<Text, TypeId> = Map(),
   types: List<Type> = [],
   declared: List<Declared> = [],
+  // The JSON of each type's combinations, which can't be read until every type is known.
+  combinations: List<(TypeId, Node)> = [],
 }
 
 fn read_model(schema: Node) -> Model {
@@ -32,6 +35,11 @@ fn read_model(schema: Node) -> Model {
   root = loader.add_type(schema.at("root"), "", [])
   var model = Model { versions: loader.versions, types: loader.types, root }
   defaults.apply(edit model, loader.declared)
+  for (id, node) in loader.combinations {
+    combinations = loader.read_combinations(model, id, node)
+    model.types[id].combinations = combinations
+  }
+
   model
 }
 
@@ -41,6 +49,8 @@ const field_keys: List<Str> = [
 
 // Every name gets its id first, so that types can refer to each other and to themselves.
 fn Loader.add_named_types(edit self, types: Node) {
+  from types
+
   for member in types.entries() {
     if BuiltIn.from_name(member.name) is not none {
       fail mistake_at(member.value, "is the name of a built-in type")
@@ -59,6 +69,8 @@ fn Loader.add_named_types(edit self, types: Node) {
 // The label names the type's features where the schema doesn't. A field and its type share one JSON
 // object, so `other_keys` has the keys that the caller reads.
 fn Loader.add_type(edit self, node: Node, label: Str, other_keys: [Str]) -> TypeId {
+  from node
+
   if @named.get(node.at("type").text()) is some(id) {
     node.deny_unknown_names(other_keys + ["type"])
     return id
@@ -70,6 +82,8 @@ fn Loader.add_type(edit self, node: Node, label: Str, other_keys: [Str]) -> Type
 }
 
 fn Loader.define_type(edit self, id: TypeId, node: Node, label: Str, other_keys: [Str]) {
+  from node
+
   name = node.at("type").text()
   built_in = BuiltIn.from_name(name) else {
     reason = if @named.has(name) { "must be a built-in type here" } else { "isn't a type" }
@@ -94,6 +108,7 @@ fn Loader.define_type(edit self, id: TypeId, node: Node, label: Str, other_keys:
   }
 
   @types[id] = Type { limits: @read_limits(node, kind, label), kind }
+  if node.get("combinations") is some(list) { @combinations.push((id, list)) }
 }
 
 fn BuiltIn.keys(self) -> List<Str> {
@@ -101,8 +116,8 @@ fn BuiltIn.keys(self) -> List<Str> {
     :boolean | :integer | :number | :text => []
     :choice => ["choices"]
     :list | :map => ["items"]
-    :object => ["fields"]
-    :variant => ["tag", "fields", "cases"]
+    :object => ["fields", "combinations"]
+    :variant => ["tag", "fields", "cases", "combinations"]
   }
 }
 
@@ -132,13 +147,27 @@ fn Loader.read_limits(self, owner: Node, kind: Kind, label: Str) -> List<Limit> 
   limits
 }
 
+fn Loader.read_combinations(self, model: Model, owner: TypeId, entries: Node) -> List<Combination> {
+  var found = List<Combination>()
+  for node in entries.items() {
+    node.deny_unknown_names(["feature", "in", "when"])
+    found.push(Combination {
+      feature: node.at("feature").text(1),
+      allowed_in: versions.parse_set(@versions, node.at("in").text(), node.at("in")),
+      conditions: read_conditions(model, owner, node.at("when")),
+    })
+  }
+
+  found
+}
+
 // A choice that every version has can be written as just its value.
 fn Loader.read_choices(self, entries: Node, label: Str) -> List<Choice> {
   var choices = List<Choice>()
   for node in entries.items() {
     is_annotated = node.value() is :object(_)
     if is_annotated { node.deny_unknown_names(["value", "in", "feature"]) }
-    value = read_scalar(if is_annotated { node.at("value") } else { node })
+    value = convert.read_scalar(if is_annotated { node.at("value") } else { node })
     if choices.any(choice => choice.value == value) { fail mistake_at(node, "repeats a choice") }
     choices.push(@annotate_choice(value, node, label))
   }
@@ -152,16 +181,9 @@ fn Loader.annotate_choice(self, take value: Value, node: Node, label: Str) -> Ch
   Choice { value, feature, allowed_in: @read_in(node) }
 }
 
-fn read_scalar(node: Node) -> Value {
-  if node.value() is :missing { fail mistake_at(node, "is needed") }
-  value = convert.decode_scalar(node.tree()) catch InvalidDocument(e) {
-    fail mistake_at(node, e.reason)
-  }
-
-  value else fail mistake_at(node, "must be text, a number, true, false or null")
-}
-
 fn Loader.read_cases(edit self, variant: Node, label: Str) -> List<Case> {
+  from variant
+
   var cases = List<Case>()
   for member in variant.at("cases").entries() {
     cases.push(Case { name: member.name, type_id: @add_case(variant, member, label) })
@@ -176,7 +198,9 @@ fn Loader.read_cases(edit self, variant: Node, label: Str) -> List<Case> {
 
 // A case has the tag, then the fields that all the variant's cases share, and then its own.
 fn Loader.add_case(edit self, variant: Node, case: json.Member, label: Str) -> TypeId {
-  case.value.deny_unknown_names(["in", "feature", "fields"])
+  from case, variant
+
+  case.value.deny_unknown_names(["in", "feature", "fields", "combinations"])
   id = @reserve_type()
   var fields: List<Field> = [@tag_field(variant.at("tag").text(), case, label)]
   if variant.get("fields") is some(shared) { @add_fields(edit fields, id, shared, label) }
@@ -185,6 +209,7 @@ fn Loader.add_case(edit self, variant: Node, case: json.Member, label: Str) -> T
   }
 
   @types[id] = Type { kind: :object(fields) }
+  if case.value.get("combinations") is some(list) { @combinations.push((id, list)) }
   id
 }
 
@@ -202,6 +227,8 @@ fn Loader.tag_field(edit self, tag: Str, case: json.Member, label: Str) -> Field
 }
 
 fn Loader.add_fields(edit self, edit fields: List<Field>, owner: TypeId, node: Node, label: Str) {
+  from node
+
   for member in node.entries() {
     if fields.any(field => field.name == member.name) {
       fail mistake_at(member.value, "is already the variant's tag or one of its shared fields")
@@ -222,6 +249,8 @@ fn Loader.read_field(
   member: json.Member,
   label: Str,
 ) -> Field {
+  from member
+
   node = member.value
   type_id = @add_type(node, label, field_keys)
   stored_in = @read_in(node)

@@ -105,3 +105,26 @@ test "a variant has cases, whose fields have distinct names" {
     `{"type": "variant", "tag": "t", "cases": {"a": {"fields": {"t": {"type": "text"}}}}}`
   ) == ".cases.a.fields.t: is already the variant's tag or one of its shared fields"
 }
+
+fn condition_complaint(when: Str) -> Text {
+  field_complaint(
+    `
+      {"type": "object", "fields": {"a": {"type": "list", "items": {"type": "choice", "choices": ["on"]}}},
+      "combinations": [{"feature": "f", "in": "3", "when":
+      `
+      + when
+      + "}]}"
+  ).trim_prefix(".combinations[0].when")
+}
+
+test "a condition that's mistyped is refused, since it would never be met" {
+  expect condition_complaint(`{"a/*": {"is": "on"}}`) == "accepted"
+  expect condition_complaint(`{"b": {"present": true}}`) == ".b: isn't a path to a field or an item"
+  expect condition_complaint(`{"a/0": {"is": "on"}}`) == ".a/0: isn't a path to a field or an item"
+  expect condition_complaint(`{"a/*": {"is": ["on", "no"]}}`)
+    == ".a/*.is[1]: isn't a value of the type at that path"
+  expect condition_complaint(`{"a/*": {"is_not": []}}`) == ".a/*.is_not: needs at least one value"
+  expect condition_complaint(`{"a": {"min": 1}}`) == ".a.min: doesn't apply to this type"
+  expect condition_complaint(`{"a": {}}`) == `.a: needs a test, such as "is"`
+  expect condition_complaint("\{}") == ": needs at least one condition"
+}

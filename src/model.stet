@@ -2,6 +2,7 @@
 
 import decimal { Unbounded }
 import ./bounds { Bound }
+import ./conditions { Condition }
 import ./versions { Version, VersionSet }
 
 // A document, or a part of one. Each meaning has just one Value, so `==` ignores how numbers were
@@ -27,7 +28,7 @@ pub fn Model.fields_of(self, id: TypeId) -> [Field] {
   fields
 }
 
-pub data Type { kind: Kind, limits: List<Limit> = [] }
+pub data Type { kind: Kind, limits: List<Limit> = [], combinations: List<Combination> = [] }
 
 pub type Kind =
   | boolean
@@ -45,6 +46,9 @@ pub type Kind =
 pub data Case { name: Text, type_id: TypeId }
 
 pub data Limit { bound: Bound, feature: Text, applies_in: VersionSet }
+
+// A value uses the combination if it meets all the conditions.
+pub data Combination { conditions: List<Condition>, feature: Text, allowed_in: VersionSet }
 
 // The value is null, a Bool, a number or a text, and no two of a type's choices have the same one.
 pub data Choice { value: Value, feature: Text, allowed_in: VersionSet }

@@ -12,13 +12,19 @@ pub type Reason =
   | missing_value  // The field has no value, and the version has no way to say so.
   | unknown_choice(Tree)  // The version doesn't have this choice.
   | limit(Bound)  // The value is outside this bound of the version's.
+  // The version doesn't allow these together. There's a group of places for each of the
+  // combination's conditions, and it's enough to change all the places in any one group.
+  | combination(List<List<Text>>)
 
 pub fn obstacle_at(place: Str, feature: Str, take reason: Reason) -> Obstacle {
   Obstacle { feature, reason, place }
 }
 
 // Returns the places that are at fault, as JSON Pointers into the document.
-pub fn Obstacle.places(self) -> List<Text> { [@place] }
+pub fn Obstacle.places(self) -> List<Text> {
+  :combination(groups) = @reason else return [@place]
+  Set.of(groups.flat_map(group => group)).keys()
+}
 
 pub Obstacle is Shown {
   fn text(self) -> Text {
@@ -29,6 +35,7 @@ pub Obstacle is Shown {
       :missing_value => "{place} needs a value"
       :unknown_choice(value) => "{place} can't be {value.json()}"
       :limit(bound) => "{place} must {bound.demand()}"
+      :combination(groups) => "{groups.map(group => group.join(", ")).join(" with ")} isn't allowed"
     }
 
     "{problem} ({@feature})"
