@@ -6,6 +6,7 @@ pub module
 import json { Tree }
 import ./src/bounds
 import ./src/convert
+import ./src/features { Blockers }
 import ./src/fit
 import ./src/load
 import ./src/model { Model, Value }
@@ -38,18 +39,28 @@ pub fn Schema.versions(self) -> [Text] { @model.versions }
 // that it leaves out has no value, and doesn't take any version's default.
 pub fn Schema.examine(self, document: Tree) -> Report fails InvalidDocument {
   value = convert.decode(@model, @model.root, document)
-  var suitable = List<Text>()
+  var suitable = List<Text>(), oldest: Version? = none, blockers = Blockers {}
   for version, name in @model.versions {
-    if fit.find_obstacles(@model, value, version).is_empty() { suitable.push(name) }
+    obstacles = fit.find_obstacles(@model, value, version)
+    blockers.record(version, obstacles)
+    if obstacles.is_empty() {
+      suitable.push(name)
+      oldest = oldest else version
+    }
   }
 
-  Report { suitable, model: @model, document: value }
+  (forcing_newer, ruling_out_later) = blockers.split(oldest)
+  Report { suitable, forcing_newer, ruling_out_later, model: @model, document: value }
 }
 
 // How one document stands with each version.
 pub type Report {
   // The versions that can hold the document, oldest first. There may be gaps between them.
   pub readonly suitable: List<Text>,
+  // The features that are in the way of a version before the oldest suitable one.
+  pub readonly forcing_newer: List<Text>,
+  // The features that are in the way of a version after it.
+  pub readonly ruling_out_later: List<Text>,
   model: Frozen<Model>,
   document: Value,
 }
@@ -57,7 +68,8 @@ pub type Report {
 // Returns the oldest version that can hold the document, or none if no version can.
 pub fn Report.oldest(self) -> Text? { @suitable.first() }
 
-// Returns all that would have to change for this version to hold the document.
+// Returns all that would have to change for this version to hold the document. It's worked out on
+// each call, since keeping every version's list could take many times the document's memory.
 pub fn Report.obstacles(self, version: Str) -> List<Obstacle> fails UnknownVersion {
   fit.find_obstacles(@model, @document, position_of(@model, version))
 }

@@ -1,0 +1,37 @@
+import ./helpers { examine, schema_of }
+
+// Returns the suitable versions, the features that force a newer one and those that rule out a
+// later one, for a document that sets these fields.
+fn summary(names: [Str]) -> Text {
+  schema = schema_of(`
+    "since_2": {"type": "boolean", "optional": true, "in": "2.."},
+    "since_3": {"type": "boolean", "optional": true, "in": "3..", "feature": "new"},
+    "also_3": {"type": "boolean", "optional": true, "in": "3..", "feature": "new"},
+    "until_2": {"type": "boolean", "optional": true, "in": "..2"},
+    "not_2": {"type": "boolean", "optional": true, "in": "1, 3.."},
+    "only_2": {"type": "boolean", "optional": true, "in": "2"},
+    "never": {"type": "boolean", "optional": true, "in": ""}
+    `)
+
+  report = examine(schema, "\{{names.map(name => "\"{name}\": true").join(", ")}}")
+  [report.suitable, report.forcing_newer, report.ruling_out_later]
+    .map(list => list.join(" "))
+    .join("|")
+}
+
+test "a feature is named once, on each side of the oldest version where it blocks one" {
+  expect summary([]) == "1 2 3 4||"
+  expect summary(["since_2", "since_3", "also_3"]) == "3 4|since_2 new|"
+  expect summary(["since_2", "until_2"]) == "2|since_2|until_2"
+  expect summary(["only_2"]) == "2|only_2|only_2"
+}
+
+test "a gap rules out a later version, or forces a newer one if the oldest is past it" {
+  expect summary(["not_2"]) == "1 3 4||not_2"
+  expect summary(["not_2", "since_2"]) == "3 4|since_2 not_2|"
+}
+
+test "if nothing fits, the features that pull each way are still named" {
+  expect summary(["since_3", "until_2"]) == "|new|until_2"
+  expect summary(["never"]) == "|never|"
+}
