@@ -7,6 +7,7 @@ import json { Tree }
 import ./src/bounds
 import ./src/convert
 import ./src/features { Blockers }
+import ./src/files
 import ./src/fit
 import ./src/load
 import ./src/model { Model, Value }
@@ -23,6 +24,7 @@ pub type Measure = bounds.Measure
 pub type InvalidSchema = problems.InvalidSchema
 pub type InvalidDocument = problems.InvalidDocument
 pub type UnknownVersion = problems.UnknownVersion
+pub type DoesNotFit = problems.DoesNotFit
 
 // Every version of one format.
 pub type Schema { model: Frozen<Model> }
@@ -36,7 +38,8 @@ pub fn Schema.parse(source: [u8]) -> Schema fails InvalidSchema {
 pub fn Schema.versions(self) -> [Text] { @model.versions }
 
 // Finds the versions that can hold a document. The document has to state all that it means: a field
-// that it leaves out has no value, and doesn't take any version's default.
+// that it leaves out has no value, and doesn't take any version's default. For a saved file,
+// call `read` first.
 pub fn Schema.examine(self, document: Tree) -> Report fails InvalidDocument {
   value = convert.decode(@model, @model.root, document)
   var suitable = List<Text>(), oldest: Version? = none, blockers = Blockers {}
@@ -51,6 +54,17 @@ pub fn Schema.examine(self, document: Tree) -> Report fails InvalidDocument {
 
   (forcing_newer, ruling_out_later) = blockers.split(oldest)
   Report { suitable, forcing_newer, ruling_out_later, model: @model, document: value }
+}
+
+// Returns the document that a file of this version stands for, with that version's defaults and
+// fixed behavior filled in. Fails if the version can't hold that document.
+pub fn Schema.read(self, file: Tree, version: Str) -> Tree
+    fails InvalidDocument | UnknownVersion | DoesNotFit {
+  position = position_of(@model, version)
+  written = convert.decode(@model, @model.root, file)
+  document = files.translate(@model, @model.root, written, position, :from_file)
+  ensure_fit(@model, document, position)
+  convert.encode(@model, @model.root, document)
 }
 
 // How one document stands with each version.
@@ -72,6 +86,22 @@ pub fn Report.oldest(self) -> Text? { @suitable.first() }
 // each call, since keeping every version's list could take many times the document's memory.
 pub fn Report.obstacles(self, version: Str) -> List<Obstacle> fails UnknownVersion {
   fit.find_obstacles(@model, @document, position_of(@model, version))
+}
+
+// Returns the file that says this document in this version. It leaves out each field whose value is
+// the version's default or fixed behavior. Fails unless the version is suitable.
+pub fn Report.write(self, version: Str) -> Tree fails UnknownVersion | DoesNotFit {
+  position = position_of(@model, version)
+  ensure_fit(@model, @document, position)
+  file = files.translate(@model, @model.root, @document, position, :to_file)
+  convert.encode(@model, @model.root, file)
+}
+
+fn ensure_fit(model: Model, document: Value, version: Version) {
+  obstacles = fit.find_obstacles(model, document, version)
+  if not obstacles.is_empty() {
+    fail DoesNotFit { version: model.versions[version], obstacles }
+  }
 }
 
 fn position_of(model: Model, name: Str) -> Version {

@@ -1,6 +1,7 @@
 // The ways in which the package refuses what it's given.
 
 import json
+import ./obstacle { Obstacle }
 import ./places
 
 // A mistake in a schema. The place is a path in its JSON, such as `root.fields.width.in`.
@@ -32,4 +33,15 @@ pub data UnknownVersion { name: Text }
 
 pub UnknownVersion is Shown {
   fn text(self) -> Text { "the schema has no version {json.quote(@name)}" }
+}
+
+// A version was asked to read or write a document that it can't hold.
+pub data DoesNotFit { version: Text, obstacles: List<Obstacle> }
+
+pub DoesNotFit is Shown {
+  fn text(self) -> Text {
+    first = @obstacles.first() else return "version {@version} can't hold the document"
+    others = if @obstacles.size > 1 { ", and {@obstacles.size - 1} more" } else { "" }
+    "in version {@version}, {first}{others}"
+  }
 }

@@ -18,3 +18,11 @@ pub fn fits(schema: Schema, document: Str) -> Text { examine(schema, document).s
 pub fn obstacles(schema: Schema, document: Str, version: Str) -> List<Text> {
   examine(schema, document).obstacles(version).map(obstacle => "{obstacle}")
 }
+
+pub fn write(schema: Schema, document: Str, version: Str) -> Text {
+  examine(schema, document).write(version).json()
+}
+
+pub fn read_as(schema: Schema, file: Str, version: Str) -> Text {
+  schema.read(json.parse(file).tree(), version).json()
+}
