@@ -10,6 +10,7 @@ import ./src/features { Blockers }
 import ./src/files
 import ./src/fit
 import ./src/load
+import ./src/meaning { can_hold, first_is_oldest, is_oldest, names_that_hold }
 import ./src/model { Model, Value }
 import ./src/obstacle
 import ./src/problems
@@ -19,6 +20,7 @@ pub type Obstacle = obstacle.Obstacle
 pub type Reason = obstacle.Reason
 pub type Bound = bounds.Bound
 pub type BoundKind = bounds.BoundKind
+pub type Amount = bounds.Amount
 pub type Measure = bounds.Measure
 
 pub type InvalidSchema = problems.InvalidSchema
@@ -41,9 +43,16 @@ pub fn Schema.versions(self) -> [Text] { @model.versions }
 // that it leaves out has no value, and doesn't take any version's default. For a saved file,
 // call `read` first.
 pub fn Schema.examine(self, document: Tree) -> Report fails InvalidDocument {
+  claim if succeeds {
+    identical(result.model, @model)
+      and result.document == convert.decode(@model, @model.root, document)
+  }
+
   value = convert.decode(@model, @model.root, document)
   var suitable = List<Text>(), oldest: Version? = none, blockers = Blockers {}
   for version, name in @model.versions {
+    invariant suitable == names_that_hold(@model, value, version)
+
     obstacles = fit.find_obstacles(@model, value, version)
     blockers.record(version, obstacles)
     if obstacles.is_empty() {
@@ -78,13 +87,24 @@ pub type Report {
   model: Frozen<Model>,
   document: Value,
 }
+  claim @suitable == names_that_hold(@model, @document, @model.versions.size)
 
 // Returns the oldest version that can hold the document, or none if no version can.
-pub fn Report.oldest(self) -> Text? { @suitable.first() }
+pub fn Report.oldest(self) -> Text? {
+  claim is_oldest(result, @model, @document, @model.versions.size)
+
+  proof first_is_oldest(@model, @document, @model.versions.size)
+  @suitable.first()
+}
 
 // Returns all that would have to change for this version to hold the document. It's worked out on
 // each call, since keeping every version's list could take many times the document's memory.
 pub fn Report.obstacles(self, version: Str) -> List<Obstacle> fails UnknownVersion {
+  claim fails == not @model.versions.has(version)
+  claim if succeeds {
+    result.is_empty() == can_hold(@model, @model.root, @document, position_of(@model, version))
+  }
+
   fit.find_obstacles(@model, @document, position_of(@model, version))
 }
 
@@ -105,5 +125,7 @@ fn ensure_fit(model: Model, document: Value, version: Version) {
 }
 
 fn position_of(model: Model, name: Str) -> Version {
+  claim if succeeds { model.versions[result] == name } else { not model.versions.has(name) }
+
   model.versions.find_where(each => each == name) else fail UnknownVersion { name }
 }

@@ -23,16 +23,31 @@ pub table BoundKind | measure: Measure | words: Str  | unit: Str {
   max_items         | :items           | "at most"   | "item"
 }
 
-pub data Bound { kind: BoundKind, amount: Unbounded }
+pub data Bound { kind: BoundKind, amount: Amount }
+
+// A bound on a number is a number, and any other is a count.
+pub type Amount = number(Unbounded) | count(Int)
+
+pub Amount is Shown {
+  fn text(self) -> Text {
+    match self {
+      :number(number) => "{number}"
+      :count(count) => "{count}"
+    }
+  }
+}
 
 // Whether the value is within the bound. One that the bound can't measure isn't.
 internal fn Bound.admits(self, value: Value) -> Bool {
-  order = match (@kind.measure, value) {
-    (:number, :number(number)) => number.compare(@amount)
-    (:places, :number(number)) => @compare_count(number.size().1)
-    (:chars, :text(text)) => @compare_count(text.char_count())
-    (:bytes, :text(text)) => @compare_count(text.size)
-    (:items, :list(items)) | (:items, :map(_, items)) => @compare_count(items.size)
+  claim never panics
+  claim terminates
+
+  order = match (@kind.measure, value, @amount) {
+    (:number, :number(number), :number(edge)) => number.compare(edge)
+    (:places, :number(number), :count(edge)) => compare(number.size().1, edge)
+    (:chars, :text(text), :count(edge)) => compare(text.char_count(), edge)
+    (:bytes, :text(text), :count(edge)) => compare(text.size, edge)
+    (:items, :list(items) | :map(_, items), :count(edge)) => compare(items.size, edge)
     else => return false
   }
 
@@ -44,12 +59,14 @@ internal fn Bound.admits(self, value: Value) -> Bool {
   }
 }
 
-fn Bound.compare_count(self, count: Int) -> Int { Unbounded.of_int(count).compare(@amount) }
+fn compare(a: Int, b: Int) -> Int {
+  if a < b { -1 } else if a > b { 1 } else { 0 }
+}
 
 // Returns words that can follow "must", such as "have at most 8 bytes".
 internal fn Bound.demand(self) -> Text {
   if @kind.measure == :number { return "be {@kind.words} {@amount}" }
-  "have {@kind.words} {@amount} {@kind.unit}{if @amount.int() == 1 { "" } else { "s" }}"
+  "have {@kind.words} {@amount} {@kind.unit}{if @amount == :count(1) { "" } else { "s" }}"
 }
 
 internal fn Bound.can_measure(self, kind: Kind) -> Bool {
@@ -72,8 +89,8 @@ pub fn read_bounds(node: Node, other_keys: [Str]) -> List<Bound> {
   bounds
 }
 
-fn read_amount(node: Node, measure: Measure) -> Unbounded {
-  if measure != :number { return Unbounded.of_int(node.int(min: 0)) }
+fn read_amount(node: Node, measure: Measure) -> Amount {
+  if measure != :number { return :count(node.int(min: 0)) }
   :number(number) = node.tree() else fail mistake_at(node, "must be a number")
-  convert.exact_number(number) catch e { fail mistake_at(node, e.reason) }
+  :number(convert.exact_number(number) catch e { fail mistake_at(node, e.reason) })
 }

@@ -1,6 +1,7 @@
 // The conditions that make up a combination, and the places in a value that meet them.
 
 import ./bounds { Bound }
+import ./meaning { absence_meets, meets }
 import ./model { Model, TypeId, Value }
 import ./places
 
@@ -31,6 +32,8 @@ pub fn find_places(
   path: [Step],
   tests: [Test],
 ) -> List<Text> {
+  claim (result.size > 0) == meets(model, id, value, path, tests)
+
   step = path.first() else return if tests.all(test => test.passes(value)) { [""] } else { [] }
   rest = path[1..]
   match (step, model.types[id].kind, value) {
@@ -43,9 +46,11 @@ pub fn find_places(
     (:each_item, :list(item_id), :list(items)) | (:each_item, :map(item_id), :map(_, items)) => {
       var found = List<Text>()
       for at, item in items {
-        for place in find_places(model, item_id, item, rest, tests) {
-          found.push("{step_to_item(value, at)}{place}")
-        }
+        invariant (found.size > 0)
+          == any earlier in items[..at] { meets(model, item_id, earlier, rest, tests) }
+
+        inside = find_places(model, item_id, item, rest, tests)
+        found.append(inside.map(place => "{step_to_item(value, at)}{place}"))
       }
 
       found
@@ -60,6 +65,8 @@ fn step_to_item(collection: Value, at: Size) -> Text {
 
 // Follows a path through values that aren't there. A list that isn't there has no items.
 fn find_absent(path: [Step], tests: [Test]) -> List<Text> {
+  claim (result.size > 0) == absence_meets(path, tests)
+
   if path.has(:each_item) or not tests.all(test => test.passes(:absent)) { return [] }
   [path.filter_map(step => if step is :field(name) { some(name) } else { none }).join("")]
 }

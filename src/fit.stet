@@ -2,12 +2,15 @@
 
 import ./conditions
 import ./convert
+import ./meaning { can_hold, is_implied, is_used }
 import ./model { Choice, Combination, Field, Limit, Model, TypeId, Value }
 import ./obstacle { Obstacle, Reason, obstacle_at }
 import ./places
 import ./versions { Version }
 
 pub fn find_obstacles(model: Model, document: Value, version: Version) -> List<Obstacle> {
+  claim result.is_empty() == can_hold(model, model.root, document, version)
+
   var search = Search {}
   search.visit(model, model.root, document, version)
   search.found
@@ -16,11 +19,18 @@ pub fn find_obstacles(model: Model, document: Value, version: Version) -> List<O
 // The place is that of the value that's being visited.
 type Search { place: Text = "", found: List<Obstacle> = [] }
 
+// Whether the search has found something new exactly if all isn't well.
+spec fn Search.reported_unless(self, before: Search, is_well: Bool) -> Bool {
+  if is_well { @found.size == before.found.size } else { @found.size > before.found.size }
+}
+
 fn Search.report(edit self, feature: Str, take reason: Reason) {
   @found.push(obstacle_at(@place, feature, reason))
 }
 
 fn Search.visit(edit self, model: Model, id: TypeId, value: Value, version: Version) {
+  claim @reported_unless(old self, can_hold(model, id, value, version))
+
   type = model.types[id]
   @check_limits(type.limits, value, version)
   match (type.kind, value) {
@@ -32,12 +42,21 @@ fn Search.visit(edit self, model: Model, id: TypeId, value: Value, version: Vers
     else => {}
   }
 
-  for combination in type.combinations {
+  spec before = self
+  for at, combination in type.combinations {
+    invariant @reported_unless(before, every earlier in type.combinations[..at] {
+      if is_used(model, id, earlier, value) { earlier.allowed_in.has(version) }
+    })
+
     if not combination.allowed_in.has(version) { @check_unused(model, id, combination, value) }
   }
 }
 
 fn Search.check_limits(edit self, limits: [Limit], value: Value, version: Version) {
+  claim @reported_unless(old self, every limit in limits {
+    if limit.applies_in.has(version) { limit.bound.admits(value) }
+  })
+
   for limit in limits {
     if limit.applies_in.has(version) and not limit.bound.admits(value) {
       @report(limit.feature, :limit(limit.bound))
@@ -46,6 +65,10 @@ fn Search.check_limits(edit self, limits: [Limit], value: Value, version: Versio
 }
 
 fn Search.check_choice(edit self, choices: [Choice], value: Value, version: Version) {
+  claim @reported_unless(old self, every choice in choices {
+    if choice.value == value { choice.allowed_in.has(version) }
+  })
+
   for choice in choices {
     if not choice.allowed_in.has(version) and choice.value == value {
       @report(choice.feature, :unknown_choice(convert.encode_scalar(value)))
@@ -60,6 +83,8 @@ fn Search.check_unused(
   combination: Combination,
   value: Value,
 ) {
+  claim @reported_unless(old self, not is_used(model, id, combination, value))
+
   var groups = List<List<Text>>()
   for condition in combination.conditions {
     group = conditions.find_places(model, id, value, condition.path, condition.tests)
@@ -72,6 +97,8 @@ fn Search.check_unused(
 }
 
 fn Search.visit_list(edit self, model: Model, id: TypeId, items: [Value], version: Version) {
+  claim @reported_unless(old self, every item in items { can_hold(model, id, item, version) })
+
   start = @place.size
   for at, item in items {
     @place.add("/{at}")
@@ -88,6 +115,8 @@ fn Search.visit_map(
   items: [Value],
   version: Version,
 ) {
+  claim @reported_unless(old self, every item in items { can_hold(model, id, item, version) })
+
   start = @place.size
   for at, item in items {
     @place.add(places.step_to(keys[at]))
@@ -103,6 +132,12 @@ fn Search.visit_fields(
   values: [Value],
   version: Version,
 ) {
+  require values.size == fields.size
+
+  claim @reported_unless(old self, every at, value in values {
+    can_hold_field(model, fields[at], value, version)
+  })
+
   start = @place.size
   for at, field in fields {
     @place.add(field.step)
@@ -112,6 +147,8 @@ fn Search.visit_fields(
 }
 
 fn Search.visit_field(edit self, model: Model, field: Field, value: Value, version: Version) {
+  claim @reported_unless(old self, can_hold_field(model, field, value, version))
+
   // The field can be left out, so it doesn't matter whether the version could spell its value.
   if field.implies(version, value) { return }
 
@@ -127,4 +164,11 @@ fn Search.visit_field(edit self, model: Model, field: Field, value: Value, versi
 fn why_not_stored(model: Model, field: Field, version: Version) -> Reason {
   fixed = field.implied_value(version) else return :unknown_field
   :fixed(convert.encode(model, field.type_id, fixed))
+}
+
+spec fn can_hold_field(model: Model, field: Field, value: Value, version: Version) -> Bool {
+  is_implied(field, value, version)
+    or (field.stored_in.has(version)
+      and value is not :absent
+      and can_hold(model, field.type_id, value, version))
 }

@@ -77,6 +77,8 @@ fn Loader.add_type(edit self, node: Node, label: Str, other_keys: [Str]) -> Type
   }
 
   id = @reserve_type()
+
+  // allow(may-not-terminate): each call goes deeper into the JSON, which is read to 100 levels.
   @define_type(id, node, label, other_keys)
   id
 }

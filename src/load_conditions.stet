@@ -29,11 +29,18 @@ pub fn read_conditions(model: Model, owner: TypeId, when: Node) -> List<Conditio
 fn types_at(model: Model, owner: TypeId, path: [Step]) -> List<TypeId> {
   var reached: List<TypeId> = [owner]
   for step in path {
-    reached = reached.flat_map(id => types_after(model, id, step)).sorted()
+    reached = reached
+      .flat_map(id => alternatives(model, id))
+      .flat_map(id => types_after(model, id, step))
+      .sorted()
     reached.dedup()
   }
 
   reached
+}
+
+fn alternatives(model: Model, id: TypeId) -> List<TypeId> {
+  if model.types[id].kind is :variant(_, cases) { cases.map(case => case.type_id) } else { [id] }
 }
 
 fn types_after(model: Model, id: TypeId, step: Step) -> List<TypeId> {
@@ -41,7 +48,6 @@ fn types_after(model: Model, id: TypeId, step: Step) -> List<TypeId> {
     (:each_item, :list(item_id) | :map(item_id)) => [item_id]
     (:field(name), :object(fields)) =>
       fields.filter(field => field.step == name).map(field => field.type_id)
-    (_, :variant(_, cases)) => cases.flat_map(case => types_after(model, case.type_id, step))
     else => []
   }
 }

@@ -1,0 +1,114 @@
+// What a schema says, in the terms that the claims use. None of this is compiled.
+
+import ./conditions { Step, Test }
+import ./model { Combination, Field, Kind, Model, TypeId, Value }
+import ./versions { Version }
+
+// Whether a version can hold a value: the value keeps that version's rules, and each of its fields
+// is either implied or can be written.
+pub spec fn can_hold(model: Model, id: TypeId, value: Value, version: Version) -> Bool {
+  if id >= model.types.size or not keeps_rules(model, id, value, version) { return false }
+  match (model.types[id].kind, value) {
+    (:list(item_id), :list(items)) => every item in items {
+      can_hold(model, item_id, item, version)
+    }
+    (:map(item_id), :map(_, items)) => every item in items {
+      can_hold(model, item_id, item, version)
+    }
+    (:object(fields), :object(values)) => values.size == fields.size and every at, inner in values {
+      is_implied(fields[at], inner, version)
+        or (fields[at].stored_in.has(version)
+          and inner is not :absent
+          and can_hold(model, fields[at].type_id, inner, version))
+    }
+    (:variant(_, cases), :case(at, object)) =>
+      at < cases.size and can_hold(model, cases[at].type_id, object, version)
+    else => true
+  }
+}
+
+// Whether the version's default or fixed behavior for the field is this value.
+pub spec fn is_implied(field: Field, value: Value, version: Version) -> Bool {
+  version < field.implied.size and field.implied[version] == some(value)
+}
+
+// Whether the value itself, apart from its parts, is allowed in the version.
+pub spec fn keeps_rules(model: Model, id: TypeId, value: Value, version: Version) -> Bool {
+  if id >= model.types.size { return false }
+  type = model.types[id]
+  (every limit in type.limits {
+    if limit.applies_in.has(version) { limit.bound.admits(value) }
+  })
+    and (if type.kind is :choice(choices) {
+      every choice in choices {
+        if choice.value == value { choice.allowed_in.has(version) }
+      }
+    })
+    and every combination in type.combinations {
+      if is_used(model, id, combination, value) { combination.allowed_in.has(version) }
+    }
+}
+
+pub spec fn is_used(model: Model, id: TypeId, combination: Combination, value: Value) -> Bool {
+  every condition in combination.conditions {
+    meets(model, id, value, condition.path, condition.tests)
+  }
+}
+
+// Whether the path leads from the value to some place that passes all the tests.
+pub spec fn meets(model: Model, id: TypeId, value: Value, path: [Step], tests: [Test]) -> Bool {
+  if path.size == 0 {
+    return every test in tests { test.passes(value) }
+  }
+
+  if id >= model.types.size { return false }
+  match (path[0], model.types[id].kind, value) {
+    (_, :variant(_, cases), :case(at, object)) =>
+      at < cases.size and meets(model, cases[at].type_id, object, path, tests)
+    (:field(name), :object(fields), :object(values)) => {
+      at = fields.find_where(field => field.step == name) else return absence_meets(path, tests)
+      at < values.size and meets(model, fields[at].type_id, values[at], path[1..], tests)
+    }
+    (:each_item, :list(item_id), :list(items)) => any item in items {
+      meets(model, item_id, item, path[1..], tests)
+    }
+    (:each_item, :map(item_id), :map(_, items)) => any item in items {
+      meets(model, item_id, item, path[1..], tests)
+    }
+    else => absence_meets(path, tests)
+  }
+}
+
+pub spec fn absence_meets(path: [Step], tests: [Test]) -> Bool {
+  (every step in path { step is :field(_) }) and every test in tests { test.passes(:absent) }
+}
+
+// Of the first `count` versions, the names of those that can hold the document.
+pub spec fn names_that_hold(model: Model, document: Value, count: Int) -> [Text] {
+  if not 0 < count <= model.versions.size { return [] }
+  earlier = names_that_hold(model, document, count - 1)
+  if can_hold(model, model.root, document, count - 1) {
+    earlier + [model.versions[count - 1]]
+  } else {
+    earlier
+  }
+}
+
+// Whether this names the oldest of the first `count` versions that can hold the document, or is
+// none because none of them can.
+pub spec fn is_oldest(found: Text?, model: Model, document: Value, count: Size) -> Bool {
+  name = found
+    else return every version in 0..count { not can_hold(model, model.root, document, version) }
+  count <= model.versions.size and any version in 0..count {
+    model.versions[version] == name
+      and can_hold(model, model.root, document, version)
+      and every older in 0..version { not can_hold(model, model.root, document, older) }
+  }
+}
+
+pub proof fn first_is_oldest(model: Model, document: Value, count: Size) {
+  require count <= model.versions.size
+  claim is_oldest(names_that_hold(model, document, count).first(), model, document, count)
+
+  if count > 0 { first_is_oldest(model, document, count - 1) }
+}
