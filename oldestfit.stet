@@ -10,7 +10,7 @@ import ./src/features { Blockers }
 import ./src/files
 import ./src/fit
 import ./src/load
-import ./src/meaning { can_hold, first_is_oldest, is_oldest, names_that_hold }
+import ./src/meaning { can_hold, first_is_oldest, is_oldest, names_that_hold, stands_for }
 import ./src/model { Model, Value }
 import ./src/obstacle
 import ./src/problems
@@ -69,6 +69,15 @@ pub fn Schema.examine(self, document: Tree) -> Report fails InvalidDocument {
 // fixed behavior filled in. Fails if the version can't hold that document.
 pub fn Schema.read(self, file: Tree, version: Str) -> Tree
     fails InvalidDocument | UnknownVersion | DoesNotFit {
+  claim if succeeds {
+    saved = convert.decode(@model, @model.root, file)
+    every meant: Value {
+      if stands_for(@model, @model.root, saved, meant, position_of(@model, version)) {
+        result == convert.encode(@model, @model.root, meant)
+      }
+    }
+  }
+
   position = position_of(@model, version)
   written = convert.decode(@model, @model.root, file)
   document = files.translate(@model, @model.root, written, position, :from_file)
@@ -111,6 +120,16 @@ pub fn Report.obstacles(self, version: Str) -> List<Obstacle> fails UnknownVersi
 // Returns the file that says this document in this version. It leaves out each field whose value is
 // the version's default or fixed behavior. Fails unless the version is suitable.
 pub fn Report.write(self, version: Str) -> Tree fails UnknownVersion | DoesNotFit {
+  claim succeeds
+    == (@model.versions.has(version)
+      and can_hold(@model, @model.root, @document, position_of(@model, version)))
+  claim if succeeds {
+    any saved: Value {
+      stands_for(@model, @model.root, saved, @document, position_of(@model, version))
+        and result == convert.encode(@model, @model.root, saved)
+    }
+  }
+
   position = position_of(@model, version)
   ensure_fit(@model, @document, position)
   file = files.translate(@model, @model.root, @document, position, :to_file)

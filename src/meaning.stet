@@ -27,6 +27,45 @@ pub spec fn can_hold(model: Model, id: TypeId, value: Value, version: Version) -
   }
 }
 
+// Whether `file` is a legal file of this version, and the version reads it as `document`. Each
+// field that's left out has the version's default or fixed value, and each that's written is one
+// that the version stores.
+pub spec fn stands_for(
+  model: Model,
+  id: TypeId,
+  file: Value,
+  document: Value,
+  version: Version,
+) -> Bool {
+  if id >= model.types.size or not keeps_rules(model, id, document, version) { return false }
+  match (model.types[id].kind, file) {
+    (:list(item_id), :list(written)) => document is :list(items)
+      and items.size == written.size
+      and every at, item in written { stands_for(model, item_id, item, items[at], version) }
+    (:map(item_id), :map(written_keys, written)) => document is :map(keys, items)
+      and keys == written_keys
+      and items.size == written.size
+      and every at, item in written { stands_for(model, item_id, item, items[at], version) }
+    (:object(fields), :object(written)) => document is :object(values)
+      and values.size == fields.size
+      and written.size == fields.size
+      and every at, inner in written {
+        if inner is :absent {
+          is_implied(fields[at], values[at], version)
+        } else {
+          fields[at].stored_in.has(version)
+            and values[at] is not :absent
+            and stands_for(model, fields[at].type_id, inner, values[at], version)
+        }
+      }
+    (:variant(_, cases), :case(written_at, written)) => document is :case(at, object)
+      and at == written_at
+      and at < cases.size
+      and stands_for(model, cases[at].type_id, written, object, version)
+    else => file == document
+  }
+}
+
 // Whether the version's default or fixed behavior for the field is this value.
 pub spec fn is_implied(field: Field, value: Value, version: Version) -> Bool {
   version < field.implied.size and field.implied[version] == some(value)
