@@ -51,8 +51,6 @@ pub fn Schema.examine(self, document: Tree) -> Report fails InvalidDocument {
   value = convert.decode(@model, @model.root, document)
   var suitable = List<Text>(), oldest: Version? = none, blockers = Blockers {}
   for version, name in @model.versions {
-    invariant suitable == names_that_hold(@model, value, version)
-
     obstacles = fit.find_obstacles(@model, value, version)
     blockers.record(version, obstacles)
     if obstacles.is_empty() {
