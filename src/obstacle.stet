@@ -35,7 +35,7 @@ pub Obstacle is Shown {
       :missing_value => "{place} needs a value"
       :unknown_choice(value) => "{place} can't be {value.json()}"
       :limit(bound) => "{place} must {bound.demand()}"
-      :combination(groups) => "{groups.map(group => group.join(", ")).join(" with ")} isn't allowed"
+      :combination(groups) => "{groups.map(group => group.join(" and ")).join(" or ")} must change"
     }
 
     "{problem} ({@feature})"

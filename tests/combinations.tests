@@ -17,7 +17,7 @@ test "features that are each allowed may not be allowed together" {
   // It makes no difference that a file could leave "zip" out.
   expect fits(schema, each(`{"codec": "zip", "key": "k"}`, `{"codec": "lzw", "key": "k"}`)) == "1 4"
   expect obstacles(schema, `{"codec": "zip", "key": "k"}`, "2")
-    == ["/codec with /key isn't allowed (packed secrets)"]
+    == ["/codec or /key must change (packed secrets)"]
 }
 
 test "a condition names just the items that meet it" {
@@ -62,7 +62,7 @@ test "a field has no value if its object has none, and then passes no other test
     `)
 
   expect fits(schema, each("\{}", `{"lock": {}}`)) == "2 3 4"
-  expect obstacles(schema, "\{}", "1") == ["/lock/hint isn't allowed (no hint)"]
+  expect obstacles(schema, "\{}", "1") == ["/lock/hint must change (no hint)"]
   expect fits(schema, `{"lock": {"hint": "h", "keys": [{}]}}`) == "1 4"
 }
 
@@ -91,5 +91,5 @@ test "a combination can be on a case, on a variant or above it" {
 
   document =
     `{"shapes": [{"kind": "box", "filled": false}, {"kind": "star", "filled": true, "points": 3}]}`
-  expect obstacles(schema, document, "1") == ["/shapes with /shapes/1/points isn't allowed (above)"]
+  expect obstacles(schema, document, "1") == ["/shapes or /shapes/1/points must change (above)"]
 }
