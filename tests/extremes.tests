@@ -1,0 +1,76 @@
+import json
+import oldestfit { InvalidDocument, InvalidSchema, Schema }
+import ./helpers { examine, fits, schema_of, write }
+
+test "a format may have any number of versions" {
+  names = List.filled_by(300, at => "\"{at}\"").join(",")
+  schema = Schema.parse(
+    `{"versions": [`
+      + names
+      + `], "root": {"type": "choice", "choices": [{"value": 1, "in": "63..65, 299"}]}}`
+  )
+  expect fits(schema, "1") == "63 64 65 299"
+}
+
+test "one item at the end of a long list decides" {
+  schema = schema_of(
+    `"xs": {"type": "list", "items": {"type": "integer", "limits": [{"in": "..3", "max": 9}]}}`
+  )
+  report = examine(schema, `{"xs": [` + "9,".repeat(100_000) + "10]}")
+  expect report.suitable == ["4"]
+  expect report.obstacles("1").flat_map(obstacle => obstacle.places()) == ["/xs/100000"]
+}
+
+test "a 64-bit integer is written in full, with no point or exponent" {
+  (given, written) = each(
+    ("18446744073709551615", "18446744073709551615"),
+    ("1e19", "10000000000000000000"),
+    ("-9.0e18", "-9000000000000000000"),
+  )
+
+  expect write(schema_of(`"n": {"type": "integer"}`), `{"n": ` + given + "}", "1")
+    == `{"n":` + written + "}"
+}
+
+test "a schema that's nested too deeply is refused" {
+  root = `{"type": "list", "items": `.repeat(5_000) + `{"type": "text"}` + "}".repeat(5_000)
+  expect Schema.parse(`{"versions": ["1"], "root": ` + root + "}") fails InvalidSchema { .. }
+}
+
+const drawing_schema: [u8] = embed "../demo/drawing.schema.json"
+
+// Replaces the value that's `skip` values into the tree.
+fn replace_value(edit tree: json.Tree, edit skip: Int, value: json.Tree) {
+  skip -= 1
+  if skip == -1 {
+    tree = value
+    return
+  }
+
+  match edit tree {
+    :list(items) => for edit item in items { replace_value(edit item, edit skip, value) }
+    :object(members) =>
+      members.edit_each((_, edit item) => replace_value(edit item, edit skip, value))
+    else => {}
+  }
+}
+
+test "a damaged schema is refused, or else saves what it reports as fitting" (
+  at: u8,
+  value: json.Sample,
+) {
+  var source = json.parse(drawing_schema).tree(), skip = Int(at) % 100
+  replace_value(edit source, edit skip, value.tree())
+  schema = Schema.parse(source.json()) catch InvalidSchema(_) { return }
+  document = json.parse(
+    `{"width":9,"gamma":2.2,"compression":"lzw","shapes":[{"kind":"box","opacity":0.5}]}`
+  ).tree()
+  report = schema.examine(document) catch InvalidDocument(_) { return }
+  for version in schema.versions() {
+    expect report.obstacles(version).is_empty() == report.suitable.has(version)
+  }
+
+  for version in report.suitable {
+    expect schema.read(report.write(version), version) == document
+  }
+}
