@@ -16,3 +16,22 @@
    fine as it is.
 5. A schema that contradicts itself, or a document that isn't of the schema's shape, is refused.
    Nothing in it is guessed at or dropped.
+
+## Other rules
+- Numbers are compared exactly, by value, so 1.0 is 1. They're written in one spelling, with an
+  exponent only for a long run of zeros. One with an exponent of over 15 digits is refused.
+- Fields are written in the schema's order, with a variant's tag first, and a map's entries by key.
+- Null is a value only where it's one of a choice's. It doesn't stand for a missing field.
+- A value that a version implies fits, even if that version's limits, choices or the value's own
+  combinations would forbid writing it. A combination on an object around it still counts it.
+- `read` accepts a file that spells out such a value, or a fixed one, since it has only one meaning.
+- An object in a default or a fixed value takes that version's defaults for what it leaves out. The
+  schema is refused if one of those is required, or if the default would contain itself.
+- `optional` only concerns versions that have the field, and can't overlap a default.
+- If a value differs from a version's fixed one, the place is that whole field, and not a part of it.
+- A variant's tag is always written. A case that a version lacks is reported at the tag.
+- In a condition, a field has no value if its object has none or it belongs to another case. It then
+  passes only `"present": false`, and not `is_not`.
+- A feature that the schema doesn't name is named by where it is, as in `page.width max 4096`.
+- A version's name can't be empty, have "," or "..", or begin or end with "." or a space.
+- A document may be nested 1,000 levels deep, to stay within the stack, and a schema's JSON 100.

@@ -1,2 +1,129 @@
 # oldestfit
-Finds which versions of a file format can hold a document, and what stands in the way of the rest.
+Finds which versions of a file format can hold a document, so that a program can save in the oldest
+one. You annotate one JSON schema with the versions that had each field, choice, limit and
+combination. For a document, you get the versions that fit, the features that block the others, the
+places that would have to change, and the file to save.
+
+Add it with `stet add PATH/TO/THIS/FOLDER formats/oldestfit`.
+
+```stet
+import json
+import formats/oldestfit { Schema }
+
+const notes_format = `
+  {
+    "versions": ["1", "2", "3", "4"],
+    "root": {"type": "object", "fields": {
+      "text": {"type": "text", "limits": [{"in": "1", "max_bytes": 8, "feature": "long notes"}]},
+      "wrap": {"type": "boolean", "in": "4", "default": false, "fixed_by_version": {"..2": true, "3": false}}
+    }}
+  }
+  `
+
+fn main() {
+  schema = Schema.parse(notes_format)
+  report = schema.examine(json.parse(`{"text": "Buy more bolts", "wrap": true}`).tree())
+
+  Console.print("{report.suitable}")  // ["2", "4"]
+  Console.print("{report.forcing_newer}")  // ["long notes"]
+  Console.print("{report.ruling_out_later}")  // ["wrap"]
+  for obstacle in report.obstacles("3") { Console.print("{obstacle}") }  // /wrap must be false (wrap)
+
+  oldest = report.oldest() else return Console.print("No version can hold it.")
+  file = report.write(oldest)
+  Console.print(file.json())  // {"text":"Buy more bolts"}
+  Console.print(schema.read(file, oldest).json())  // {"text":"Buy more bolts","wrap":true}
+}
+```
+
+demo/ has a larger example. Build it with `stet build demo/main.stet -o tmp/demo`.
+
+## Documents and files
+A **document** states all that it means. A field that it leaves out has no value, and doesn't take a
+default. A **file** is what one version saves, and may lean on that version's defaults. So pass a
+saved file through `read` before you examine it. Both are a `json.Tree`. Recording which version a
+file is in is left to you.
+
+| Call | What it gives |
+|-|-|
+| `Schema.parse(text)` | The schema. It fails with `InvalidSchema`, which says where and why. |
+| `schema.versions()` | The names of all the versions. |
+| `schema.read(file, version)` | The document that a file means. |
+| `schema.examine(document)` | A report. |
+| `report.suitable`, `report.oldest()` | The versions that fit, oldest first, and the first of them. |
+| `report.forcing_newer` | The features that block a version before the oldest that fits. |
+| `report.ruling_out_later` | The features that block a version after it. |
+| `report.obstacles(version)` | What's in the way. Each has a `feature`, a `reason` to match on, and `places()`, which are JSON Pointers. |
+| `report.write(version)` | The file to save, without the fields that the version implies. |
+
+An unknown field or choice, or a value of the wrong type, fails with `InvalidDocument`. A version that
+isn't in the schema fails with `UnknownVersion`. `read` and `write` fail with `DoesNotFit` if the
+version can't hold the document.
+
+## The schema
+A schema has `versions`, which are names, oldest first, and the `root` type of a document. It may
+also have `types`, an object of named types, which can refer to each other and to themselves.
+
+A **set of versions** is a text such as `"2.0"`, `"1.1..2.0"`, `"..1.1, 3.0.."`, or `""` for none. A
+range includes both its ends. `in` gives the versions that have something, and is all of them if it's
+left out. `feature` gives it a name for reports, and several things may share one.
+
+| `type` | Its other keys |
+|-|-|
+| `boolean`, `integer`, `number`, `text` | |
+| `choice` | `choices`, a list. Each is a text, a number, true, false or null, or is `{"value": …, "in": …, "feature": …}`. |
+| `list`, `map` | `items`, a type. A map is an object with any keys. |
+| `object` | `fields`, by name, and perhaps `combinations`. |
+| `variant` | `tag`, the field that names the case, and `cases`, by name. It may have `fields` and `combinations` that all its cases share. A case may have `in`, `feature`, `fields` and `combinations`. |
+| The name of one of `types` | |
+
+A **field** is a type with any of these keys added:
+
+| Key | Meaning |
+|-|-|
+| `in`, `feature` | The versions that can store the field, and its name in reports. |
+| `default` | What those versions mean if a file leaves it out. |
+| `optional` | True, or a set of versions. There, leaving it out means no value. With neither this nor a default, it's required. |
+| `fixed` | How the versions without the field always behave. If that isn't given, they only hold a document in which it has no value. |
+| `default_by_version`, `fixed_by_version` | The same where they changed, as in `{"..1.1": 72, "2.0..": 96}`. |
+
+**Limits** go on a type, as in `"limits": [{"in": "..1.1", "max": 4096, "feature": "large canvases"}]`.
+A value has to keep all the limits of a version. These are the bounds:
+
+| For | Bounds |
+|-|-|
+| A number | `min` and `max`, which include the edge, `above` and `below`, which don't, and `max_places` |
+| A text | `min_chars`, `max_chars` (code points), `min_bytes`, `max_bytes` (UTF-8) |
+| A list or a map | `min_items`, `max_items` |
+
+A **combination** is allowed only `in` some versions. A document uses it if all its conditions are met:
+
+```json
+{
+  "feature": "compressed transparency",
+  "in": "2.1..",
+  "when": {"compression": {"is_not": "none"}, "shapes/*/opacity": {"below": 1}}
+}
+```
+
+A path starts at the object that has the combination, and `*` stands for any item of a list or a map.
+The tests are `is` and `is_not`, which take a value or a list of them, `present`, which takes true or
+false, and the bounds. Each condition may be met by a different item, so to test two fields of the
+same item, put the combination on the item's type.
+
+## What's proved
+These hold for every schema and document once they've been read from JSON, and for each call that
+returns. src/meaning.stet defines their terms.
+- The suitable versions are exactly those that can hold the document, and `oldest` is the first.
+- A version has obstacles exactly if it can't hold the document, and `write` refuses exactly those.
+- What `write` makes is a legal file of its version, which leaves a field out only if that version's
+  default or fixed behavior is its value. Reading it back gives the same document.
+- No version is turned down if any legal file of it means the document.
+
+The rest is only tested:
+- Reading a schema, which includes filling in its defaults, and converting documents to and from JSON.
+- Whether a value is within one bound, or passes one of a condition's tests.
+- Each obstacle's places, reason and feature, and the two lists of features.
+
+One test compares the suitable versions, the places and the files with a search of every possible
+file, on small generated formats.
