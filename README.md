@@ -115,9 +115,10 @@ same item, put the combination on the item's type.
 These hold for every schema and document once they've been read from JSON, and for each call that
 returns. src/meaning.stet defines their terms.
 - The suitable versions are exactly those that can hold the document, and `oldest` is the first.
-- A version has obstacles exactly if it can't hold the document, and `write` refuses exactly those.
+- A version has obstacles, and `write` refuses it, exactly if it can't hold the document.
 - What `write` makes is a legal file of its version, which leaves a field out only if that version's
   default or fixed behavior is its value. Reading it back gives the same document.
+- `read` accepts every legal file, and gives the document that it means.
 - No version is turned down if any legal file of it means the document.
 
 The rest is only tested:

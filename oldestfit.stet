@@ -10,7 +10,9 @@ import ./src/features { Blockers }
 import ./src/files
 import ./src/fit
 import ./src/load
-import ./src/meaning { can_hold, first_is_oldest, is_oldest, names_that_hold, stands_for }
+import ./src/meaning {
+  can_hold, first_is_oldest, holds_what_it_reads, is_oldest, names_that_hold, stands_for,
+}
 import ./src/model { Model, Value }
 import ./src/obstacle
 import ./src/problems
@@ -67,11 +69,12 @@ pub fn Schema.examine(self, document: Tree) -> Report fails InvalidDocument {
 // fixed behavior filled in. Fails if the version can't hold that document.
 pub fn Schema.read(self, file: Tree, version: Str) -> Tree
     fails InvalidDocument | UnknownVersion | DoesNotFit {
-  claim if succeeds {
-    saved = convert.decode(@model, @model.root, file)
+  // A legal file is never refused, and is read as what it stands for.
+  claim if @model.versions.has(version)
+      and convert.decode(@model, @model.root, file) returns saved {
     every meant: Value {
       if stands_for(@model, @model.root, saved, meant, position_of(@model, version)) {
-        result == convert.encode(@model, @model.root, meant)
+        succeeds and result == convert.encode(@model, @model.root, meant)
       }
     }
   }
@@ -79,6 +82,12 @@ pub fn Schema.read(self, file: Tree, version: Str) -> Tree
   position = position_of(@model, version)
   written = convert.decode(@model, @model.root, file)
   document = files.translate(@model, @model.root, written, position, :from_file)
+  prove if stands_for(@model, @model.root, written, document, position) {
+    can_hold(@model, @model.root, document, position)
+  } by {
+    holds_what_it_reads(@model, @model.root, written, document, position)
+  }
+
   ensure_fit(@model, document, position)
   convert.encode(@model, @model.root, document)
 }

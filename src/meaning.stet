@@ -151,3 +151,37 @@ pub proof fn first_is_oldest(model: Model, document: Value, count: Size) {
 
   if count > 0 { first_is_oldest(model, document, count - 1) }
 }
+
+// Whatever a legal file means, its version can hold.
+pub proof fn holds_what_it_reads(
+  model: Model,
+  id: TypeId,
+  file: Value,
+  document: Value,
+  version: Version,
+) {
+  require stands_for(model, id, file, document, version)
+  claim can_hold(model, id, document, version)
+
+  match (model.types[id].kind, file, document) {
+    (:list(item_id), :list(written), :list(items))
+        | (:map(item_id), :map(_, written), :map(_, items)) => {
+      prove every at, item in written { can_hold(model, item_id, items[at], version) } by {
+        holds_what_it_reads(model, item_id, item, items[at], version)
+      }
+    }
+    (:object(fields), :object(written), :object(values)) => {
+      prove every at, inner in written {
+        if inner is not :absent { can_hold(model, fields[at].type_id, values[at], version) }
+      } by {
+        if inner is not :absent {
+          holds_what_it_reads(model, fields[at].type_id, inner, values[at], version)
+        }
+      }
+    }
+    (:variant(_, cases), :case(at, written), :case(_, object)) => {
+      holds_what_it_reads(model, cases[at].type_id, written, object, version)
+    }
+    else => {}
+  }
+}
