@@ -3,6 +3,7 @@
 import decimal { Unbounded }
 import json { Node }
 import ./convert
+import ./meaning { is_within }
 import ./model { Kind, Value }
 import ./problems { mistake_at }
 
@@ -39,6 +40,7 @@ pub Amount is Shown {
 
 // Whether the value is within the bound. One that the bound can't measure isn't.
 internal fn Bound.admits(self, value: Value) -> Bool {
+  claim result == is_within(value, self)
   claim never panics
   claim terminates
 

@@ -1,7 +1,7 @@
 // The conditions that make up a combination, and the places in a value that meet them.
 
 import ./bounds { Bound }
-import ./meaning { absence_meets, meets }
+import ./meaning { absence_meets, meets, satisfies }
 import ./model { Model, TypeId, Value }
 import ./places
 
@@ -15,6 +15,8 @@ pub type Test = present(Bool) | one_of(List<Value>) | none_of(List<Value>) | wit
 
 // Only `present` can pass where there's no value.
 pub fn Test.passes(self, value: Value) -> Bool {
+  claim result == satisfies(value, self)
+
   match self {
     :present(is_wanted) => (value is not :absent) == is_wanted
     :one_of(values) => values.has(value)

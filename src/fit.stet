@@ -2,7 +2,7 @@
 
 import ./conditions
 import ./convert
-import ./meaning { can_hold, is_implied, is_used }
+import ./meaning { can_hold, is_implied, is_used, is_within }
 import ./model { Choice, Combination, Field, Limit, Model, TypeId, Value }
 import ./obstacle { Obstacle, Reason, obstacle_at }
 import ./places
@@ -54,7 +54,7 @@ fn Search.visit(edit self, model: Model, id: TypeId, value: Value, version: Vers
 
 fn Search.check_limits(edit self, limits: [Limit], value: Value, version: Version) {
   claim @reported_unless(old self, every limit in limits {
-    if limit.applies_in.has(version) { limit.bound.admits(value) }
+    if limit.applies_in.has(version) { is_within(value, limit.bound) }
   })
 
   for limit in limits {

@@ -1,5 +1,6 @@
 // What a schema says, in the terms that the claims use. None of this is compiled.
 
+import ./bounds { Bound }
 import ./conditions { Step, Test }
 import ./model { Combination, Field, Kind, Model, TypeId, Value }
 import ./versions { Version }
@@ -76,7 +77,7 @@ pub spec fn keeps_rules(model: Model, id: TypeId, value: Value, version: Version
   if id >= model.types.size { return false }
   type = model.types[id]
   (every limit in type.limits {
-    if limit.applies_in.has(version) { limit.bound.admits(value) }
+    if limit.applies_in.has(version) { is_within(value, limit.bound) }
   })
     and (if type.kind is :choice(choices) {
       every choice in choices {
@@ -88,6 +89,35 @@ pub spec fn keeps_rules(model: Model, id: TypeId, value: Value, version: Version
     }
 }
 
+// What each bound means, as README.md has it. This doesn't use BoundKind's columns, so that a slip
+// in those is caught too.
+pub spec fn is_within(value: Value, bound: Bound) -> Bool {
+  match (bound.kind, bound.amount, value) {
+    (:min, :number(edge), :number(number)) => number.compare(edge) >= 0
+    (:max, :number(edge), :number(number)) => number.compare(edge) <= 0
+    (:above, :number(edge), :number(number)) => number.compare(edge) > 0
+    (:below, :number(edge), :number(number)) => number.compare(edge) < 0
+    (:max_places, :count(edge), :number(number)) => number.size().1 <= edge
+    (:min_chars, :count(edge), :text(text)) => text.char_count() >= edge
+    (:max_chars, :count(edge), :text(text)) => text.char_count() <= edge
+    (:min_bytes, :count(edge), :text(text)) => text.size >= edge
+    (:max_bytes, :count(edge), :text(text)) => text.size <= edge
+    (:min_items, :count(edge), :list(items) | :map(_, items)) => items.size >= edge
+    (:max_items, :count(edge), :list(items) | :map(_, items)) => items.size <= edge
+    else => false
+  }
+}
+
+pub spec fn satisfies(value: Value, test: Test) -> Bool {
+  match test {
+    :present(true) => value is not :absent
+    :present(false) => value is :absent
+    :one_of(values) => any listed in values { listed == value }
+    :none_of(values) => value is not :absent and every listed in values { listed != value }
+    :within(bound) => is_within(value, bound)
+  }
+}
+
 pub spec fn is_used(model: Model, id: TypeId, combination: Combination, value: Value) -> Bool {
   every condition in combination.conditions {
     meets(model, id, value, condition.path, condition.tests)
@@ -97,7 +127,7 @@ pub spec fn is_used(model: Model, id: TypeId, combination: Combination, value: V
 // Whether the path leads from the value to some place that passes all the tests.
 pub spec fn meets(model: Model, id: TypeId, value: Value, path: [Step], tests: [Test]) -> Bool {
   if path.size == 0 {
-    return every test in tests { test.passes(value) }
+    return every test in tests { satisfies(value, test) }
   }
 
   if id >= model.types.size { return false }
@@ -119,7 +149,7 @@ pub spec fn meets(model: Model, id: TypeId, value: Value, path: [Step], tests: [
 }
 
 pub spec fn absence_meets(path: [Step], tests: [Test]) -> Bool {
-  (every step in path { step is :field(_) }) and every test in tests { test.passes(:absent) }
+  (every step in path { step is :field(_) }) and every test in tests { satisfies(:absent, test) }
 }
 
 // Of the first `count` versions, the names of those that can hold the document.

@@ -1,5 +1,5 @@
 import oldestfit { InvalidDocument }
-import ./helpers { examine, fits, obstacles, schema_of }
+import ./helpers { examine, fits, obstacles, schema_of, schema_with }
 
 test "a list is limited as a whole, and each item has its own place" {
   schema = schema_of(`
@@ -36,6 +36,27 @@ test "a map's entries are found by key" {
   expect fits(schema, document) == "3 4"
   expect examine(schema, document).obstacles("2")[0].places() == ["/tags/a~1b"]
   expect examine(schema, `{"tags": {"~": 1}}`) fails InvalidDocument { place: "/tags/~0", .. }
+}
+
+test "a list and a map are each measured by their number of items" {
+  (type, values) = each(
+    ("list", ["[]", "[7]", "[7, 7]", "[7, 7, 7]"]),
+    ("map", ["\{}", `{"a": 7}`, `{"a": 7, "b": 7}`, `{"a": 7, "b": 7, "c": 7}`]),
+  )
+
+  schema = schema_with(
+    `
+      "fields": {"x": {
+        "type": "TYPE",
+        "items": {"type": "integer"},
+        "limits": [{"in": "1", "min_items": 1}, {"in": "2", "max_items": 2}]
+      }},
+      "combinations": [{"feature": "f", "in": "..3", "when": {"x": {"min_items": 1, "max_items": 1}}}]
+      `.replace("TYPE", type)
+  )
+
+  expect values.map(value => fits(schema, `{"x": ` + value + "}"))
+    == ["2 3 4", "1 2 3", "1 2 3 4", "1 3 4"]
 }
 
 test "order is part of a list's meaning, but not of a map's" {

@@ -93,3 +93,31 @@ test "a combination can be on a case, on a variant or above it" {
     `{"shapes": [{"kind": "box", "filled": false}, {"kind": "star", "filled": true, "points": 3}]}`
   expect obstacles(schema, document, "1") == ["/shapes or /shapes/1/points must change (above)"]
 }
+
+// Returns which of 1 to 5 meet a condition with these tests, and then "-" if having no value does.
+fn meeting(tests: Str) -> Text {
+  schema = schema_with(
+    `
+      "fields": {"n": {"type": "integer", "optional": true}},
+      "combinations": [{"feature": "f", "in": "", "when": {"n": {TESTS}}}]
+      `.replace("TESTS", tests)
+  )
+
+  numbers = ["1", "2", "3", "4", "5"].filter(n => fits(schema, `{"n": ` + n + "}") == "")
+  numbers.join("") + if fits(schema, "\{}") == "" { "-" } else { "" }
+}
+
+test "every value in a condition's list counts" {
+  expect meeting(`"is": [4, 1, 2.0]`) == "124"
+  expect meeting(`"is_not": [4, 1, 2.0]`) == "35"
+  expect meeting(`"present": true`) == "12345" and meeting(`"present": false`) == "-"
+}
+
+test "a place has to pass all of a condition's tests" {
+  expect meeting(`"is_not": 3, "min": 2`) == "245"
+  expect meeting(`"is_not": 3, "present": true`) == "1245"
+  expect meeting(`"is_not": 3, "is": [2, 3]`) == "2"
+  expect meeting(`"is": [1, 2, 4], "above": 1`) == "24"
+  expect meeting(`"is": 2, "present": true`) == "2"
+  expect meeting(`"present": true, "min": 2, "below": 5`) == "234"
+}
