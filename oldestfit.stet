@@ -11,7 +11,8 @@ import ./src/files
 import ./src/fit
 import ./src/load
 import ./src/meaning {
-  can_hold, first_is_oldest, holds_what_it_reads, is_oldest, names_that_hold, stands_for,
+  can_hold, first_is_oldest, forces_newer, holds_what_it_reads, is_first_fit, is_in_the_way,
+  is_oldest, rules_out_later, names_that_hold, stands_for,
 }
 import ./src/model { Model, Value }
 import ./src/obstacle
@@ -50,11 +51,40 @@ pub fn Schema.examine(self, document: Tree) -> Report fails InvalidDocument {
       and result.document == convert.decode(@model, @model.root, document)
   }
 
+  claim if succeeds {
+    every feature: Text {
+      result.forcing_newer.has(feature) == forces_newer(@model, result.document, feature)
+    }
+  }
+
+  claim if succeeds {
+    every feature: Text {
+      result.ruling_out_later.has(feature) == rules_out_later(@model, result.document, feature)
+    }
+  }
+
+  claim if succeeds {
+    result.forcing_newer.all_distinct(name => name)
+      and result.ruling_out_later.all_distinct(name => name)
+  }
+
   value = convert.decode(@model, @model.root, document)
-  var suitable = List<Text>(), oldest: Version? = none, blockers = Blockers {}
+  var suitable = List<Text>(), oldest: Version? = none, blockers = Blockers()
   for version, name in @model.versions {
+    invariant blockers.count == version
+    invariant every feature: Text, earlier: Version {
+      blockers.blocks(feature, earlier)
+        == (earlier < version and is_in_the_way(@model, value, feature, earlier))
+    }
+
+    invariant if oldest is some(first) {
+      first < version and is_first_fit(@model, value, first)
+    } else {
+      every earlier in 0..version { not can_hold(@model, @model.root, value, earlier) }
+    }
+
     obstacles = fit.find_obstacles(@model, value, version)
-    blockers.record(version, obstacles)
+    blockers.record(obstacles)
     if obstacles.is_empty() {
       suitable.push(name)
       oldest = oldest else version

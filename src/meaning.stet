@@ -2,6 +2,7 @@
 
 import ./bounds { Bound }
 import ./conditions { Step, Test }
+import ./fit
 import ./model { Combination, Field, Kind, Model, TypeId, Value }
 import ./versions { Version }
 
@@ -169,9 +170,41 @@ pub spec fn is_oldest(found: Text?, model: Model, document: Value, count: Size) 
   name = found
     else return every version in 0..count { not can_hold(model, model.root, document, version) }
   count <= model.versions.size and any version in 0..count {
-    model.versions[version] == name
-      and can_hold(model, model.root, document, version)
-      and every older in 0..version { not can_hold(model, model.root, document, older) }
+    model.versions[version] == name and is_first_fit(model, document, version)
+  }
+}
+
+pub spec fn is_first_fit(model: Model, document: Value, version: Version) -> Bool {
+  can_hold(model, model.root, document, version)
+    and every older in 0..version { not can_hold(model, model.root, document, older) }
+}
+
+// Whether one of the version's obstacles belongs to the feature.
+pub spec fn is_in_the_way(model: Model, document: Value, feature: Text, version: Version) -> Bool {
+  any obstacle in fit.find_obstacles(model, document, version) { obstacle.feature == feature }
+}
+
+// Whether the feature blocks a version before the oldest that fits, or the very first if none does.
+pub spec fn forces_newer(model: Model, document: Value, feature: Text) -> Bool {
+  any version in 0..model.versions.size {
+    is_in_the_way(model, document, feature, version)
+      and (version == 0
+        or any newer in version + 1..model.versions.size { is_first_fit(model, document, newer) })
+  }
+}
+
+// Whether the feature blocks a version after one that fits, or if none does, after one that the
+// feature itself allows.
+pub spec fn rules_out_later(model: Model, document: Value, feature: Text) -> Bool {
+  nothing_fits = every version in 0..model.versions.size {
+    not can_hold(model, model.root, document, version)
+  }
+
+  any version in 0..model.versions.size {
+    is_in_the_way(model, document, feature, version) and any older in 0..version {
+      can_hold(model, model.root, document, older)
+        or (nothing_fits and not is_in_the_way(model, document, feature, older))
+    }
   }
 }
 

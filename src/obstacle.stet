@@ -22,6 +22,15 @@ pub fn obstacle_at(place: Str, feature: Str, take reason: Reason) -> Obstacle {
 
 // Returns the places that are at fault, as JSON Pointers into the document.
 pub fn Obstacle.places(self) -> List<Text> {
+  claim result.all_distinct(place => place)
+  claim if @reason is :combination(groups) {
+    every place: Text {
+      result.has(place) == any group in groups { group.has(place) }
+    }
+  } else {
+    result == [@place]
+  }
+
   :combination(groups) = @reason else return [@place]
   Set.of(groups.flat_map(group => group)).keys()
 }

@@ -46,6 +46,25 @@ test "a condition names just the items that meet it" {
   expect obstacle.places() == ["/page/alphas/0", "/page/alphas/2", "/page/inks/b~1c"]
 }
 
+// Two paths can only meet where one case has a map, and another has an object of the same name.
+test "a place that meets two conditions is in both groups, and is listed once" {
+  schema = schema_with(`
+    "fields": {"pen": {"type": "variant", "tag": "kind", "cases": {
+      "any": {"fields": {"inks": {"type": "map", "items": {"type": "integer"}}}},
+      "rgb": {"fields": {"inks": {"type": "object", "fields": {"red": {"type": "integer"}}}}}
+    }}},
+    "combinations": [{"feature": "f", "in": "4", "when": {
+      "pen/inks/*": {"min": 1},
+      "pen/inks/red": {"present": false}
+    }}]
+    `)
+
+  report = examine(schema, `{"pen": {"kind": "any", "inks": {"red": 1, "tan": 1}}}`)
+  [obstacle] = report.obstacles("1") else panic("one combination is one obstacle")
+  expect obstacle.reason == :combination([["/pen/inks/red", "/pen/inks/tan"], ["/pen/inks/red"]])
+  expect obstacle.places() == ["/pen/inks/red", "/pen/inks/tan"]
+}
+
 test "a field has no value if its object has none, and then passes no other test" {
   schema = schema_with(`
     "fields": {"lock": {"type": "object", "optional": true, "fields": {

@@ -35,3 +35,7 @@ test "if nothing fits, the features that pull each way are still named" {
   expect summary(["since_3", "until_2"]) == "|new|until_2"
   expect summary(["never"]) == "|never|"
 }
+
+test "if nothing fits, a feature with a gap counts from the first version that it doesn't block" {
+  expect summary(["not_2", "only_2"]) == "|only_2|only_2 not_2"
+}
