@@ -19,7 +19,8 @@
 
 ## Other rules
 - Numbers are compared exactly, by value, so 1.0 is 1. They're written in one spelling, with an
-  exponent only for a long run of zeros. One with an exponent of over 15 digits is refused.
+  exponent only for a long run of zeros. One with an exponent of over 15 digits, as it's given or as
+  it would be written, is refused.
 - Fields are written in the schema's order, with a variant's tag first, and a map's entries by key.
 - Null is a value only where it's one of a choice's. It doesn't stand for a missing field.
 - A value that a version implies fits, even if that version's limits, choices or the value's own

@@ -129,7 +129,7 @@ pub fn encode_scalar(value: Value) -> Tree {
   match value {
     :null => :null
     :bool(flag) => :bool(flag)
-    :number(number) => :number(json.Number.of(number.text()) else panic("a decimal is JSON"))
+    :number(number) => :number(spelled(number))
     :text(text) => :text(text)
     else => panic("a value has the shape of the type that decoded it")
   }
@@ -149,8 +149,22 @@ fn encode_fields(model: Model, fields: [Field], values: [Value]) -> Tree {
 pub fn exact_number(number: json.Number) -> Unbounded {
   // Unbounded caps an enormous exponent, which would make different numbers equal. `compare`
   // returns none well before that.
+  ensure_short_exponent(number)
+  exact = Unbounded.read(number.source) else panic("every JSON number is a decimal")
+
+  // Writing a number can move its point, and what's written has to be readable too. Only a number
+  // near the limit is worth spelling out to see.
+  (whole, fraction) = exact.size()
+  if max(whole, fraction) > 100_000_000_000_000 { ensure_short_exponent(spelled(exact)) }
+  exact
+}
+
+fn ensure_short_exponent(number: json.Number) {
   if number.compare(number) is none { fail refusal("has an exponent of over 15 digits") }
-  Unbounded.read(number.source) else panic("every JSON number is a decimal")
+}
+
+fn spelled(number: Unbounded) -> json.Number {
+  json.Number.of(number.text()) else panic("a decimal is JSON")
 }
 
 fn whole_number(number: json.Number) -> Unbounded {
