@@ -1,6 +1,10 @@
 # Notes
 
 ## Open questions
+- **May a default or a fixed value break its own version's rules?** Here it may not, and the schema
+  is refused (rule 5). It used to be let through, so a version with no zstd was said to hold zstd. The
+  cost is that a special value, such as a default of 0 beside a `min` of 10, or a fixed value that
+  only old versions had, has to be allowed in so many words. README.md shows how.
 - **What does a document that leaves a field out mean?** The spec doesn't say. Here it means that
   the field has no value, and never "whatever the default is", since defaults differ by version. A
   saved file, which does lean on defaults, is first read as the version that wrote it.
@@ -23,9 +27,8 @@
   it would be written, is refused.
 - Fields are written in the schema's order, with a variant's tag first, and a map's entries by key.
 - Null is a value only where it's one of a choice's. It doesn't stand for a missing field.
-- A value that a version implies fits, even if that version's limits, choices or the value's own
-  combinations would forbid writing it. A combination on an object around it still counts it.
-- `read` accepts a file that spells out such a value, or a fixed one, since it has only one meaning.
+- A combination counts a value even if a file would leave it out.
+- `read` accepts a file that spells out a fixed value, since it has only one meaning.
 - An object in a default or a fixed value takes that version's defaults for what it leaves out. The
   schema is refused if one of those is required, or if the default would contain itself.
 - `optional` only concerns versions that have the field, and can't overlap a default.

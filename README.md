@@ -87,6 +87,11 @@ A **field** is a type with any of these keys added:
 | `fixed` | How the versions without the field always behave. If that isn't given, they only hold a document in which it has no value. |
 | `default_by_version`, `fixed_by_version` | The same where they changed, as in `{"..1.1": 72, "2.0..": 96}`. |
 
+A default or a fixed value has to be one that its version allows, by its type's choices, cases, limits
+and combinations and by the fields inside it. So a choice's `in` includes the versions that only imply
+it. For a number that's 0 by default and otherwise at least 10, use a combination and not a limit, with
+`"in": ""` and `{"below": 10, "is_not": 0}`.
+
 **Limits** go on a type, as in `"limits": [{"in": "..1.1", "max": 4096, "feature": "large canvases"}]`.
 A value has to keep all the limits of a version. These are the bounds:
 

@@ -83,7 +83,7 @@ pub fn Schema.examine(self, document: Tree) -> Report fails InvalidDocument {
       every earlier in 0..version { not can_hold(@model, @model.root, value, earlier) }
     }
 
-    obstacles = fit.find_obstacles(@model, value, version)
+    obstacles = fit.find_obstacles(@model, @model.root, value, version)
     blockers.record(obstacles)
     if obstacles.is_empty() {
       suitable.push(name)
@@ -151,7 +151,7 @@ pub fn Report.obstacles(self, version: Str) -> List<Obstacle> fails UnknownVersi
     result.is_empty() == can_hold(@model, @model.root, @document, position_of(@model, version))
   }
 
-  fit.find_obstacles(@model, @document, position_of(@model, version))
+  fit.find_obstacles(@model, @model.root, @document, position_of(@model, version))
 }
 
 // Returns the file that says this document in this version. It leaves out each field whose value is
@@ -174,7 +174,7 @@ pub fn Report.write(self, version: Str) -> Tree fails UnknownVersion | DoesNotFi
 }
 
 fn ensure_fit(model: Model, document: Value, version: Version) {
-  obstacles = fit.find_obstacles(model, document, version)
+  obstacles = fit.find_obstacles(model, model.root, document, version)
   if not obstacles.is_empty() {
     fail DoesNotFit { version: model.versions[version], obstacles }
   }

@@ -11,7 +11,7 @@ import ./src/versions { Version }
 pub fn keeps_its_meaning(model: Model, document: Value, version: Version) -> Bool {
   claim result
 
-  if not fit.find_obstacles(model, document, version).is_empty() { return true }
+  if not fit.find_obstacles(model, model.root, document, version).is_empty() { return true }
   file = files.translate(model, model.root, document, version, :to_file)
   files.translate(model, model.root, file, version, :from_file) == document
 }
@@ -19,7 +19,7 @@ pub fn keeps_its_meaning(model: Model, document: Value, version: Version) -> Boo
 // A version is never turned down if any file of it, however it's written, means the document.
 pub proof fn no_version_is_missed(model: Model, file: Value, document: Value, version: Version) {
   require stands_for(model, model.root, file, document, version)
-  claim fit.find_obstacles(model, document, version).is_empty()
+  claim fit.find_obstacles(model, model.root, document, version).is_empty()
 
   holds_what_it_reads(model, model.root, file, document, version)
 }

@@ -5,6 +5,7 @@
 
 import json { Tree }
 import ./convert
+import ./fit
 import ./model { Field, Model, TypeId, Value }
 import ./problems { InvalidDocument, InvalidSchema }
 import ./versions { Version, VersionSet }
@@ -26,6 +27,27 @@ pub fn apply(edit model: Model, declarations: [Declared]) {
     for version in declared.versions.list() {
       value = completed(model, declared, version)
       imply(edit model, declared, version, value)
+    }
+  }
+}
+
+// Fails if a version implies a value that it can't hold. Leaving the field out would then give that
+// version a choice that it lacks, say, or a second meaning for a fixed field inside the value. This
+// comes last, since the value has to keep its type's combinations too.
+pub fn ensure_allowed(model: Model, declarations: [Declared]) {
+  for owner, type in model.types {
+    :object(fields) = type.kind else continue
+    for at, field in fields {
+      for version in 0..field.implied.size {
+        value = field.implied_value(version) else continue
+        obstacle = fit.find_obstacles(model, field.type_id, value, version).first() else continue
+        declared = declarations.first_where(each => {
+          each.owner == owner and each.field == at and each.versions.has(version)
+        }) else panic("every implied value was declared")
+
+        reason = "isn't allowed in version {model.versions[version]}, where {obstacle.words("it")}"
+        fail InvalidSchema { place: declared.place, reason }
+      }
     }
   }
 }

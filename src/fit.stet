@@ -8,11 +8,12 @@ import ./obstacle { Obstacle, Reason, obstacle_at }
 import ./places
 import ./versions { Version }
 
-pub fn find_obstacles(model: Model, document: Value, version: Version) -> List<Obstacle> {
-  claim result.is_empty() == can_hold(model, model.root, document, version)
+// The obstacles' places start from the value.
+pub fn find_obstacles(model: Model, id: TypeId, value: Value, version: Version) -> List<Obstacle> {
+  claim result.is_empty() == can_hold(model, id, value, version)
 
   var search = Search {}
-  search.visit(model, model.root, document, version)
+  search.visit(model, id, value, version)
   search.found
 }
 

@@ -40,6 +40,7 @@ fn read_model(schema: Node) -> Model {
     model.types[id].combinations = combinations
   }
 
+  defaults.ensure_allowed(model, loader.declared)
   model
 }
 

@@ -50,6 +50,43 @@ test "a default has to be a whole value of the field's type" {
   ) == `.default: leaves out "y", which version 2 requires`
 }
 
+test "a default or a fixed value has to be a choice of each version that implies it" {
+  codec = `{"type": "choice", "choices": ["gzip", {"value": "zstd", "in": "3"}], `
+  expect field_complaint(codec + `"default": "zstd"}`)
+    == `.default: isn't allowed in version 1, where it can't be "zstd" (x "zstd")`
+  expect field_complaint(codec + `"default_by_version": {"1": "gzip", "2..": "zstd"}}`)
+    .starts_with(".default_by_version.2..: isn't allowed in version 2,")
+  expect field_complaint(codec + `"in": "3", "fixed": "zstd"}`)
+    .starts_with(".fixed: isn't allowed in version 1,")
+  expect field_complaint(codec + `"default_by_version": {"..2": "gzip", "3": "zstd"}}`)
+    == "accepted"
+}
+
+test "a default can't disagree with its version about a field inside it" {
+  object = `{"type": "object", "default": {"y": 5}, "fields": {"y": {"type": "integer", "in": "2.."`
+  expect field_complaint(object + `, "fixed": 1}}}`)
+    == ".default: isn't allowed in version 1, where /y must be 1 (x.y)"
+  expect field_complaint(object + "}}}")
+    == ".default: isn't allowed in version 1, where /y can't be stored (x.y)"
+  expect field_complaint(object + `, "fixed": 5}}}`) == "accepted"
+}
+
+test "a default has to keep its version's limits, cases and combinations" {
+  expect field_complaint(`{"type": "integer", "limits": [{"min": 1}], "default": 0}`)
+    == ".default: isn't allowed in version 1, where it must be at least 1 (x min 1)"
+  expect field_complaint(
+    `{"type": "list", "default": [1, 9], "items": {"type": "integer", "limits": [{"in": "3", "max": 5}]}}`
+  ) == ".default: isn't allowed in version 3, where /1 must be at most 5 (x[] max 5)"
+  expect field_complaint(
+    `{"type": "variant", "tag": "t", "cases": {"a": {"in": "1, 3"}}, "default": {"t": "a"}}`
+  ) == `.default: isn't allowed in version 2, where /t can't be "a" (x.t "a")`
+  expect field_complaint(`
+    {"type": "object", "default": {}, "fields": {"y": {"type": "boolean", "default": true}},
+    "combinations": [{"feature": "f", "in": "..2", "when": {"y": {"is": true}}}]}
+    `)
+    == ".default: isn't allowed in version 3, where /y must change (f)"
+}
+
 test "choices are distinct single values" {
   expect field_complaint(`{"type": "choice", "choices": []}`)
     == ".choices: needs at least one choice"

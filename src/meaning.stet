@@ -181,7 +181,9 @@ pub spec fn is_first_fit(model: Model, document: Value, version: Version) -> Boo
 
 // Whether one of the version's obstacles belongs to the feature.
 pub spec fn is_in_the_way(model: Model, document: Value, feature: Text, version: Version) -> Bool {
-  any obstacle in fit.find_obstacles(model, document, version) { obstacle.feature == feature }
+  any obstacle in fit.find_obstacles(model, model.root, document, version) {
+    obstacle.feature == feature
+  }
 }
 
 // Whether the feature blocks a version before the oldest that fits, or the very first if none does.

@@ -2,7 +2,6 @@
 
 import json { Tree }
 import ./bounds { Bound }
-import ./places
 
 pub type Obstacle { pub readonly feature: Text, pub readonly reason: Reason, place: Text }
 
@@ -36,17 +35,20 @@ pub fn Obstacle.places(self) -> List<Text> {
 }
 
 pub Obstacle is Shown {
-  fn text(self) -> Text {
-    place = places.shown(@place)
-    problem = match @reason {
-      :unknown_field => "{place} can't be stored"
-      :fixed(value) => "{place} must be {value.json()}"
-      :missing_value => "{place} needs a value"
-      :unknown_choice(value) => "{place} can't be {value.json()}"
-      :limit(bound) => "{place} must {bound.demand()}"
-      :combination(groups) => "{groups.map(group => group.join(" and ")).join(" or ")} must change"
-    }
+  fn text(self) -> Text { @words("the document") }
+}
 
-    "{problem} ({@feature})"
+// Describes the obstacle. `whole` is what to call the value that its places start from.
+internal fn Obstacle.words(self, whole: Str) -> Text {
+  place = if @place.is_empty() { whole } else { @place[..] }
+  problem = match @reason {
+    :unknown_field => "{place} can't be stored"
+    :fixed(value) => "{place} must be {value.json()}"
+    :missing_value => "{place} needs a value"
+    :unknown_choice(value) => "{place} can't be {value.json()}"
+    :limit(bound) => "{place} must {bound.demand()}"
+    :combination(groups) => "{groups.map(group => group.join(" and ")).join(" or ")} must change"
   }
+
+  "{problem} ({@feature})"
 }

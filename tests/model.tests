@@ -2,7 +2,8 @@
 // of that version means the document. The formats are generated, and are small enough to try every
 // file and every document.
 
-import oldestfit { DoesNotFit, Schema }
+import arrays
+import oldestfit { DoesNotFit, InvalidSchema, Schema }
 import ./helpers { examine, read_as }
 
 type Digit = Int where 0 <= it <= 2
@@ -95,6 +96,24 @@ fn Format.places_to_change(self, version: Int, sheet: Sheet, files: [Sheet]) -> 
   places
 }
 
+fn Era.implied(self) -> Digit? {
+  if self is :fixed(digit) | :default(digit) { digit } else { none }
+}
+
+// Returns the nearest rules that allow every value that they imply.
+fn Rules.mended(self) -> Rules {
+  var rules = copy self
+  if @a.implied() is some(a) and a > @max_a { rules.max_a = a }
+  if @b.implied() == @banned_b { rules.banned_b = none }
+  if @x.implied() is some(x) and x < @min_x { rules.min_x = x }
+  if @c.implied() is some(x) {
+    if x < rules.min_x { rules.min_x = x }
+    if @x is :lacking | :fixed(_) { rules.x = :fixed(x) }
+  }
+
+  rules
+}
+
 fn braces(members: [Text]) -> Text { "\{{members.join(",")}}" }
 
 fn member(name: Str, value: Int?) -> List<Text> {
@@ -158,7 +177,10 @@ fn Format.schema(self) -> Schema {
   Schema.parse(braces([`"versions":["v0","v1","v2"]`, `"root":` + root]))
 }
 
-test "a version is suitable exactly if one of its files means the document" (format: Format) {
+test "a version is suitable exactly if one of its files means the document" (drawn: Format) {
+  format = Format { ..drawn, versions: arrays.map(drawn.versions, rules => rules.mended()) }
+  if format != drawn { expect drawn.schema() fails InvalidSchema { .. } }
+
   schema = format.schema()
   sheets = all_sheets()
   for document in sheets {

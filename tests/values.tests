@@ -1,5 +1,5 @@
 import oldestfit { InvalidDocument }
-import ./helpers { examine, fits, obstacles, schema_of }
+import ./helpers { examine, fits, obstacles, schema_of, schema_with, write }
 
 test "a choice fits the versions that had it" {
   schema = schema_of(`
@@ -20,14 +20,19 @@ test "a choice fits the versions that had it" {
   }
 }
 
-test "a value that a version can't spell still fits if it's that version's default" {
-  schema = schema_of(`
-    "mode": {"type": "choice", "choices": ["new", {"value": "old", "in": "4"}], "default_by_version": {"2": "old"}},
-    "gap": {"type": "integer", "limits": [{"min": 1}], "default": 0}
+test "a special default is allowed like any other value, and is never written" {
+  schema = schema_with(`
+    "fields": {
+      "mode": {"type": "choice", "choices": ["new", {"value": "old", "in": "2, 4"}], "default_by_version": {"2": "old"}},
+      "gap": {"type": "integer", "default": 0}
+    },
+    "combinations": [{"feature": "small gaps", "in": "", "when": {"gap": {"below": 10, "is_not": 0}}}]
     `)
 
   expect fits(schema, `{"mode": "old", "gap": 0}`) == "2 4"
-  expect fits(schema, `{"mode": "new", "gap": -1}`) == ""
+  expect write(schema, `{"mode": "old", "gap": 0}`, "2") == "\{}"
+  expect fits(schema, `{"mode": "new", "gap": 10}`) == "1 2 3 4"
+  expect fits(schema, each(`{"mode": "new", "gap": -1}`, `{"mode": "new", "gap": 9}`)) == ""
 }
 
 test "each bound is exact at its edge" {
