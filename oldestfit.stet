@@ -11,8 +11,9 @@ import ./src/files
 import ./src/fit
 import ./src/load
 import ./src/meaning {
-  can_hold, first_is_oldest, forces_newer, holds_what_it_reads, is_first_fit, is_in_the_way,
-  is_oldest, rules_out_later, names_that_hold, stands_for,
+  allows_what_it_implies, is_allowed_throughout, nothing_escapes, can_hold, first_is_oldest,
+  forces_newer, holds_what_it_reads, is_first_fit, is_in_the_way, is_oldest, rules_out_later,
+  names_that_hold, stands_for,
 }
 import ./src/model { Model, Value }
 import ./src/obstacle
@@ -33,6 +34,7 @@ pub type DoesNotFit = problems.DoesNotFit
 
 // Every version of one format.
 pub type Schema { model: Frozen<Model> }
+  claim allows_what_it_implies(@model)
 
 // Reads a schema from JSON text, in the notation that README.md describes.
 pub fn Schema.parse(source: [u8]) -> Schema fails InvalidSchema {
@@ -133,6 +135,7 @@ pub type Report {
   model: Frozen<Model>,
   document: Value,
 }
+  claim allows_what_it_implies(@model)
   claim @suitable == names_that_hold(@model, @document, @model.versions.size)
 
 // Returns the oldest version that can hold the document, or none if no version can.
@@ -167,8 +170,14 @@ pub fn Report.write(self, version: Str) -> Tree fails UnknownVersion | DoesNotFi
     }
   }
 
+  // No version is given a choice that it lacks or a value past its limits, even by a default.
+  claim if succeeds {
+    is_allowed_throughout(@model, @model.root, @document, position_of(@model, version))
+  }
+
   position = position_of(@model, version)
   ensure_fit(@model, @document, position)
+  proof nothing_escapes(@model, @model.root, @document, position)
   file = files.translate(@model, @model.root, @document, position, :to_file)
   convert.encode(@model, @model.root, file)
 }

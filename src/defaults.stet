@@ -6,6 +6,7 @@
 import json { Tree }
 import ./convert
 import ./fit
+import ./meaning { allows_what_it_implies }
 import ./model { Field, Model, TypeId, Value }
 import ./problems { InvalidDocument, InvalidSchema }
 import ./versions { Version, VersionSet }
@@ -35,6 +36,8 @@ pub fn apply(edit model: Model, declarations: [Declared]) {
 // version a choice that it lacks, say, or a second meaning for a fixed field inside the value. This
 // comes last, since the value has to keep its type's combinations too.
 pub fn ensure_allowed(model: Model, declarations: [Declared]) {
+  claim succeeds == allows_what_it_implies(model)
+
   for owner, type in model.types {
     :object(fields) = type.kind else continue
     for at, field in fields {

@@ -5,12 +5,15 @@ import ./bounds
 import ./convert
 import ./defaults { Declared }
 import ./load_conditions { read_conditions }
+import ./meaning { allows_what_it_implies }
 import ./model { Case, Choice, Combination, Field, Kind, Limit, Model, Type, TypeId, Value }
 import ./places
 import ./problems { InvalidSchema, mistake_at, path_of }
 import ./versions { VersionSet }
 
 pub fn load(source: [u8]) -> Model {
+  claim if succeeds { allows_what_it_implies(result) }
+
   read_model(json.parse(source).root()) catch json.Error(e) {
     fail InvalidSchema { place: e.path, reason: "{e.reason}" }
   }

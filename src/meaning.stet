@@ -73,6 +73,44 @@ pub spec fn is_implied(field: Field, value: Value, version: Version) -> Bool {
   version < field.implied.size and field.implied[version] == some(value)
 }
 
+// Whether each version can hold every default and fixed value that it has.
+pub spec fn allows_what_it_implies(model: Model) -> Bool {
+  every type in model.types {
+    if type.kind is :object(fields) {
+      every field in fields {
+        every version, implied in field.implied {
+          if implied is some(value) and value is not :absent {
+            can_hold(model, field.type_id, value, version)
+          }
+        }
+      }
+    }
+  }
+}
+
+// Whether no part of a value is foreign to the version. Unlike `can_hold`, this doesn't stop at a
+// field that a file could leave out.
+pub spec fn is_allowed_throughout(
+  model: Model,
+  id: TypeId,
+  value: Value,
+  version: Version,
+) -> Bool {
+  if id >= model.types.size or not keeps_rules(model, id, value, version) { return false }
+  match (model.types[id].kind, value) {
+    (:list(item_id), :list(items)) | (:map(item_id), :map(_, items)) => every item in items {
+      is_allowed_throughout(model, item_id, item, version)
+    }
+    (:object(fields), :object(values)) => values.size == fields.size and every at, inner in values {
+      (fields[at].stored_in.has(version) or is_implied(fields[at], inner, version))
+        and (inner is :absent or is_allowed_throughout(model, fields[at].type_id, inner, version))
+    }
+    (:variant(_, cases), :case(at, object)) =>
+      at < cases.size and is_allowed_throughout(model, cases[at].type_id, object, version)
+    else => true
+  }
+}
+
 // Whether the value itself, apart from its parts, is allowed in the version.
 pub spec fn keeps_rules(model: Model, id: TypeId, value: Value, version: Version) -> Bool {
   if id >= model.types.size { return false }
@@ -246,6 +284,33 @@ pub proof fn holds_what_it_reads(
     }
     (:variant(_, cases), :case(at, written), :case(_, object)) => {
       holds_what_it_reads(model, cases[at].type_id, written, object, version)
+    }
+    else => {}
+  }
+}
+
+// Leaving a field out never gets a value past its version's rules.
+pub proof fn nothing_escapes(model: Model, id: TypeId, value: Value, version: Version) {
+  require allows_what_it_implies(model), can_hold(model, id, value, version)
+  claim is_allowed_throughout(model, id, value, version)
+
+  match (model.types[id].kind, value) {
+    (:list(item_id), :list(items)) | (:map(item_id), :map(_, items)) => {
+      prove every item in items { is_allowed_throughout(model, item_id, item, version) } by {
+        nothing_escapes(model, item_id, item, version)
+      }
+    }
+    (:object(fields), :object(values)) => {
+      prove every at, inner in values {
+        if inner is not :absent {
+          is_allowed_throughout(model, fields[at].type_id, inner, version)
+        }
+      } by {
+        if inner is not :absent { nothing_escapes(model, fields[at].type_id, inner, version) }
+      }
+    }
+    (:variant(_, cases), :case(at, object)) => {
+      nothing_escapes(model, cases[at].type_id, object, version)
     }
     else => {}
   }
