@@ -2,12 +2,14 @@
 
 import json { Node }
 import ./bounds
+import ./conditions { Test }
 import ./convert
 import ./defaults { Declared }
 import ./load_conditions { read_conditions }
 import ./meaning { allows_what_it_implies }
 import ./model { Case, Choice, Combination, Field, Kind, Limit, Model, Type, TypeId, Value }
 import ./places
+import ./possible { can_pass }
 import ./problems { InvalidSchema, mistake_at, path_of }
 import ./versions { VersionSet }
 
@@ -147,6 +149,13 @@ fn Loader.read_limits(self, owner: Node, kind: Kind, label: Str) -> List<Limit> 
 
       feature = read_feature(node, "{label} {bound.kind.name} {bound.amount}".trim_start())
       limits.push(Limit { bound, feature, applies_in: @read_in(node) })
+    }
+  }
+
+  for version, name in @versions {
+    kept = limits.filter(limit => limit.applies_in.has(version))
+    if not can_pass(kind, kept.map(limit => Test.within(limit.bound))) {
+      fail mistake_at(entries, "allow no value in version {name}")
     }
   }
 

@@ -113,6 +113,16 @@ test "a limit has a bound that suits its type" {
     .starts_with(".limits[0].maximum:")
 }
 
+test "a version's limits have to allow some value" {
+  expect field_complaint(`{"type": "number", "limits": [{"min": 3}, {"in": "2..", "max": 1}]}`)
+    == ".limits: allow no value in version 2"
+  expect field_complaint(`{"type": "integer", "limits": [{"in": "3", "above": 1, "below": 2}]}`)
+    == ".limits: allow no value in version 3"
+  expect field_complaint(
+    `{"type": "number", "limits": [{"in": "1", "min": 3}, {"in": "2..", "max": 1}]}`
+  ) == "accepted"
+}
+
 fn types_complaint(types: Str) -> Text {
   complaint(`{"versions": ["1"], "root": {"type": "a"}, "types": {` + types + "}}")
 }
@@ -164,4 +174,51 @@ test "a condition that's mistyped is refused, since it would never be met" {
   expect condition_complaint(`{"a": {"min": 1}}`) == ".a.min: doesn't apply to this type"
   expect condition_complaint(`{"a": {}}`) == `.a: needs a test, such as "is"`
   expect condition_complaint("\{}") == ": needs at least one condition"
+}
+
+// Returns what's wrong with a condition that has these tests, on a field of this type.
+fn tests_complaint(type: Str, tests: Str) -> Text {
+  field_complaint(
+    `
+      {"type": "object", "fields": {"a": {"type": TYPE}},
+      "combinations": [{"feature": "f", "in": "3", "when": {"a": {TESTS}}}]}
+      `
+      .replace("TYPE", type)
+      .replace("TESTS", tests)
+  ).trim_prefix(".combinations[0].when")
+}
+
+test "a condition that nothing can meet is refused, and one that's just in reach isn't" {
+  (type, impossible, possible) = each(
+    (`"integer"`, `"present": false, "is": 1`, `"present": true, "is": 1`),
+    (`"integer"`, `"present": false, "is_not": 1`, `"present": false`),
+    (`"integer"`, `"min": 3, "max": 1`, `"min": 3, "max": 3`),
+    (`"integer"`, `"above": -2, "below": -1`, `"above": -2, "max": -1`),
+    (`"integer"`, `"min": 1.5, "max": 1.5`, `"min": 1.5, "max": 1e999999999`),
+    (
+      `"integer"`,
+      `"above": 0, "max": 2, "is_not": [1, 2]`,
+      `"above": 0, "max": 3, "is_not": [1, 2]`,
+    ),
+    (`"integer"`, `"above": 1e17, "below": 100000000000000001`, `"above": 1e18, "below": 2e18`),
+    (`"integer"`, `"is": [1, 2], "is_not": 2, "min": 2`, `"is": [1, 2], "is_not": 1, "min": 2`),
+    (`"number"`, `"min": 1e99, "below": 1e99`, `"above": 1e-99, "below": 2e-99`),
+    (
+      `"number"`,
+      `"min": 0.001, "max": 0.009, "max_places": 2`,
+      `"min": 0.001, "max": 0.01, "max_places": 2`,
+    ),
+    (`"boolean"`, `"is_not": [true, false]`, `"is_not": true`),
+    (`"choice", "choices": [1, null]`, `"is_not": [1, null]`, `"is_not": 1`),
+    (`"text"`, `"is": "é", "max_bytes": 1`, `"is": "é", "max_chars": 1`),
+    (`"text"`, `"min_bytes": 5, "max_chars": 1`, `"min_bytes": 4, "max_chars": 1`),
+    (
+      `"map", "items": {"type": "text"}`,
+      `"min_items": 2, "max_items": 1`,
+      `"min_items": 1, "max_items": 1`,
+    ),
+  )
+
+  expect tests_complaint(type, impossible) == ".a: can never be met"
+  expect tests_complaint(type, possible) == "accepted"
 }

@@ -6,6 +6,7 @@ import ./bounds
 import ./conditions { Condition, Step, Test }
 import ./convert
 import ./model { Model, TypeId, Value }
+import ./possible { can_pass }
 import ./problems { InvalidDocument, mistake_at }
 
 pub fn read_conditions(model: Model, owner: TypeId, when: Node) -> List<Condition> {
@@ -18,7 +19,13 @@ pub fn read_conditions(model: Model, owner: TypeId, when: Node) -> List<Conditio
       fail mistake_at(member.value, "isn't a path to a field or an item")
     }
 
-    found.push(Condition { path, tests: read_tests(model, targets, member.value) })
+    tests = read_tests(model, targets, member.value)
+    if not tests.all(test => test.passes(:absent))
+        and not targets.any(id => can_pass(model.types[id].kind, tests)) {
+      fail mistake_at(member.value, "can never be met")
+    }
+
+    found.push(Condition { path, tests })
   }
 
   if found.is_empty() { fail mistake_at(when, "needs at least one condition") }
