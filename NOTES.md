@@ -36,6 +36,8 @@
 - A variant's tag is always written. A case that a version lacks is reported at the tag.
 - In a condition, a field has no value if its object has none or it belongs to another case. It then
   passes only `"present": false`, and not `is_not`.
+- A schema contradicts itself if no document could use one of its combinations, or if a version's
+  limits on a type allow no value. A few such schemas aren't caught, and README.md lists them.
 - A feature that the schema doesn't name is named by where it is, as in `page.width max 4096`.
 - A version's name can't be empty, have "," or "..", or begin or end with "." or a space.
 - A document may be nested 1,000 levels deep, to stay within the stack, and a schema's JSON 100.

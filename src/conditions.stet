@@ -66,7 +66,7 @@ fn step_to_item(collection: Value, at: Size) -> Text {
 }
 
 // Follows a path through values that aren't there. A list that isn't there has no items.
-fn find_absent(path: [Step], tests: [Test]) -> List<Text> {
+pub fn find_absent(path: [Step], tests: [Test]) -> List<Text> {
   claim (result.size > 0) == absence_meets(path, tests)
 
   if path.has(:each_item) or not tests.all(test => test.passes(:absent)) { return [] }

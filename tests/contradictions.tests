@@ -1,0 +1,121 @@
+// A combination that no document uses would never block a version, so its schema is refused.
+
+import oldestfit { InvalidSchema, Schema }
+import ./helpers { examine, schema_with }
+
+const fields = `
+  "fields": {
+    "pen": {"type": "variant", "tag": "kind", "cases": {
+      "dot": {"fields": {"size": {"type": "text"}}},
+      "star": {"fields": {"size": {"type": "integer"}, "points": {"type": "integer"}}}
+    }},
+    "marks": {"type": "list", "items": {"type": "object", "fields": {"on": {"type": "boolean"}}}}
+  }
+  `
+
+fn banning(chosen: [Str]) -> Schema {
+  when = braces(chosen)
+  schema_with(fields + `, "combinations": [{"feature": "f", "in": "", "when": ` + when + "}]")
+}
+
+fn braces(members: [Str]) -> Text { "\{{members.filter(each => each != "").join(",")}}" }
+
+const conditions: List<Str> = [
+  `"pen": {"present": false}`,
+  `"pen": {"present": true}`,
+  `"pen/kind": {"present": false}`,
+  `"pen/kind": {"is": "dot"}`,
+  `"pen/kind": {"is_not": "dot"}`,
+  `"pen/size": {"min": 1}`,
+  `"pen/size": {"min_chars": 1}`,
+  `"pen/size": {"present": false}`,
+  `"pen/points": {"is": 1}`,
+  `"pen/points": {"present": false}`,
+  `"marks": {"max_items": 0}`,
+  `"marks": {"present": false}`,
+  `"marks/*": {"present": true}`,
+  `"marks/*/on": {"is": true}`,
+  `"marks/*/on": {"present": false}`,
+]
+
+// If any document meets some of those conditions together, one of these does.
+fn documents() -> List<Text> {
+  pens = [
+    "",
+    `"pen": {"kind": "dot"}`,
+    `"pen": {"kind": "dot", "size": "a"}`,
+    `"pen": {"kind": "star"}`,
+    `"pen": {"kind": "star", "size": 1}`,
+    `"pen": {"kind": "star", "points": 1}`,
+    `"pen": {"kind": "star", "size": 1, "points": 1}`,
+  ]
+
+  marks = ["", `"marks": []`, `"marks": [{}, {"on": true}]`]
+  pens.flat_map(pen => marks.map(mark => braces([pen, mark])))
+}
+
+// Returns the documents that meet a condition.
+fn meeting(condition: Str) -> Set<Text> {
+  schema = banning([condition])
+  Set.of(documents().filter(document => {
+    examine(schema, document).obstacles("1").any(obstacle => obstacle.feature == "f")
+  }))
+}
+
+test "conditions are refused exactly if no document meets them all" {
+  met = conditions.map(condition => meeting(condition))
+  for a in 0..conditions.size {
+    for b in 0..a {
+      for c in 0..=b {
+        var chosen = [a, b, c].map(at => conditions[at])
+        chosen.dedup()
+        paths = Set.of(chosen.map(condition => condition.cut(':').0))
+        if paths.size < chosen.size { continue }  // JSON can't repeat a name.
+
+        if met[a].intersection(met[b]).intersection(met[c]).is_empty() {
+          expect banning(chosen) fails InvalidSchema { reason: "can never all be met at once", .. }
+        } else {
+          expect banning(chosen) succeeds
+        }
+      }
+    }
+  }
+}
+
+test "a condition that no one type at its path can meet is refused" {
+  condition = each(
+    `"pen/size": {"min": 1, "min_chars": 1}`,
+    `"pen/size": {"is": "a", "max": 1}`,
+    `"marks/*": {"present": false}`,
+  )
+
+  expect banning([condition]) fails InvalidSchema { reason: "can never be met", .. }
+}
+
+test "a variant that's there has its tag" {
+  expect schema_with(`
+    "fields": {"pen": {"type": "variant", "tag": "kind", "cases": {"dot": {}}, "combinations": [
+      {"feature": "f", "in": "", "when": {"kind": {"present": false}}}
+    ]}}
+    `) fails InvalidSchema { reason: "can never be met", .. }
+}
+
+test "a path may be as deep as a document, with a choice of cases at each step" {
+  schema = `
+    {"versions": ["1"], "root": {"type": "link"}, "types": {"link": {
+      "type": "variant", "tag": "t", "fields": {"next": {"type": "link"}}, "cases": {"a": {}, "b": {}},
+      "combinations": [{"feature": "f", "in": "", "when": {"PATH/t": {"is_not": VALUES}}}]
+    }}}
+    `
+
+  deepest = schema.replace("PATH/", "next/".repeat(998))
+  expect Schema.parse(deepest.replace("VALUES", `"a"`)) succeeds
+  expect Schema.parse(deepest.replace("VALUES", `["a", "b"]`)) fails InvalidSchema {
+    reason: "can never be met",
+    ..,
+  }
+
+  expect Schema.parse(
+    schema.replace("PATH/", "next/".repeat(999)).replace("VALUES", `"a"`)
+  ) fails InvalidSchema { reason: "leads more than 1000 levels deep", .. }
+}
