@@ -1,0 +1,166 @@
+// Makes up formats of any shape, and values of them. There are few values, so that they often
+// coincide with a default or the edge of a bound.
+
+import json { Tree }
+import random { Rng }
+import ./plain { Reader, fields_of, member, members, object_of, passes, text_at }
+
+pub const versions: List<Text> = ["1", "2", "3", "4"]
+
+// A format isn't sound if one of its versions can't hold a value that it implies.
+pub data Format { types: Tree, root: Tree, is_sound: Bool }
+
+pub fn Format.json(self) -> Text {
+  names = Tree.list(versions.map(name => Tree.text(name)))
+  object_of([("versions", names), ("types", @types), ("root", @root)]).json()
+}
+
+pub type Maker { rng: Rng, types: Tree = object_of([]), is_sound: Bool = true }
+
+pub fn Maker.new(seed: u64) -> Maker { Maker { rng: random.new(seed) } }
+
+pub fn Maker.format(edit self) -> Format {
+  _ = @types.put("leaf", @type(1))
+
+  // The link is added last, and has no default, so no default can contain itself.
+  var node = @object(1)
+  link = parsed(`{"type": "node", "optional": "1,2,3,4"}`)
+  _ = node.put_at(["fields", "next"], @annotated(link))
+  _ = @types.put("node", node)
+
+  root = if @rng.chance(0.8) { @object(2) } else { @type(2) }
+  Format { types: @types, root, is_sound: @is_sound }
+}
+
+fn parsed(text: Str) -> Tree {
+  json.parse(text).tree() catch e { panic("{e}") }
+}
+
+fn Maker.pick(edit self, words: Str) -> Text {
+  @rng.choice(words.words().list()) else panic("there's a word")
+}
+
+fn Maker.set(edit self, chance: F64) -> Tree {
+  :text(versions.filter(_ => @rng.chance(chance)).join(","))
+}
+
+fn Maker.annotated(edit self, take tree: Tree, chance: F64 = 0.85) -> Tree {
+  _ = tree.put("in", @set(chance))
+  _ = tree.put("feature", :text(@pick("p q r s t")))
+  tree
+}
+
+fn Maker.type(edit self, depth: Int) -> Tree {
+  names = members(@types).map(named => named.0).join(" ")
+  nesting = if depth > 0 { "list map object variant" } else { "" }
+  name = @pick("boolean integer number text choice {names} {nesting} {nesting}")
+  if name == "object" { return @object(depth) }
+
+  var type = object_of([("type", :text(name))])
+  match name {
+    "choice" => {
+      choices = [`"a"`, "1", "null"].map(value => @annotated(object_of([("value", parsed(value))])))
+      _ = type.put("choices", :list(choices))
+    }
+    "list" | "map" => _ = type.put("items", @type(depth - 1))
+    "variant" => {
+      _ = type.put("tag", :text("k/"))
+      _ = type.put("fields", @fields(["shared"], depth))
+      cases = ["x", "y"].map(case => {
+        (Text(case), @annotated(object_of([("fields", @fields(["a", case], depth))])))
+      })
+
+      _ = type.put("cases", object_of(cases))
+    }
+    else => {}
+  }
+
+  if bounds_for(name) != "" { _ = type.put("limits", @limits(type)) }
+  type
+}
+
+fn Maker.object(edit self, depth: Int) -> Tree {
+  object_of([("type", :text("object")), ("fields", @fields(["a", "b", "c~/"], depth))])
+}
+
+fn bounds_for(type_name: Str) -> Str {
+  match type_name {
+    "integer" | "number" => "min max above below max_places"
+    "text" => "min_chars max_chars min_bytes max_bytes"
+    "list" | "map" => "min_items max_items"
+    else => ""
+  }
+}
+
+// One value keeps all the limits, so they never contradict each other.
+fn Maker.limits(edit self, type: Tree) -> Tree {
+  witness = @value(type)
+  var limits = List<Tree>()
+  for _ in 0..2 {
+    var bounds = List.filled_by(2, _ => (@pick(bounds_for(text_at(type, "type"))), @amount()))
+    bounds.retain(((key, amount)) => passes(witness, key, amount))
+    if not bounds.is_empty() { limits.push(@annotated(object_of(bounds), 0.3)) }
+  }
+
+  :list(limits)
+}
+
+fn Maker.amount(edit self) -> Tree { parsed(@pick("0 1 2")) }
+
+fn Maker.fields(edit self, names: [Str], depth: Int) -> Tree {
+  chosen = names.filter(_ => @rng.chance(0.65))
+  object_of(chosen.map(name => (Text(name), @field(depth - 1))))
+}
+
+fn Maker.field(edit self, depth: Int) -> Tree {
+  var field = @annotated(@type(depth), 0.75), optional = List<Text>(), value = @value(field)
+  for key in ["default_by_version", "fixed_by_version"] { _ = field.put(key, object_of([])) }
+  for version in versions {
+    reader = Reader { types: @types, version }
+    if @rng.chance(0.4) {
+      if @rng.chance(0.7) { optional.push(version) }
+      continue
+    }
+
+    if @rng.chance(0.4) { value = @value(field) }
+    is_allowed =
+      reader.filled(field, value) is some(meant) and reader.faults(field, meant).is_empty()
+    if is_allowed or @rng.chance(0.02) {
+      key = if reader.has(field) { "default_by_version" } else { "fixed_by_version" }
+      _ = field.put_at([key, version], value)
+      @is_sound = @is_sound and is_allowed
+    }
+  }
+
+  _ = field.put("optional", :text(optional.join(",")))
+  field
+}
+
+// Returns a value of the type, with some of its fields left out.
+pub fn Maker.value(edit self, named: Tree) -> Tree {
+  type = Reader { types: @types, version: "1" }.resolved(named)
+  item = member(type, "items") else Tree.null
+  match text_at(type, "type") {
+    "boolean" => parsed(@pick("true false"))
+    "integer" => parsed(@pick("0 1 2"))
+    "number" => parsed(@pick("0 0.5 1 1.25 2"))
+    "text" => parsed(@pick(`"" "a" "é" "ab"`))
+    "choice" => parsed(@pick(`"a" 1 null`))
+    "list" => :list(List.filled_by(@rng.below(3), _ => @value(item)))
+    "map" => {
+      keys = ["~/", "z"].filter(_ => @rng.chance(0.5))
+      object_of(keys.map(key => (Text(key), @value(item))))
+    }
+    else => {
+      var parts = List<(Text, Tree)>()
+      if type.get("tag") is some(:text(tag)) { parts.push((tag, :text(@pick("x y")))) }
+      for (name, field) in fields_of(type, object_of(parts)) {
+        if @rng.chance(if name == "next" { 0.3 } else { 0.65 }) {
+          parts.push((name, @value(field)))
+        }
+      }
+
+      object_of(parts)
+    }
+  }
+}

@@ -1,0 +1,170 @@
+// A slow, plain reading of README.md, which works on a schema's JSON and shares no code with the
+// package. It only knows the notation that formats.tests writes, where a version is one digit.
+
+import json { Tree }
+
+// How one version reads a schema. `types` has the named types.
+pub data Reader { types: Tree, version: Text }
+
+// An obstacle's feature and its sorted places.
+pub data Fault { feature: Text, places: List<Text> }
+
+pub fn members(tree: Tree?) -> List<(Text, Tree)> {
+  var found = List<(Text, Tree)>()
+  if tree is some(:object(object)) {
+    for at, name in object.names { found.push((name, object.values[at])) }
+  }
+
+  found
+}
+
+// Returns an object with its members sorted, so that `==` ignores their order.
+pub fn object_of(parts: [(Text, Tree)]) -> Tree {
+  var tree = json.from_members(parts.map(part => (part.0[..], part.1)))
+  tree.sort()
+  tree
+}
+
+pub fn member(tree: Tree, name: Str) -> Tree? { copy tree.get(name) }
+
+pub fn text_at(tree: Tree, name: Str) -> Text { tree.at(name).as_text() else "" }
+
+fn list_at(tree: Tree, name: Str) -> [Tree] { tree.list_at(name) else [] }
+
+// Returns a list's or an object's parts, each with its index or its name.
+pub fn parts_of(value: Tree) -> List<(Text, Tree)> {
+  :list(items) = value else return members(value)
+  List.filled_by(items.size, at => ("{at}", items[at]))
+}
+
+pub fn with_parts(value: Tree, parts: [(Text, Tree)]) -> Tree {
+  if value is :list(_) { return :list(parts.map(part => part.1)) }
+  if value is :object(_) { object_of(parts) } else { value }
+}
+
+pub fn step(name: Str) -> Text { "/" + name.replace("~", "~0").replace("/", "~1") }
+
+pub fn Reader.resolved(self, type: Tree) -> Tree { member(@types, text_at(type, "type")) else type }
+
+fn case_of(type: Tree, value: Tree) -> Tree? {
+  member(try member(type, "cases"), text_at(value, text_at(type, "tag")))
+}
+
+// A variant's fields depend on the value's case. The tag isn't among them.
+pub fn fields_of(type: Tree, value: Tree) -> List<(Text, Tree)> {
+  own = if case_of(type, value) is some(case) { members(member(case, "fields")) } else { [] }
+  members(member(type, "fields")) + own
+}
+
+// Returns the type of an item or a field. A tag has none.
+pub fn type_of_part(type: Tree, value: Tree, name: Str) -> Tree? {
+  member(type, "items") else fields_of(type, value).first_where(field => field.0 == name)?.1
+}
+
+pub fn Reader.has(self, annotated: Tree) -> Bool { text_at(annotated, "in").contains(@version) }
+
+// Returns what leaving the field out means, which may be no value, or none if it's required.
+fn Reader.omitted(self, field: Tree) -> Tree?? {
+  for key in ["default_by_version", "fixed_by_version"] {
+    if member(field, key) is some(values) and member(values, @version) is some(value) {
+      return some(some(try @filled(field, value)))
+    }
+  }
+
+  if @has(field) and not text_at(field, "optional").contains(@version) { none } else { some(none) }
+}
+
+// Fills in what a file leaves out. Returns none if some of that is required.
+pub fn Reader.filled(self, named: Tree, file: Tree) -> Tree? {
+  type = @resolved(named)
+  var parts = parts_of(file)
+  for edit part in parts {
+    if type_of_part(type, file, part.0) is some(inner) { part.1 = try @filled(inner, part.1) }
+  }
+
+  for (name, field) in fields_of(type, file) {
+    if file.get(name) is none and (try @omitted(field)) is some(value) { parts.push((name, value)) }
+  }
+
+  with_parts(file, parts)
+}
+
+// Whether the version could have written all that's in a file. The document is the file filled in.
+pub fn Reader.is_legal(self, named: Tree, file: Tree, document: Tree) -> Bool {
+  type = @resolved(named)
+  meant = Map.of_pairs(parts_of(document))
+  @broken_rules(type, document, "").is_empty()
+    and fields_of(type, file).all(((name, field)) => file.get(name) is none or @has(field))
+    and parts_of(file).all(((name, part)) => {
+      inner = type_of_part(type, file, name) else return true
+      @is_legal(inner, part, meant[name])
+    })
+}
+
+// Returns all that keeps the version from holding a value.
+pub fn Reader.faults(self, named: Tree, value: Tree, place: Str = "") -> List<Fault> {
+  type = @resolved(named)
+  var faults = @broken_rules(type, value, place)
+  if member(type, "items") is some(item_type) {
+    for (name, item) in parts_of(value) {
+      faults.append(@faults(item_type, item, "{place}{step(name)}"))
+    }
+  }
+
+  for (name, field) in fields_of(type, value) {
+    if @omitted(field) == some(member(value, name)) { continue }
+    if @has(field) and member(value, name) is some(inner) {
+      faults.append(@faults(field, inner, "{place}{step(name)}"))
+    } else {
+      faults.push(fault(field, ["{place}{step(name)}"]))
+    }
+  }
+
+  faults
+}
+
+fn fault(annotated: Tree, places: [Text]) -> Fault {
+  Fault { feature: text_at(annotated, "feature"), places: Set.of(places).keys().sorted() }
+}
+
+// Returns the faults of the value itself, apart from those of its parts.
+fn Reader.broken_rules(self, type: Tree, value: Tree, place: Str) -> List<Fault> {
+  var faults = List<Fault>()
+  for limit in list_at(type, "limits") {
+    for (key, amount) in members(limit) {
+      if @has(limit) and key is not "in" | "feature" and not passes(value, key, amount) {
+        faults.push(fault(limit, [place]))
+      }
+    }
+  }
+
+  for choice in list_at(type, "choices") {
+    if member(choice, "value") == value and not @has(choice) { faults.push(fault(choice, [place])) }
+  }
+
+  if case_of(type, value) is some(case) and not @has(case) {
+    faults.push(fault(case, ["{place}{step(text_at(type, "tag"))}"]))
+  }
+
+  faults
+}
+
+// Whether a value is within a bound.
+pub fn passes(found: Tree?, key: Str, operand: Tree) -> Bool {
+  value = found else return false
+  (size, edge) = (size_of(value, key) else return false, operand.as_float() else panic("a number"))
+  if key == "above" { return size > edge }
+  if key == "below" { return size < edge }
+  if key.starts_with("min") { size >= edge } else { size <= edge }
+}
+
+fn size_of(value: Tree, bound: Str) -> F64? {
+  match (bound.cut('_').1 else "", value) {
+    ("", _) => value.as_float()
+    ("places", :number(number)) => F64((number.source.cut('.').1 else "").size)
+    ("chars", :text(text)) => F64(text.char_list().size)
+    ("bytes", :text(text)) => F64(text.size)
+    ("items", :list(_) | :object(_)) => F64(parts_of(value).size)
+    else => none
+  }
+}

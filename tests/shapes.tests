@@ -1,0 +1,128 @@
+// Compares the package with plain.tests, and with a search of every file that could mean a
+// document, on generated formats of every shape.
+
+import json { Tree }
+import oldestfit { DoesNotFit, InvalidSchema, Report, Schema }
+import ./formats { Format, Maker, versions }
+import ./plain { Fault, Reader, fields_of, parts_of, type_of_part, with_parts }
+
+fn Format.reader(self, version: Str) -> Reader { Reader { types: @types, version } }
+
+fn sorted(take tree: Tree) -> Tree {
+  tree.sort()
+  tree
+}
+
+// Reading only adds fields, so any file that means the value is one of these.
+fn all_files(reader: Reader, named: Tree, value: Tree) -> List<Tree> {
+  type = reader.resolved(named)
+  var files: List<List<(Text, Tree)>> = [[]]
+  for (name, part) in parts_of(value) {
+    ways = if type_of_part(type, value, name) is some(inner) {
+      all_files(reader, inner, part)
+    } else {
+      [part]
+    }
+
+    var longer = files.flat_map(file => ways.map(way => file + [(name, way)]))
+    if fields_of(type, value).any(field => field.0 == name) { longer.append(files) }
+    files = longer
+  }
+
+  files.map(parts => with_parts(value, parts))
+}
+
+// A document with more members than this has too many files to search.
+const most_members = 7
+
+fn compare_files(format: Format, schema: Schema, report: Report, document: Tree) {
+  candidates = all_files(format.reader("1"), format.root, document)
+  for version in versions {
+    reader = format.reader(version)
+    files = candidates.filter(file => {
+      reader.filled(format.root, file) == document and reader.is_legal(format.root, file, document)
+    })
+
+    expect report.suitable.has(version) == not files.is_empty()
+    if files.min_by(file => file.json().size) is some(shortest) {
+      expect sorted(report.write(version)) == shortest
+    }
+
+    for file in files { expect sorted(schema.read(file, version)) == document }
+  }
+}
+
+fn compare_features(report: Report, faults: [List<Fault>]) {
+  var before = List<Text>(), after = List<Text>()
+  for feature in Set.of(faults.flat_map(list => list.map(fault => fault.feature))) {
+    blocks = faults.map(list => list.any(fault => fault.feature == feature))
+    pivot = faults.find_where(list => list.is_empty()) else blocks.find(false) else blocks.size
+    if blocks[..pivot].has(true) { before.push(feature) }
+    if blocks[pivot..].has(true) { after.push(feature) }
+  }
+
+  expect report.forcing_newer.sorted() == before.sorted()
+  expect report.ruling_out_later.sorted() == after.sorted()
+}
+
+fn shown(faults: [Fault]) -> List<Text> { faults.map(fault => "{fault}").sorted() }
+
+// Returns the suitable versions.
+fn compare_document(format: Format, schema: Schema, document: Tree) -> List<Text> {
+  report = schema.examine(document)
+  faults = versions.map(version => format.reader(version).faults(format.root, document))
+  for at, version in versions {
+    found = report.obstacles(version).map(obstacle => {
+      Fault { feature: obstacle.feature, places: obstacle.places().sorted() }
+    })
+
+    expect shown(found) == shown(faults[at])
+    expect report.suitable.has(version) == faults[at].is_empty()
+    if faults[at].is_empty() {
+      expect sorted(schema.read(report.write(version), version)) == document
+    } else {
+      expect report.write(version) fails DoesNotFit { .. }
+    }
+  }
+
+  compare_features(report, faults)
+  if document.json().count(":") <= most_members { compare_files(format, schema, report, document) }
+  report.suitable
+}
+
+// Returns how each of the format's documents came out, or that it was refused.
+fn compare_format(seed: u64) -> List<Text> {
+  var maker = Maker(seed)
+  format = maker.format()
+  if not format.is_sound {
+    expect Schema.parse(format.json()) fails InvalidSchema { .. }
+    return ["refused"]
+  }
+
+  schema = Schema.parse(format.json())
+  var outcomes = List<Text>()
+  for version in versions + versions {
+    file = maker.value(format.root)
+    meant = format.reader(version).filled(format.root, file)
+    suitable = compare_document(format, schema, meant else file)
+    outcomes.push(suitable.join(""))
+    if meant is some(document) and suitable.has(version) {
+      expect sorted(schema.read(file, version)) == document
+    } else {
+      expect schema.read(file, version) fails DoesNotFit { .. }
+    }
+  }
+
+  outcomes
+}
+
+test "a format of any shape gives a plain reading's answers" (seed: u64) {
+  _ = compare_format(seed)
+}
+
+test "so do 300 fixed ones, which between them fit every set of versions" {
+  set_time_limit(120s)
+  var outcomes = Set<Text>()
+  for seed in 0..300 { outcomes.extend(compare_format(u64(seed))) }
+  expect outcomes.has("refused") and outcomes.size == 1 + 16
+}
