@@ -3,7 +3,9 @@
 
 import json { Tree }
 import random { Rng }
-import ./plain { Reader, fields_of, member, members, object_of, passes, text_at }
+import ./plain {
+  Reader, fields_of, member, members, object_of, parts_of, passes, step, text_at, type_of_part,
+}
 
 pub const versions: List<Text> = ["1", "2", "3", "4"]
 
@@ -27,6 +29,7 @@ pub fn Maker.format(edit self) -> Format {
   link = parsed(`{"type": "node", "optional": "1,2,3,4"}`)
   _ = node.put_at(["fields", "next"], @annotated(link))
   _ = @types.put("node", node)
+  _ = @types.put("node", @combined(node))
 
   root = if @rng.chance(0.8) { @object(2) } else { @type(2) }
   Format { types: @types, root, is_sound: @is_sound }
@@ -71,6 +74,7 @@ fn Maker.type(edit self, depth: Int) -> Tree {
       })
 
       _ = type.put("cases", object_of(cases))
+      type = @combined(type)
     }
     else => {}
   }
@@ -80,7 +84,69 @@ fn Maker.type(edit self, depth: Int) -> Tree {
 }
 
 fn Maker.object(edit self, depth: Int) -> Tree {
-  object_of([("type", :text("object")), ("fields", @fields(["a", "b", "c~/"], depth))])
+  @combined(object_of([("type", :text("object")), ("fields", @fields(["a", "b", "c~/"], depth))]))
+}
+
+// Gives an object, a variant or its cases some combinations. One value meets all the conditions of
+// each, so the package has no reason to refuse it.
+fn Maker.combined(edit self, take type: Tree) -> Tree {
+  for _ in 0..@rng.below(3) {
+    witness = @value(type)
+    conditions = List
+      .filled_by(1 + @rng.below(2), _ => @condition(type, witness, ""))
+      .filter(condition => condition.0 != "")
+      .map(((path, tests)) => (Text(path[1..]), tests))
+    if conditions.is_empty() { continue }
+
+    case = text_at(witness, "k/")
+    var path: List<Str> = if case != "" and @rng.chance(0.5) { ["cases", case] } else { [] }
+    path.push("combinations")
+    combination = @annotated(object_of([("when", object_of(conditions))]), 0.6)
+    if not type.push_at(path, combination) { _ = type.put_at(path, :list([combination])) }
+  }
+
+  type
+}
+
+// Goes on from `path` to some place in the value, and returns that path with tests that it passes.
+fn Maker.condition(edit self, named: Tree, value: Tree, path: Str) -> (Text, Tree) {
+  type = Reader { types: @types, version: "1" }.resolved(named)
+  if path == "" or @rng.chance(0.75) {
+    left_out = fields_of(type, value).filter(field => value.get(field.0) is none)
+    if @rng.chance(0.25) and @rng.choice(left_out) is some((name, field)) {
+      inside = @rng.choice(members(member(field, "fields"))).map(inner => step(inner.0)) else ""
+      return ("{path}{step(name)}{inside}", parsed(`{"present": false}`))
+    }
+
+    if @rng.choice(parts_of(value)) is some((name, part)) {
+      longer = path + if type.get("items") is none { step(name) } else { "/*" }
+      inner = type_of_part(type, value, name) else return (longer, object_of([("is", part)]))
+      return @condition(inner, part, longer)
+    }
+  }
+
+  (path, @tests(type, value))
+}
+
+fn Maker.tests(edit self, type: Tree, value: Tree) -> Tree {
+  comparisons = if value is :list(_) | :object(_) { "" } else { "is is is_not is_not" }
+  var tests = List<(Text, Tree)>()
+  for _ in 0..4 {
+    key = @pick("present {comparisons} {bounds_for(text_at(type, "type"))}")
+    operand: Tree = match key {
+      "present" => :bool(true)
+      "is" | "is_not" => if @rng.chance(0.5) {
+        @value(type)
+      } else {
+        :list([@value(type), @value(type)])
+      }
+      else => @amount()
+    }
+
+    if passes(value, key, operand) { tests.push((key, operand)) }
+  }
+
+  if tests.is_empty() { parsed(`{"present": true}`) } else { object_of(tests) }
 }
 
 fn bounds_for(type_name: Str) -> Str {

@@ -146,12 +146,58 @@ fn Reader.broken_rules(self, type: Tree, value: Tree, place: Str) -> List<Fault>
     faults.push(fault(case, ["{place}{step(text_at(type, "tag"))}"]))
   }
 
+  case = case_of(type, value) else Tree.null
+  for combination in list_at(type, "combinations") + list_at(case, "combinations") {
+    groups = members(member(combination, "when"))
+      .map(((path, tests)) => { @meeting(type, value, path.split('/').list(), tests, place) })
+
+    if not @has(combination) and groups.all(group => not group.is_empty()) {
+      faults.push(fault(combination, groups.flat_map(group => group)))
+    }
+  }
+
   faults
 }
 
-// Whether a value is within a bound.
+// Returns the places at the end of a path that pass all the tests.
+fn Reader.meeting(
+  self,
+  named: Tree,
+  found: Tree?,
+  path: [Str],
+  tests: Tree,
+  place: Str,
+) -> List<Text> {
+  next = path.first() else {
+    is_met = members(tests).all(((key, operand)) => passes(found, key, operand))
+    return if is_met { [place] } else { [] }
+  }
+
+  type = @resolved(named)
+  value = found else Tree.null
+  var places = List<Text>(), is_there = false
+  for (name, part) in parts_of(value) {
+    is_item = type.get("items") is not none
+    if next == if is_item { "*" } else { step(name)[1..] } {
+      inner = type_of_part(type, value, name) else Tree.null
+      places.append(@meeting(inner, part, path[1..], tests, "{place}{step(name)}"))
+      is_there = true
+    }
+  }
+
+  if is_there or next == "*" { return places }
+  @meeting(:null, none, path[1..], tests, "{place}/{next}")
+}
+
+// Whether a value, or the lack of one, passes a bound or another of a condition's tests.
 pub fn passes(found: Tree?, key: Str, operand: Tree) -> Bool {
+  if key == "present" { return operand == :bool(found is not none) }
   value = found else return false
+  if key is "is" | "is_not" {
+    is_listed = if operand is :list(values) { values.has(value) } else { operand == value }
+    return is_listed == (key == "is")
+  }
+
   (size, edge) = (size_of(value, key) else return false, operand.as_float() else panic("a number"))
   if key == "above" { return size > edge }
   if key == "below" { return size < edge }
