@@ -30,6 +30,8 @@ test "a version can't have two meanings for a field that's left out" {
     == ".default_by_version.2..: is a second value for one of its versions"
   expect field_complaint(`{"type": "integer", "default": 1, "default_by_version": {"3": 2}}`)
     == ".default_by_version.3: is a second value for one of its versions"
+  expect field_complaint(`{"type": "integer", "default_by_version": {"1": 1, "2": 2, "1, 3": 3}}`)
+    == ".default_by_version.1, 3: is a second value for one of its versions"
   expect field_complaint(`{"type": "integer", "default": 1, "optional": "2"}`)
     == ".default: is for a version in which leaving the field out means no value"
 }
@@ -69,6 +71,16 @@ test "a default can't disagree with its version about a field inside it" {
   expect field_complaint(object + "}}}")
     == ".default: isn't allowed in version 1, where /y can't be stored (x.y)"
   expect field_complaint(object + `, "fixed": 5}}}`) == "accepted"
+}
+
+test "the default that's at fault is the one that's named" {
+  expect field_complaint(`
+    {"type": "object", "fields": {
+      "a": {"type": "integer", "default": 1},
+      "b": {"type": "integer", "default": 1, "limits": [{"max": 0}]}
+    }}
+    `)
+    .starts_with(".fields.b.default:")
 }
 
 test "a default has to keep its version's limits, cases and combinations" {
@@ -151,6 +163,21 @@ test "a variant has cases, whose fields have distinct names" {
   expect field_complaint(
     `{"type": "variant", "tag": "t", "cases": {"a": {"fields": {"t": {"type": "text"}}}}}`
   ) == ".cases.a.fields.t: is already the variant's tag or one of its shared fields"
+  expect field_complaint(`
+    {"type": "variant", "tag": "t", "fields": {"s": {"type": "text"}},
+    "cases": {"a": {"fields": {"s": {"type": "text"}}}}}
+    `)
+    == ".cases.a.fields.s: is already the variant's tag or one of its shared fields"
+}
+
+test "a feature's name can't be empty, and a combination has to give its versions" {
+  expect field_complaint(`{"type": "text", "feature": ""}`).starts_with(".feature:")
+
+  object = `{"type": "object", "fields": {"a": {"type": "text"}}, "combinations": [{"when": {"a": {"present": true}}, `
+  expect field_complaint(object + `"feature": "f", "in": "1"}]}`) == "accepted"
+  expect field_complaint(object + `"feature": "f"}]}`).starts_with(".combinations[0].in:")
+  expect field_complaint(object + `"feature": "", "in": "1"}]}`)
+    .starts_with(".combinations[0].feature:")
 }
 
 fn condition_complaint(when: Str) -> Text {
@@ -200,7 +227,7 @@ test "a condition that nothing can meet is refused, and one that's just in reach
       `"above": 0, "max": 2, "is_not": [1, 2]`,
       `"above": 0, "max": 3, "is_not": [1, 2]`,
     ),
-    (`"integer"`, `"above": 1e17, "below": 100000000000000001`, `"above": 1e18, "below": 2e18`),
+    (`"integer"`, `"above": 1e17, "below": 100000000000000001`, `"above": 9.3e18, "below": 9.4e18`),
     (`"integer"`, `"is": [1, 2], "is_not": 2, "min": 2`, `"is": [1, 2], "is_not": 1, "min": 2`),
     (`"number"`, `"min": 1e99, "below": 1e99`, `"above": 1e-99, "below": 2e-99`),
     (

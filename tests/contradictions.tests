@@ -119,3 +119,14 @@ test "a path may be as deep as a document, with a choice of cases at each step" 
     schema.replace("PATH/", "next/".repeat(999)).replace("VALUES", `"a"`)
   ) fails InvalidSchema { reason: "leads more than 1000 levels deep", .. }
 }
+
+test "two items may be of different cases, and a field that's named like a tag may be left out" {
+  expect schema_with(`
+    "fields": {"kind": {"type": "text"}, "pens": {"type": "list", "items": {
+      "type": "variant", "tag": "kind", "cases": {"dot": {}, "star": {"fields": {"points": {"type": "integer"}}}}
+    }}},
+    "combinations": [{"feature": "f", "in": "", "when": {
+      "kind": {"present": false}, "pens/*/kind": {"is": "dot"}, "pens/*/points": {"min": 1}
+    }}]
+    `) succeeds
+}

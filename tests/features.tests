@@ -39,3 +39,14 @@ test "if nothing fits, the features that pull each way are still named" {
 test "if nothing fits, a feature with a gap counts from the first version that it doesn't block" {
   expect summary(["not_2", "only_2"]) == "|only_2|only_2 not_2"
 }
+
+test "a feature with no name is named by its map and its case" {
+  schema = schema_of(`
+    "pens": {"type": "map", "items": {"type": "variant", "tag": "t", "cases": {
+      "star": {"fields": {"points": {"type": "integer", "in": "2.."}}}
+    }}}
+    `)
+
+  expect examine(schema, `{"pens": {"a": {"t": "star", "points": 5}}}`).forcing_newer
+    == ["pens[].star.points"]
+}

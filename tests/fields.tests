@@ -1,5 +1,5 @@
 import oldestfit { InvalidDocument, UnknownVersion }
-import ./helpers { examine, fits, obstacles, schema_of }
+import ./helpers { examine, fits, obstacles, schema_of, write }
 
 test "a field fits the versions that had it, even with a gap" {
   schema = schema_of(`"note": {"type": "text", "in": "2, 4", "optional": true}`)
@@ -38,4 +38,14 @@ test "an unknown field or version is refused" {
   schema = schema_of("")
   expect examine(schema, `{"x": 1}`) fails InvalidDocument { place: "/x", .. }
   expect examine(schema, "\{}").obstacles("5") fails UnknownVersion { name: "5" }
+}
+
+test "a field that isn't optional is required, and null can be a default" {
+  schema = schema_of(`
+    "id": {"type": "integer", "optional": false},
+    "ink": {"type": "choice", "choices": [null, 1], "default": null}
+    `)
+
+  expect obstacles(schema, `{"ink": null}`, "1") == ["/id needs a value (id)"]
+  expect write(schema, `{"id": 1, "ink": null}`, "1") == `{"id":1}`
 }
