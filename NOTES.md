@@ -27,6 +27,8 @@
   it would be written, is refused.
 - Fields are written in the schema's order, with a variant's tag first, and a map's entries by key.
 - Null is a value only where it's one of a choice's. It doesn't stand for a missing field.
+- A version that could never use a default or a fixed value, and doesn't allow it, simply doesn't
+  have it. In a case that the version lacks, that value is then an obstacle too.
 - A combination counts a value even if a file would leave it out.
 - `read` accepts a file that spells out a fixed value, since it has only one meaning.
 - An object in a default or a fixed value takes that version's defaults for what it leaves out. The

@@ -89,7 +89,8 @@ A **field** is a type with any of these keys added:
 
 A default or a fixed value has to be one that its version allows, by its type's choices, cases, limits
 and combinations and by the fields inside it. So a choice's `in` includes the versions that only imply
-it. For a number that's 0 by default and otherwise at least 10, use a combination and not a limit, with
+it. A version that lacks the case or the field around the value, and so could never use it, doesn't
+count. For a number that's 0 by default and otherwise at least 10, use a combination and not a limit, with
 `"in": ""` and `{"below": 10, "is_not": 0}`.
 
 **Limits** go on a type, as in `"limits": [{"in": "..1.1", "max": 4096, "feature": "large canvases"}]`.

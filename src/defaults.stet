@@ -32,6 +32,60 @@ pub fn apply(edit model: Model, declarations: [Declared]) {
   }
 }
 
+// A default is for all versions unless it says otherwise, even inside a case or a field that some
+// of them lack. Such a version never uses it, so if it doesn't allow the value, it just has no
+// default.
+pub fn drop_unusable(edit model: Model, declarations: [Declared]) {
+  usable = List.filled_by(model.versions.size, version => types_in_use(model, version))
+
+  // Dropping one value can disallow another that contains it. Each pass but the last drops one.
+  for _ in 0..=declarations.size {
+    var has_dropped = false
+    for declared in declarations {
+      for version in declared.versions.list() {
+        if usable[version].has(declared.owner) { continue }
+        field = field_of(model, declared)
+        value = field.implied_value(version) else continue
+        if fit.find_obstacles(model, field.type_id, value, version).is_empty() { continue }
+        imply(edit model, declared, version, none)
+        has_dropped = true
+      }
+    }
+
+    if not has_dropped { return }
+  }
+}
+
+// Returns the types that a document of this version can have a value of.
+fn types_in_use(model: Model, version: Version) -> Set<TypeId> {
+  var reached = Set.of([model.root]), waiting: List<TypeId> = [model.root]
+
+  // allow(may-not-terminate): each type waits only once.
+  while waiting.pop() is some(id) {
+    for inner in inner_types(model, id, version) {
+      if reached.add(inner) { waiting.push(inner) }
+    }
+  }
+
+  reached
+}
+
+fn inner_types(model: Model, id: TypeId, version: Version) -> List<TypeId> {
+  match model.types[id].kind {
+    :boolean | :integer | :number | :text | :choice(_) => []
+    :list(item_id) | :map(item_id) => [item_id]
+    :object(fields) => fields
+      .filter(field => field.stored_in.has(version) or field.implied_value(version) is not none)
+      .map(field => field.type_id)
+    :variant(_, cases) => cases
+      .filter(case => {
+        tag = model.fields_of(case.type_id)[0]
+        fit.find_obstacles(model, tag.type_id, :text(case.name), version).is_empty()
+      })
+      .map(case => case.type_id)
+  }
+}
+
 // Fails if a version implies a value that it can't hold. Leaving the field out would then give that
 // version a choice that it lacks, say, or a second meaning for a fixed field inside the value. This
 // comes last, since the value has to keep its type's combinations too.
@@ -59,7 +113,7 @@ fn field_of(model: Model, declared: Declared) -> read Field {
   model.fields_of(declared.owner)[declared.field]
 }
 
-fn imply(edit model: Model, declared: Declared, version: Version, take value: Value) {
+fn imply(edit model: Model, declared: Declared, version: Version, take value: Value?) {
   :object(fields) = edit model.types[declared.owner].kind else panic("only an object has fields")
   fields[declared.field].implied[version] = value
 }

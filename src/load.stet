@@ -45,6 +45,7 @@ fn read_model(schema: Node) -> Model {
     model.types[id].combinations = combinations
   }
 
+  defaults.drop_unusable(edit model, loader.declared)
   defaults.ensure_allowed(model, loader.declared)
   model
 }

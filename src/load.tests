@@ -73,6 +73,15 @@ test "a default can't disagree with its version about a field inside it" {
   expect field_complaint(object + `, "fixed": 5}}}`) == "accepted"
 }
 
+test "a default counts in a version that only has it inside a fixed value" {
+  expect field_complaint(`
+    {"type": "object", "in": "3", "fixed": {}, "fields": {
+      "y": {"type": "integer", "default": 9, "limits": [{"in": "2", "max": 1}]}
+    }}
+    `)
+    .starts_with(".fields.y.default: isn't allowed in version 2,")
+}
+
 test "the default that's at fault is the one that's named" {
   expect field_complaint(`
     {"type": "object", "fields": {

@@ -1,4 +1,4 @@
-import ./helpers { fits, obstacles, schema_of }
+import ./helpers { fits, obstacles, schema_of, write }
 
 test "a version that lacks a field fits only if it always behaved that way" {
   schema = schema_of(`"dpi": {"type": "number", "in": "3..", "fixed": 72, "default": 96}`)
@@ -45,4 +45,25 @@ test "what a fixed object leaves out is filled in for each version" {
   expect fits(schema, document) == "1 3 4"
   expect obstacles(schema, document, "2")
     == [`/page must be {"width":210,"margin":{"top":20}} (page)`]
+}
+
+test "a default needn't suit a version that lacks the case or the field around it" {
+  schema = schema_of(`
+    "pen": {"type": "variant", "tag": "t", "cases": {"dot": {}, "glow": {"in": "3..", "fields": {
+      "halo": {"type": "object", "default": {}, "fields": {
+        "ink": {"type": "choice", "choices": ["red", {"value": "neon", "in": "3.."}], "default": "neon"}
+      }}
+    }}}},
+    "grid": {"type": "object", "in": "2..", "optional": true, "fields": {
+      "step": {"type": "integer", "default": 9, "limits": [{"in": "1", "max": 1}]}
+    }}
+    `)
+
+  document = `{"pen": {"t": "glow", "halo": {"ink": "neon"}}, "grid": {"step": 9}}`
+  expect fits(schema, document) == "3 4"
+  expect write(schema, document, "3") == `{"pen":{"t":"glow"},"grid":{}}`
+  expect obstacles(schema, document, "2") == [
+    `/pen/t can't be "glow" (pen.t "glow")`,
+    `/pen/halo/ink can't be "neon" (pen.glow.halo.ink "neon")`,
+  ]
 }

@@ -9,15 +9,14 @@ import ./plain {
 
 pub const versions: List<Text> = ["1", "2", "3", "4"]
 
-// A format isn't sound if one of its versions can't hold a value that it implies.
-pub data Format { types: Tree, root: Tree, is_sound: Bool }
+pub data Format { types: Tree, root: Tree }
 
 pub fn Format.json(self) -> Text {
   names = Tree.list(versions.map(name => Tree.text(name)))
   object_of([("versions", names), ("types", @types), ("root", @root)]).json()
 }
 
-pub type Maker { rng: Rng, types: Tree = object_of([]), is_sound: Bool = true }
+pub type Maker { rng: Rng, types: Tree = object_of([]) }
 
 pub fn Maker.new(seed: u64) -> Maker { Maker { rng: random.new(seed) } }
 
@@ -32,7 +31,7 @@ pub fn Maker.format(edit self) -> Format {
   _ = @types.put("node", @combined(node))
 
   root = if @rng.chance(0.8) { @object(2) } else { @type(2) }
-  Format { types: @types, root, is_sound: @is_sound }
+  Format { types: @types, root }
 }
 
 fn parsed(text: Str) -> Tree {
@@ -189,12 +188,12 @@ fn Maker.field(edit self, depth: Int) -> Tree {
     }
 
     if @rng.chance(0.4) { value = @value(field) }
-    is_allowed =
-      reader.filled(field, value) is some(meant) and reader.faults(field, meant).is_empty()
-    if is_allowed or @rng.chance(0.02) {
+    meant = reader.filled(field, value) else continue
+
+    // Now and then, a version is given a value that it doesn't allow.
+    if reader.faults(field, meant).is_empty() or @rng.chance(0.08) {
       key = if reader.has(field) { "default_by_version" } else { "fixed_by_version" }
       _ = field.put_at([key, version], value)
-      @is_sound = @is_sound and is_allowed
     }
   }
 

@@ -63,12 +63,37 @@ pub fn type_of_part(type: Tree, value: Tree, name: Str) -> Tree? {
 
 pub fn Reader.has(self, annotated: Tree) -> Bool { text_at(annotated, "in").contains(@version) }
 
-// Returns what leaving the field out means, which may be no value, or none if it's required.
+fn Reader.declared(self, field: Tree) -> Tree? {
+  values = try member(field, if @has(field) { "default_by_version" } else { "fixed_by_version" })
+  member(values, @version)
+}
+
+// Whether the version can hold each default and fixed value that it could come to use.
+pub fn Reader.is_sound(self, named: Tree) -> Bool {
+  type = @resolved(named)
+  if member(type, "items") is some(item_type) { return @is_sound(item_type) }
+
+  holders = if type.get("cases") is none {
+    [type]
+  } else {
+    members(member(type, "cases"))
+      .map(case => case.1)
+      .filter(case => @has(case))
+      .flat_map(case => [type, case])
+  }
+
+  // "next" leads back to the type that it's in.
+  holders.flat_map(holder => members(member(holder, "fields"))).all(((name, field)) => {
+    if @declared(field) is not none { return @omitted(field) is not none and @is_sound(field) }
+    name == "next" or not @has(field) or @is_sound(field)
+  })
+}
+
+// Returns what leaving the field out means, which may be no value, or none if it can't be left out.
 fn Reader.omitted(self, field: Tree) -> Tree?? {
-  for key in ["default_by_version", "fixed_by_version"] {
-    if member(field, key) is some(values) and member(values, @version) is some(value) {
-      return some(some(try @filled(field, value)))
-    }
+  if @declared(field) is some(declared) {
+    value = try @filled(field, declared)
+    return if @faults(field, value).is_empty() { some(some(value)) } else { none }
   }
 
   if @has(field) and not text_at(field, "optional").contains(@version) { none } else { some(none) }

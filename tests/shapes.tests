@@ -94,7 +94,7 @@ fn compare_document(format: Format, schema: Schema, document: Tree) -> List<Text
 fn compare_format(seed: u64) -> List<Text> {
   var maker = Maker(seed)
   format = maker.format()
-  if not format.is_sound {
+  if not versions.all(version => format.reader(version).is_sound(format.root)) {
     expect Schema.parse(format.json()) fails InvalidSchema { .. }
     return ["refused"]
   }
