@@ -11,9 +11,9 @@ import ./src/files
 import ./src/fit
 import ./src/load
 import ./src/meaning {
-  allows_what_it_implies, is_allowed_throughout, nothing_escapes, can_hold, first_is_oldest,
-  forces_newer, holds_what_it_reads, is_first_fit, is_in_the_way, is_oldest, rules_out_later,
-  names_that_hold, stands_for,
+  allows_what_it_implies, can_hold, first_is_oldest, forces_newer, holds_what_it_reads,
+  is_allowed_throughout, is_first_fit, is_in_the_way, is_oldest, names_that_hold, nothing_escapes,
+  rules_out_later, stands_for,
 }
 import ./src/model { Model, Value }
 import ./src/obstacle

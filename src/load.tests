@@ -16,6 +16,12 @@ test "a schema has to be JSON, with versions and a root" {
   expect complaint(`{"versions": ["1"], "root": {"type": "text"}}`) == "accepted"
 }
 
+test "a refusal's message says where the mistake is" {
+  expect "{mistake_at(json.parse("\{}").root().at("root"), "is needed")}"
+    == "the schema's root: is needed"
+  expect "{mistake_at(json.parse("1").root(), "is wrong")}" == "the schema: is wrong"
+}
+
 test "a mistyped annotation is refused, and not ignored" {
   expect field_complaint(`{"type": "text", "in": "2.."}`) == "accepted"
   expect field_complaint(`{"type": "text", "in": "4.."}`) == `.in: "4" isn't one of the versions`

@@ -75,7 +75,7 @@ const types: List<(Str, Str, Str)> = [
   ("integer", "", "1"),
   ("number", "", "1 1.5"),
   ("text", "", `"1"`),
-  ("choice", `, "choices": [1, null]`, "null 1"),
+  ("choice", `, "choices": [1, "1", null]`, `null 1 "1"`),
   ("list", `, "items": {"type": "integer"}`, "[]"),
   ("map", `, "items": {"type": "integer"}`, `{} {"t":1}`),
   ("object", `, "fields": {}`, "\{}"),
