@@ -79,6 +79,31 @@ test "a default can't disagree with its version about a field inside it" {
   expect field_complaint(object + `, "fixed": 5}}}`) == "accepted"
 }
 
+test "a default counts inside a list or a map" {
+  type = each("list", "map")
+  expect field_complaint(
+    `
+      {"type": "TYPE", "items": {"type": "object", "fields": {
+        "y": {"type": "integer", "default": 9, "limits": [{"in": "2", "max": 1}]}
+      }}}
+      `.replace("TYPE", type)
+  ).starts_with(".items.fields.y.default: isn't allowed in version 2,")
+}
+
+test "an unused default may contain another, whichever is declared first" {
+  expect complaint(`
+    {"versions": ["1", "2"],
+    "root": {"type": "object", "fields": {"a": {"type": "outer", "in": "2"}}},
+    "types": {
+      "outer": {"type": "object", "fields": {"b": {"type": "inner", "default": {}}}},
+      "inner": {"type": "object", "fields": {
+        "c": {"type": "integer", "default": 9, "limits": [{"in": "1", "max": 1}]}
+      }}
+    }}
+    `)
+    == "accepted"
+}
+
 test "a default counts in a version that only has it inside a fixed value" {
   expect field_complaint(`
     {"type": "object", "in": "3", "fixed": {}, "fields": {
