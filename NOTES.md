@@ -42,4 +42,5 @@
   limits on a type allow no value. A few such schemas aren't caught, and README.md lists them.
 - A feature that the schema doesn't name is named by where it is, as in `page.width max 4096`.
 - A version's name can't be empty, have "," or "..", or begin or end with "." or a space.
-- A document may be nested 1,000 levels deep, to stay within the stack, and a schema's JSON 100.
+- A document may be nested 1,000 levels deep, to stay within the stack, and a schema's JSON 100. A
+  condition's path can't lead deeper than a document goes.

@@ -88,10 +88,10 @@ A **field** is a type with any of these keys added:
 | `default_by_version`, `fixed_by_version` | The same where they changed, as in `{"..1.1": 72, "2.0..": 96}`. |
 
 A default or a fixed value has to be one that its version allows, by its type's choices, cases, limits
-and combinations and by the fields inside it. So a choice's `in` includes the versions that only imply
-it. A version that lacks the case or the field around the value, and so could never use it, doesn't
-count. For a number that's 0 by default and otherwise at least 10, use a combination and not a limit, with
-`"in": ""` and `{"below": 10, "is_not": 0}`.
+and combinations, and by the fields inside it. So a choice's `in` includes the versions that only
+imply it. A version that could never use the value, since it lacks the case or the field around it,
+doesn't count. For a number that's 0 by default and otherwise at least 10, use a combination in place
+of a limit, with `"in": ""` and the tests `{"below": 10, "is_not": 0}`.
 
 **Limits** go on a type, as in `"limits": [{"in": "..1.1", "max": 4096, "feature": "large canvases"}]`.
 A value has to keep all the limits of a version. These are the bounds:
@@ -117,20 +117,39 @@ The tests are `is` and `is_not`, which take a value or a list of them, `present`
 false, and the bounds. Each condition may be met by a different item, so to test two fields of the
 same item, put the combination on the item's type.
 
+A schema is refused if no document could use one of its combinations, or if a version's limits on a
+type allow no value. That check misses three cases:
+- The bounds only leave no room because the number has to be whole or has `max_places`, and the lower
+  edge has over 18 digits when it's written to that many places.
+- `is_not` lists every text of an allowed size, other than size 0.
+- Conditions need more different items than a `max_items` among them allows.
+
 ## What's proved
 These hold for every schema and document once they've been read from JSON, and for each call that
-returns. src/meaning.stet defines their terms.
+returns. src/meaning.stet defines their terms, including what each bound and each test means.
 - The suitable versions are exactly those that can hold the document, and `oldest` is the first.
 - A version has obstacles, and `write` refuses it, exactly if it can't hold the document.
 - What `write` makes is a legal file of its version, which leaves a field out only if that version's
   default or fixed behavior is its value. Reading it back gives the same document.
 - `read` accepts every legal file, and gives the document that it means.
 - No version is turned down if any legal file of it means the document.
+- No part of a document breaks a suitable version's choices, limits, combinations or fixed behavior,
+  even where the file leaves it out. This rests on a check of the defaults and fixed values that
+  `Schema.parse` makes on every call.
+- `forcing_newer` and `ruling_out_later` have exactly the features of the obstacles on each side of
+  the oldest version, once each. If nothing fits, they follow the rule in NOTES.md.
+- An obstacle's `places()` has no repeats, and for a combination it has just those in its groups.
+
+The proofs take the standard library's word for how two numbers compare, and for a number's decimal
+places and a text's characters.
 
 The rest is only tested:
-- Reading a schema, which includes filling in its defaults, and converting documents to and from JSON.
-- Whether a value is within one bound, or passes one of a condition's tests.
-- Each obstacle's places, reason and feature, and the two lists of features.
+- Reading a schema. That includes its sets of versions and its conditions, filling in its defaults,
+  finding which of them a version could use, and refusing mistakes and impossible conditions.
+- Converting documents to and from JSON, and refusing one of the wrong shape.
+- Which place, reason and feature each obstacle is given.
 
-One test compares the suitable versions, the places and the files with a search of every possible
-file, on small generated formats.
+Two tests compare the package with a search of every file, on generated formats. tests/model.tests
+tries every document of one small shape. tests/shapes.tests tries a few documents each of formats of
+any shape, searches the files of the smaller ones, and checks every obstacle's places and feature and
+the two lists of features against a plain reading of this page.
