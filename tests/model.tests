@@ -2,7 +2,6 @@
 // of that version means the document. The formats are generated, and are small enough to try every
 // file and every document.
 
-import arrays
 import oldestfit { DoesNotFit, InvalidSchema, Schema }
 import ./helpers { examine, read_as }
 
@@ -178,7 +177,8 @@ fn Format.schema(self) -> Schema {
 }
 
 test "a version is suitable exactly if one of its files means the document" (drawn: Format) {
-  format = Format { ..drawn, versions: arrays.map(drawn.versions, rules => rules.mended()) }
+  var format = copy drawn
+  for edit rules in format.versions { rules = rules.mended() }
   if format != drawn { expect drawn.schema() fails InvalidSchema { .. } }
 
   schema = format.schema()
