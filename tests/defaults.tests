@@ -67,3 +67,32 @@ test "a default needn't suit a version that lacks the case or the field around i
     `/pen/halo/ink can't be "neon" (pen.glow.halo.ink "neon")`,
   ]
 }
+
+test "an object's default needn't be complete in a version that lacks the field around it" {
+  schema = schema_of(`
+    "glow": {"type": "object", "in": "3..", "optional": true, "fields": {
+      "halo": {"type": "object", "default": {}, "fields": {
+        "size": {"type": "integer", "default_by_version": {"3": 1, "4": 2}}
+      }}
+    }}
+    `)
+
+  document = `{"glow": {"halo": {"size": 1}}}`
+  expect fits(schema, document) == "3 4"
+  expect write(schema, document, "3") == `{"glow":{}}`
+  expect write(schema, document, "4") == `{"glow":{"halo":{"size":1}}}`
+}
+
+test "a default needn't suit a version whose fixed value doesn't take it" {
+  fixed = each("[]", `[{"ink":"red"}]`)
+  schema = schema_of(
+    `
+      "pens": {"type": "list", "in": "3..", "fixed": FIXED, "items": {"type": "object", "fields": {
+        "ink": {"type": "choice", "choices": ["red", {"value": "neon", "in": "3.."}], "default": "neon"}
+      }}}
+      `.replace("FIXED", fixed)
+  )
+
+  expect fits(schema, `{"pens": ` + fixed + "}") == "1 2 3 4"
+  expect fits(schema, `{"pens": [{"ink": "neon"}]}`) == "3 4"
+}
