@@ -188,10 +188,10 @@ fn Maker.field(edit self, depth: Int) -> Tree {
     }
 
     if @rng.chance(0.4) { value = @value(field) }
-    meant = reader.filled(field, value) else continue
+    is_allowed = reader.filled(field, value) is some(meant) and reader.faults(field, meant).is_empty()
 
-    // Now and then, a version is given a value that it doesn't allow.
-    if reader.faults(field, meant).is_empty() or @rng.chance(0.08) {
+    // Now and then, a version is given a value that it doesn't allow, or that isn't complete.
+    if is_allowed or @rng.chance(0.08) {
       key = if reader.has(field) { "default_by_version" } else { "fixed_by_version" }
       _ = field.put_at([key, version], value)
     }

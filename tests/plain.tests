@@ -82,9 +82,10 @@ pub fn Reader.is_sound(self, named: Tree) -> Bool {
       .flat_map(case => [type, case])
   }
 
-  // "next" leads back to the type that it's in.
   holders.flat_map(holder => members(member(holder, "fields"))).all(((name, field)) => {
-    if @declared(field) is not none { return @omitted(field) is not none and @is_sound(field) }
+    if @declared(field) is not none and @omitted(field) is none { return false }
+
+    // No file goes inside a field that its version lacks, and "next" leads back to its own type.
     name == "next" or not @has(field) or @is_sound(field)
   })
 }

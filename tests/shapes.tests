@@ -4,7 +4,7 @@
 import json { Tree }
 import oldestfit { DoesNotFit, InvalidSchema, Report, Schema }
 import ./formats { Format, Maker, versions }
-import ./plain { Fault, Reader, fields_of, parts_of, type_of_part, with_parts }
+import ./plain { Fault, Reader, fields_of, object_of, parts_of, type_of_part, with_parts }
 
 fn Format.reader(self, version: Str) -> Reader { Reader { types: @types, version } }
 
@@ -125,4 +125,22 @@ test "so do 300 fixed ones, which between them fit every set of versions" {
   var outcomes = Set<Text>()
   for seed in 0..300 { outcomes.extend(compare_format(u64(seed))) }
   expect outcomes.has("refused") and outcomes.size == 1 + 16
+}
+
+test "a format's mistakes don't count in the versions that lack the field around it" {
+  set_time_limit(120s)
+  is_fixed = each(false, true)
+  for seed in 0..300 {
+    var maker = Maker(u64(seed))
+    format = maker.format()
+    sound = versions.filter(version => format.reader(version).is_sound(format.root))
+    if sound == versions { continue }
+
+    var field =
+      object_of([("type", :text("list")), ("items", format.root), ("in", :text(sound.join(",")))])
+
+    if is_fixed { _ = field.put("fixed", :list([])) }
+    root = object_of([("type", :text("object")), ("fields", object_of([("all", field)]))])
+    expect Schema.parse(Format { ..format, root }.json()) succeeds
+  }
 }
