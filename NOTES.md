@@ -32,7 +32,8 @@
 - A combination counts a value even if a file would leave it out.
 - `read` accepts a file that spells out a fixed value, since it has only one meaning.
 - An object in a default or a fixed value takes that version's defaults for what it leaves out. The
-  schema is refused if one of those is required, or if the default would contain itself.
+  schema is refused if one of those is required, or if the default would contain itself, in a
+  version that could use it.
 - `optional` only concerns versions that have the field, and can't overlap a default.
 - If a value differs from a version's fixed one, the place is that whole field, and not a part of it.
 - A variant's tag is always written. A case that a version lacks is reported at the tag.

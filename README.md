@@ -90,8 +90,10 @@ A **field** is a type with any of these keys added:
 A default or a fixed value has to be one that its version allows, by its type's choices, cases, limits
 and combinations, and by the fields inside it. So a choice's `in` includes the versions that only
 imply it. A version that could never use the value, since it lacks the case or the field around it,
-doesn't count. For a number that's 0 by default and otherwise at least 10, use a combination in place
-of a limit, with `"in": ""` and the tests `{"below": 10, "is_not": 0}`.
+doesn't count, unless a fixed value of that version takes it.
+
+For a number that's 0 by default and otherwise at least 10, use a combination in place of a limit,
+with `"in": ""` and the tests `{"below": 10, "is_not": 0}`.
 
 **Limits** go on a type, as in `"limits": [{"in": "..1.1", "max": 4096, "feature": "large canvases"}]`.
 A value has to keep all the limits of a version. These are the bounds:

@@ -2,6 +2,10 @@
 //
 // A default or a fixed value may be an object that leaves out fields of its own. Those take that
 // version's defaults, so one declaration can have a different meaning in each version.
+//
+// A default is for all versions unless it says otherwise, even inside a case or a field that some
+// of them lack. If such a version can't complete the value or doesn't allow it, it just has no
+// default.
 
 import json { Tree }
 import ./convert
@@ -24,17 +28,25 @@ pub fn apply(edit model: Model, declarations: [Declared]) {
     for version in declared.versions.list() { imply(edit model, declared, version, value) }
   }
 
-  for declared in declarations {
+  usable = List.filled_by(model.versions.size, version => types_in_use(model, version))
+  var incomplete = List<(Size, Version)>()
+  for at, declared in declarations {
     for version in declared.versions.list() {
-      value = completed(model, declared, version)
+      value = completed(model, declared, version) catch e {
+        if usable[version].has(declared.owner) { fail e }
+        incomplete.push((at, version))
+        continue
+      }
+
       imply(edit model, declared, version, value)
     }
   }
+
+  // These are dropped last, so that a value that takes one is refused for the same reason.
+  for (at, version) in incomplete { imply(edit model, declarations[at], version, none) }
 }
 
-// A default is for all versions unless it says otherwise, even inside a case or a field that some
-// of them lack. Such a version never uses it, so if it doesn't allow the value, it just has no
-// default.
+// Drops each value that its version doesn't allow, and that none of its files can leave out.
 pub fn drop_unusable(edit model: Model, declarations: [Declared]) {
   usable = List.filled_by(model.versions.size, version => types_in_use(model, version))
 
@@ -56,7 +68,8 @@ pub fn drop_unusable(edit model: Model, declarations: [Declared]) {
   }
 }
 
-// Returns the types that a document of this version can have a value of.
+// Returns the types that a file of this version can have a value of. A type that's only inside a
+// fixed value isn't one. If that value takes a faulty default, it's the fixed value that's refused.
 fn types_in_use(model: Model, version: Version) -> Set<TypeId> {
   var reached = Set.of([model.root]), waiting: List<TypeId> = [model.root]
 
@@ -74,9 +87,8 @@ fn inner_types(model: Model, id: TypeId, version: Version) -> List<TypeId> {
   match model.types[id].kind {
     :boolean | :integer | :number | :text | :choice(_) => []
     :list(item_id) | :map(item_id) => [item_id]
-    :object(fields) => fields
-      .filter(field => field.stored_in.has(version) or field.implied_value(version) is not none)
-      .map(field => field.type_id)
+    :object(fields) =>
+      fields.filter(field => field.stored_in.has(version)).map(field => field.type_id)
     :variant(_, cases) => cases
       .filter(case => {
         tag = model.fields_of(case.type_id)[0]

@@ -110,7 +110,16 @@ test "a default counts in a version that only has it inside a fixed value" {
       "y": {"type": "integer", "default": 9, "limits": [{"in": "2", "max": 1}]}
     }}
     `)
-    .starts_with(".fields.y.default: isn't allowed in version 2,")
+    == ".fixed: isn't allowed in version 2, where /y must be at most 1 (x.y max 1)"
+}
+
+test "a fixed value can't take a default that its version can't complete" {
+  expect field_complaint(`
+    {"type": "object", "in": "3", "fixed": {}, "fields": {
+      "y": {"type": "object", "default": {}, "fields": {"z": {"type": "text", "optional": "1, 3"}}}
+    }}
+    `)
+    == `.fixed: leaves out "z", which version 2 requires`
 }
 
 test "the default that's at fault is the one that's named" {

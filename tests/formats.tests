@@ -188,7 +188,8 @@ fn Maker.field(edit self, depth: Int) -> Tree {
     }
 
     if @rng.chance(0.4) { value = @value(field) }
-    is_allowed = reader.filled(field, value) is some(meant) and reader.faults(field, meant).is_empty()
+    is_allowed =
+      reader.filled(field, value) is some(meant) and reader.faults(field, meant).is_empty()
 
     // Now and then, a version is given a value that it doesn't allow, or that isn't complete.
     if is_allowed or @rng.chance(0.08) {

@@ -99,12 +99,13 @@ fn Era.implied(self) -> Digit? {
   if self is :fixed(digit) | :default(digit) { digit } else { none }
 }
 
-// Returns the nearest rules that allow every value that they imply. Without `c`, there is no `x`.
+// Returns the nearest rules that allow every value that they imply. Only a file that can
+// have `c` can leave out `x`.
 fn Rules.mended(self) -> Rules {
   var rules = copy self
   if @a.implied() is some(a) and a > @max_a { rules.max_a = a }
   if @b.implied() == @banned_b { rules.banned_b = none }
-  if @c is not :lacking and @x.implied() is some(x) and x < @min_x { rules.min_x = x }
+  if @c is not :lacking | :fixed(_) and @x.implied() is some(x) and x < @min_x { rules.min_x = x }
   if @c.implied() is some(x) {
     if x < rules.min_x { rules.min_x = x }
     if @x is :lacking | :fixed(_) { rules.x = :fixed(x) }
