@@ -42,3 +42,16 @@ test "an unknown case, or a field of another case, is refused" {
     ..,
   }
 }
+
+test "a version that lacks a case doesn't ask for a value in one of the case's own fields" {
+  schema = schema_of(`
+    "pen": {"type": "variant", "tag": "t", "cases": {
+      "dot": {},
+      "glow": {"in": "3..", "feature": "glow", "fields": {"halo": {"type": "integer", "optional": "3.."}}}
+    }}
+    `)
+
+  document = `{"pen": {"t": "glow"}}`
+  expect obstacles(schema, document, "1") == [`/pen/t can't be "glow" (glow)`]
+  expect examine(schema, document).forcing_newer == ["glow"]
+}
