@@ -56,6 +56,11 @@ pub fn fields_of(type: Tree, value: Tree) -> List<(Text, Tree)> {
   members(member(type, "fields")) + own
 }
 
+// Returns the value's case, if the version has it. A version has no rules for any other.
+fn Reader.known_case(self, type: Tree, value: Tree) -> Tree {
+  if case_of(type, value) is some(case) and @has(case) { case } else { :null }
+}
+
 // Returns the type of an item or a field. A tag has none.
 pub fn type_of_part(type: Tree, value: Tree, name: Str) -> Tree? {
   member(type, "items") else fields_of(type, value).first_where(field => field.0 == name)?.1
@@ -137,7 +142,8 @@ pub fn Reader.faults(self, named: Tree, value: Tree, place: Str = "") -> List<Fa
     }
   }
 
-  for (name, field) in fields_of(type, value) {
+  case = @known_case(type, value)
+  for (name, field) in members(member(type, "fields")) + members(member(case, "fields")) {
     if @omitted(field) == some(member(value, name)) { continue }
     if @has(field) and member(value, name) is some(inner) {
       faults.append(@faults(field, inner, "{place}{step(name)}"))
@@ -172,7 +178,7 @@ fn Reader.broken_rules(self, type: Tree, value: Tree, place: Str) -> List<Fault>
     faults.push(fault(case, ["{place}{step(text_at(type, "tag"))}"]))
   }
 
-  case = case_of(type, value) else Tree.null
+  case = @known_case(type, value)
   for combination in list_at(type, "combinations") + list_at(case, "combinations") {
     groups = members(member(combination, "when"))
       .map(((path, tests)) => { @meeting(type, value, path.split('/').list(), tests, place) })
