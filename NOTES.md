@@ -28,7 +28,7 @@
 - Fields are written in the schema's order, with a variant's tag first, and a map's entries by key.
 - Null is a value only where it's one of a choice's. It doesn't stand for a missing field.
 - A version that could never use a default or a fixed value, and doesn't allow it, simply doesn't
-  have it. In a case that the version lacks, that value is then an obstacle too.
+  have it.
 - A combination counts a value even if a file would leave it out.
 - `read` accepts a file that spells out a fixed value, since it has only one meaning.
 - An object in a default or a fixed value takes that version's defaults for what it leaves out. The
@@ -36,7 +36,8 @@
   version that could use it.
 - `optional` only concerns versions that have the field, and can't overlap a default.
 - If a value differs from a version's fixed one, the place is that whole field, and not a part of it.
-- A variant's tag is always written. A case that a version lacks is reported at the tag.
+- A variant's tag is always written. A case that a version lacks is reported at the tag. The fields
+  that all cases share are still judged, but the case's own fields and combinations aren't.
 - In a condition, a field has no value if its object has none or it belongs to another case. It then
   passes only `"present": false`, and not `is_not`.
 - A schema contradicts itself if no document could use one of its combinations, or if a version's

@@ -89,12 +89,8 @@ fn inner_types(model: Model, id: TypeId, version: Version) -> List<TypeId> {
     :list(item_id) | :map(item_id) => [item_id]
     :object(fields) =>
       fields.filter(field => field.stored_in.has(version)).map(field => field.type_id)
-    :variant(_, cases) => cases
-      .filter(case => {
-        tag = model.fields_of(case.type_id)[0]
-        fit.find_obstacles(model, tag.type_id, :text(case.name), version).is_empty()
-      })
-      .map(case => case.type_id)
+    :variant(_, cases) =>
+      cases.filter(case => case.allowed_in.has(version)).map(case => case.type_id)
   }
 }
 

@@ -3,7 +3,7 @@
 import ./conditions
 import ./convert
 import ./meaning { can_hold, is_implied, is_used, is_within }
-import ./model { Choice, Combination, Field, Limit, Model, TypeId, Value }
+import ./model { Case, Choice, Combination, Field, Limit, Model, TypeId, Value }
 import ./obstacle { Obstacle, Reason, obstacle_at }
 import ./places
 import ./versions { Version }
@@ -39,7 +39,7 @@ fn Search.visit(edit self, model: Model, id: TypeId, value: Value, version: Vers
     (:list(item_id), :list(items)) => @visit_list(model, item_id, items, version)
     (:map(item_id), :map(keys, items)) => @visit_map(model, item_id, keys, items, version)
     (:object(fields), :object(values)) => @visit_fields(model, fields, values, version)
-    (:variant(_, cases), :case(at, object)) => @visit(model, cases[at].type_id, object, version)
+    (:variant(_, cases), :case(at, object)) => @visit_case(model, cases[at], object, version)
     else => {}
   }
 
@@ -124,6 +124,23 @@ fn Search.visit_map(
     @visit(model, id, item, version)
     @place.truncate(start)
   }
+}
+
+fn Search.visit_case(edit self, model: Model, case: Case, object: Value, version: Version) {
+  claim @reported_unless(
+    old self,
+    case.allowed_in.has(version) and can_hold(model, case.type_id, object, version),
+  )
+
+  if case.allowed_in.has(version) { return @visit(model, case.type_id, object, version) }
+
+  // A version has no rules for a case that it lacks, except in the fields that all cases share.
+  fields = model.fields_of(case.type_id)
+  :object(values) = object else panic("a case's value is an object")
+  @found.push(
+    obstacle_at("{@place}{fields[0].step}", case.feature, :unknown_choice(:text(case.name)))
+  )
+  @visit_fields(model, fields[..case.own_start], values[..case.own_start], version)
 }
 
 fn Search.visit_fields(

@@ -201,9 +201,7 @@ fn Loader.read_cases(edit self, variant: Node, label: Str) -> List<Case> {
   from variant
 
   var cases = List<Case>()
-  for member in variant.at("cases").entries() {
-    cases.push(Case { name: member.name, type_id: @add_case(variant, member, label) })
-  }
+  for member in variant.at("cases").entries() { cases.push(@read_case(variant, member, label)) }
 
   if cases.is_empty() {
     fail mistake_at(variant.at("cases"), "needs at least one case")
@@ -212,30 +210,38 @@ fn Loader.read_cases(edit self, variant: Node, label: Str) -> List<Case> {
   cases
 }
 
-// A case has the tag, then the fields that all the variant's cases share, and then its own.
-fn Loader.add_case(edit self, variant: Node, case: json.Member, label: Str) -> TypeId {
+fn Loader.read_case(edit self, variant: Node, case: json.Member, label: Str) -> Case {
   from case, variant
 
   case.value.deny_unknown_names(["in", "feature", "fields", "combinations"])
   id = @reserve_type()
-  var fields: List<Field> = [@tag_field(variant.at("tag").text(), case, label)]
+  tag = variant.at("tag").text()
+  choice = @annotate_choice(:text(case.name), case.value, qualified(label, tag))
+  var fields: List<Field> = [@tag_field(tag, choice)]
   if variant.get("fields") is some(shared) { @add_fields(edit fields, id, shared, label) }
+  own_start = fields.size
   if case.value.get("fields") is some(own) {
     @add_fields(edit fields, id, own, qualified(label, case.name))
   }
 
   @types[id] = Type { kind: :object(fields) }
   if case.value.get("combinations") is some(list) { @combinations.push((id, list)) }
-  id
+  Case {
+    name: case.name,
+    feature: choice.feature,
+    allowed_in: choice.allowed_in,
+    type_id: id,
+    own_start,
+  }
 }
 
-fn Loader.tag_field(edit self, tag: Str, case: json.Member, label: Str) -> Field {
-  feature = qualified(label, tag)
-  @types.push(Type { kind: :choice([@annotate_choice(:text(case.name), case.value, feature)]) })
+// It's the case that a version may lack, so the tag is never in the way itself.
+fn Loader.tag_field(edit self, tag: Str, choice: Choice) -> Field {
+  @types.push(Type { kind: :choice([Choice { ..choice, allowed_in: VersionSet.all(@versions) }]) })
   Field {
     name: tag,
     step: places.step_to(tag),
-    feature,
+    feature: choice.feature,
     type_id: @types.size - 1,
     stored_in: VersionSet.all(@versions),
     implied: List.filled(@versions.size, none),

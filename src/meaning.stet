@@ -123,6 +123,9 @@ pub spec fn keeps_rules(model: Model, id: TypeId, value: Value, version: Version
         if choice.value == value { choice.allowed_in.has(version) }
       }
     })
+    and (if type.kind is :variant(_, cases) and value is :case(at, _) {
+      at < cases.size and cases[at].allowed_in.has(version)
+    })
     and every combination in type.combinations {
       if is_used(model, id, combination, value) { combination.allowed_in.has(version) }
     }

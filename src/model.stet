@@ -41,9 +41,15 @@ pub type Kind =
   | object(List<Field>)
   | variant(tag: Text, cases: List<Case>)
 
-// A case's type is an object whose first field is the tag. That's a choice with one value, the
-// case's name, which is allowed in the versions that have the case.
-pub data Case { name: Text, type_id: TypeId }
+// A case's type is an object. It has the tag, which is a choice of just the case's name, then the
+// fields that all the variant's cases share, and then its own.
+pub data Case {
+  name: Text,
+  feature: Text,
+  allowed_in: VersionSet,
+  type_id: TypeId,
+  own_start: Size,  // Where its own fields start.
+}
 
 pub data Limit { bound: Bound, feature: Text, applies_in: VersionSet }
 

@@ -62,10 +62,7 @@ test "a default needn't suit a version that lacks the case or the field around i
   document = `{"pen": {"t": "glow", "halo": {"ink": "neon"}}, "grid": {"step": 9}}`
   expect fits(schema, document) == "3 4"
   expect write(schema, document, "3") == `{"pen":{"t":"glow"},"grid":{}}`
-  expect obstacles(schema, document, "2") == [
-    `/pen/t can't be "glow" (pen.t "glow")`,
-    `/pen/halo/ink can't be "neon" (pen.glow.halo.ink "neon")`,
-  ]
+  expect obstacles(schema, document, "2") == [`/pen/t can't be "glow" (pen.t "glow")`]
 }
 
 test "an object's default needn't be complete in a version that lacks the field around it" {

@@ -24,7 +24,7 @@ test "a case fits the versions that had it and its fields" {
   expect fits(shapes(), `{"shape": {"kind": "star", "alpha": 1, "points": 5}}`) == "3"
 }
 
-test "a missing case is reported at its tag, along with its fields' own obstacles" {
+test "a missing case is reported at its tag, along with its shared fields' obstacles" {
   document = `{"shape": {"kind": "dot", "alpha": 0.5}}`
   expect obstacles(shapes(), document, "2")
     == [`/shape/kind can't be "dot" (dots)`, "/shape/alpha must be 1 (shape.alpha)"]
