@@ -50,3 +50,32 @@ test "a feature with no name is named by its map and its case" {
   expect examine(schema, `{"pens": {"a": {"t": "star", "points": 5}}}`).forcing_newer
     == ["pens[].star.points"]
 }
+
+test "if nothing fits, a newer feature inside a newer field or case still forces a newer version" {
+  inner = each(
+    `"n": {"type": "integer", "in": "3..", "feature": "inner"}`,
+    `"n": {"type": "integer", "limits": [{"in": "2", "max": 1, "feature": "inner"}]}`,
+  )
+  (outer, value) = each(
+    (`"type": "object", "in": "2..", "feature": "outer", "fields": {INNER}`, `{"n": 5}`),
+    (
+      `"type": "variant", "tag": "t", "cases": {"a": {"in": "2..", "feature": "outer", "fields": {INNER}}}`,
+      `{"t": "a", "n": 5}`,
+    ),
+  )
+
+  schema = schema_of(
+    `"old": {"type": "boolean", "in": "1"}, "new": {` + outer.replace("INNER", inner) + "}"
+  )
+  report = examine(schema, `{"old": true, "new": ` + value + "}")
+  expect report.forcing_newer == ["outer", "inner"] and report.ruling_out_later == ["old"]
+}
+
+test "a feature that was gone before the field around it came still rules out later versions" {
+  schema = schema_of(`
+    "ink": {"type": "choice", "in": "3..", "choices": [{"value": "red", "in": "..2", "feature": "red"}]}
+    `)
+
+  report = examine(schema, `{"ink": "red"}`)
+  expect report.forcing_newer == ["ink"] and report.ruling_out_later == ["red"]
+}
