@@ -79,3 +79,64 @@ test "a feature that was gone before the field around it came still rules out la
   report = examine(schema, `{"ink": "red"}`)
   expect report.forcing_newer == ["ink"] and report.ruling_out_later == ["red"]
 }
+
+// One part of a format, which came in the version that's given. Each is inside the one before.
+type Since = Int where 1 <= it <= 4
+type Layer = field(Since) | case(Since) | list
+type Layers = List<Layer> where it.size <= 4
+
+// What's innermost, and has been allowed since some version.
+type Core = choice | limit | optional | combination
+
+// Returns a type that no version ever took anything from, and a value that uses all of it. `start`
+// is the first version that has the place where it is.
+fn growing(layers: [Layer], core: Core, since: Since, start: Since) -> (Text, Text) {
+  layer = layers.first() else {
+    before = if start < since { "{start}..{since - 1}" } else { "" }
+    (type, value) = match core {
+      :choice => (`"type": "choice", "choices": [{"value": 5, "in": "SINCE"}]`, "5")
+      :limit => (`"type": "integer", "limits": [{"in": "BEFORE", "max": 1}]`, "5")
+      :optional =>
+        (`"type": "object", "fields": {"n": {"type": "text", "optional": "SINCE"}}`, "\{}")
+      :combination => (
+        `
+          "type": "object", "fields": {"n": {"type": "integer"}},
+          "combinations": [{"feature": "f", "in": "SINCE", "when": {"n": {"is": 5}}}]
+          `,
+        `{"n": 5}`,
+      )
+    }
+
+    return (type.replace("SINCE", "{since}..").replace("BEFORE", before), value)
+  }
+
+  came = if layer is :field(version) | :case(version) { version } else { start }
+  (inner_type, inner_value) = growing(layers[1..], core, since, max(start, came))
+  (type, value) = match layer {
+    :field(_) => (`"type": "object", "fields": {"x": {"in": "CAME", INNER}}`, `{"x": INNER}`)
+    :case(_) => (
+      `"type": "variant", "tag": "t", "cases": {"a": {"in": "CAME", "fields": {"x": {INNER}}}}`,
+      `{"t": "a", "x": INNER}`,
+    )
+    :list => (`"type": "list", "items": {INNER}`, "[INNER]")
+  }
+
+  (
+    type.replace("CAME", "{came}..").replace("INNER", inner_type),
+    value.replace("INNER", inner_value),
+  )
+}
+
+test "what was only ever added never rules out a later version, even if nothing fits" (
+  layers: Layers,
+  core: Core,
+  since: Since,
+) {
+  (type, value) = growing(layers, core, since, 1)
+  schema =
+    schema_of(`"never": {"type": "boolean", "optional": true, "in": ""}, "x": {` + type + "}")
+  alone = examine(schema, `{"x": ` + value + "}")
+  blocked = examine(schema, `{"never": true, "x": ` + value + "}")
+  expect alone.ruling_out_later == [] and blocked.ruling_out_later == []
+  expect blocked.forcing_newer == ["never"] + alone.forcing_newer
+}

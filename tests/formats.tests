@@ -5,9 +5,8 @@ import json { Tree }
 import random { Rng }
 import ./plain {
   Reader, fields_of, member, members, object_of, parts_of, passes, step, text_at, type_of_part,
+  versions,
 }
-
-pub const versions: List<Text> = ["1", "2", "3", "4"]
 
 pub data Format { types: Tree, root: Tree }
 

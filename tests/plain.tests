@@ -3,11 +3,13 @@
 
 import json { Tree }
 
+pub const versions: List<Text> = ["1", "2", "3", "4"]
+
 // How one version reads a schema. `types` has the named types.
 pub data Reader { types: Tree, version: Text }
 
-// An obstacle's feature and its sorted places.
-pub data Fault { feature: Text, places: List<Text> }
+// An obstacle's feature, its sorted places, and the versions that lack a field or a case around it.
+pub data Fault { feature: Text, places: List<Text>, hidden_in: List<Text> = [] }
 
 pub fn members(tree: Tree?) -> List<(Text, Tree)> {
   var found = List<(Text, Tree)>()
@@ -144,15 +146,33 @@ pub fn Reader.faults(self, named: Tree, value: Tree, place: Str = "") -> List<Fa
 
   case = @known_case(type, value)
   for (name, field) in members(member(type, "fields")) + members(member(case, "fields")) {
-    if @omitted(field) == some(member(value, name)) { continue }
-    if @has(field) and member(value, name) is some(inner) {
-      faults.append(@faults(field, inner, "{place}{step(name)}"))
-    } else {
-      faults.push(fault(field, ["{place}{step(name)}"]))
-    }
+    found = @field_faults(field, member(value, name), "{place}{step(name)}")
+    faults.append(inside_case(found, case_of(type, value)))
   }
 
   faults
+}
+
+fn Reader.field_faults(self, field: Tree, value: Tree?, place: Str) -> List<Fault> {
+  if @omitted(field) == some(value) { return [] }
+  if not @has(field) { return [fault(field, [place])] }
+  faults = @faults(field, value else return [fault(field, [place])], place)
+  if faults.is_empty() { return [] }
+  hidden(faults, versions.filter(version => {
+    other = Reader { ..self, version }
+    not other.has(field) and other.omitted(field) != some(value)
+  }))
+}
+
+fn inside_case(faults: [Fault], case: Tree?) -> List<Fault> {
+  hidden(
+    faults,
+    versions.filter(version => case is some(it) and not text_at(it, "in").contains(version)),
+  )
+}
+
+fn hidden(faults: [Fault], lacking: [Text]) -> List<Fault> {
+  faults.map(fault => Fault { ..fault, hidden_in: fault.hidden_in + lacking })
 }
 
 fn fault(annotated: Tree, places: [Text]) -> Fault {
@@ -179,7 +199,15 @@ fn Reader.broken_rules(self, type: Tree, value: Tree, place: Str) -> List<Fault>
   }
 
   case = @known_case(type, value)
-  for combination in list_at(type, "combinations") + list_at(case, "combinations") {
+  faults
+    + @banned(type, value, list_at(type, "combinations"), place)
+    + inside_case(@banned(type, value, list_at(case, "combinations"), place), case)
+}
+
+// Returns a fault for each of the combinations that the value uses and the version doesn't allow.
+fn Reader.banned(self, type: Tree, value: Tree, combinations: [Tree], place: Str) -> List<Fault> {
+  var faults = List<Fault>()
+  for combination in combinations {
     groups = members(member(combination, "when"))
       .map(((path, tests)) => { @meeting(type, value, path.split('/').list(), tests, place) })
 

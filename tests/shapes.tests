@@ -3,8 +3,8 @@
 
 import json { Tree }
 import oldestfit { DoesNotFit, InvalidSchema, Report, Schema }
-import ./formats { Format, Maker, versions }
-import ./plain { Fault, Reader, fields_of, object_of, parts_of, type_of_part, with_parts }
+import ./formats { Format, Maker }
+import ./plain { Fault, Reader, fields_of, object_of, parts_of, type_of_part, versions, with_parts }
 
 fn Format.reader(self, version: Str) -> Reader { Reader { types: @types, version } }
 
@@ -56,7 +56,14 @@ fn compare_features(report: Report, faults: [List<Fault>]) {
   var before = List<Text>(), after = List<Text>()
   for feature in Set.of(faults.flat_map(list => list.map(fault => fault.feature))) {
     blocks = faults.map(list => list.any(fault => fault.feature == feature))
-    pivot = faults.find_where(list => list.is_empty()) else blocks.find(false) else blocks.size
+    hidden_in = faults
+      .flat_map(list => list.filter(fault => fault.feature == feature))
+      .flat_map(fault => fault.hidden_in)
+    allows = List.filled_by(versions.size, at => not blocks[at] and not hidden_in.has(versions[at]))
+    pivot = faults.find_where(list => list.is_empty())
+      else allows.find(true)
+      else blocks.find(false)
+      else blocks.size
     if blocks[..pivot].has(true) { before.push(feature) }
     if blocks[pivot..].has(true) { after.push(feature) }
   }
@@ -65,7 +72,9 @@ fn compare_features(report: Report, faults: [List<Fault>]) {
   expect report.ruling_out_later.sorted() == after.sorted()
 }
 
-fn shown(faults: [Fault]) -> List<Text> { faults.map(fault => "{fault}").sorted() }
+fn shown(faults: [Fault]) -> List<Text> {
+  faults.map(fault => "{fault.feature} {fault.places}").sorted()
+}
 
 // Returns the suitable versions.
 fn compare_document(format: Format, schema: Schema, document: Tree) -> List<Text> {
