@@ -9,7 +9,11 @@
   the field has no value, and never "whatever the default is", since defaults differ by version. A
   saved file, which does lean on defaults, is first read as the version that wrote it.
 - **Which versions does a feature "force" or "rule out" if nothing fits?** There's then no oldest
-  version to count from, so each feature counts from the first version that it doesn't block.
+  version to count from, so each feature counts from the first version that it doesn't block. A
+  version that lacks a field or a case around the feature is passed over, unless the feature blocks
+  all the others. So a value that no version allows "forces a newer one" if its field was always
+  there, and "rules out a later one" if its field came later. The alternative is a third list, of
+  the features that no version can hold.
 
 ## Rules that must always hold
 1. My document means the same in every version that's reported as suitable.

@@ -149,7 +149,8 @@ The rest is only tested:
 - Reading a schema. That includes its sets of versions and its conditions, filling in its defaults,
   finding which of them a version could use, and refusing mistakes and impossible conditions.
 - Converting documents to and from JSON, and refusing one of the wrong shape.
-- Which place, reason and feature each obstacle is given.
+- Which place, reason and feature each obstacle is given, and which versions lack a field or a case
+  around it.
 
 Two tests compare the package with a search of every file, on generated formats. tests/model.tests
 tries every document of one small shape. tests/shapes.tests tries a few documents each of formats of

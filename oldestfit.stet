@@ -12,8 +12,8 @@ import ./src/fit
 import ./src/load
 import ./src/meaning {
   allows_what_it_implies, can_hold, first_is_oldest, forces_newer, holds_what_it_reads,
-  is_allowed_throughout, is_first_fit, is_in_the_way, is_oldest, names_that_hold, nothing_escapes,
-  rules_out_later, stands_for,
+  is_allowed_throughout, is_first_fit, is_hidden, is_in_the_way, is_oldest, names_that_hold,
+  nothing_escapes, rules_out_later, stands_for,
 }
 import ./src/model { Model, Value }
 import ./src/obstacle
@@ -77,6 +77,10 @@ pub fn Schema.examine(self, document: Tree) -> Report fails InvalidDocument {
     invariant every feature: Text, earlier: Version {
       blockers.blocks(feature, earlier)
         == (earlier < version and is_in_the_way(@model, value, feature, earlier))
+    }
+
+    invariant every feature: Text, other: Version {
+      blockers.hides(feature, other) == is_hidden(@model, value, feature, other, version)
     }
 
     invariant if oldest is some(first) {

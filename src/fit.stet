@@ -6,7 +6,7 @@ import ./meaning { can_hold, is_implied, is_used, is_within }
 import ./model { Case, Choice, Combination, Field, Limit, Model, TypeId, Value }
 import ./obstacle { Obstacle, Reason, obstacle_at }
 import ./places
-import ./versions { Version }
+import ./versions { Version, VersionSet }
 
 // The obstacles' places start from the value.
 pub fn find_obstacles(model: Model, id: TypeId, value: Value, version: Version) -> List<Obstacle> {
@@ -27,6 +27,13 @@ spec fn Search.reported_unless(self, before: Search, is_well: Bool) -> Bool {
 
 fn Search.report(edit self, feature: Str, take reason: Reason) {
   @found.push(obstacle_at(@place, feature, reason))
+}
+
+// Marks the obstacles from `start` on as being inside something that these versions lack.
+fn Search.hide(edit self, start: Size, lacking: VersionSet) {
+  claim @found.size == (old @found).size
+
+  for edit obstacle in @found[start..] { obstacle.hidden_in.add_all(lacking) }
 }
 
 fn Search.visit(edit self, model: Model, id: TypeId, value: Value, version: Version) {
@@ -132,15 +139,22 @@ fn Search.visit_case(edit self, model: Model, case: Case, object: Value, version
     case.allowed_in.has(version) and can_hold(model, case.type_id, object, version),
   )
 
-  if case.allowed_in.has(version) { return @visit(model, case.type_id, object, version) }
+  if not case.allowed_in.has(version) {
+    tag = model.fields_of(case.type_id)[0]
+    @found.push(obstacle_at("{@place}{tag.step}", case.feature, :unknown_choice(:text(case.name))))
+  }
 
-  // A version has no rules for a case that it lacks, except in the fields that all cases share.
-  fields = model.fields_of(case.type_id)
-  :object(values) = object else panic("a case's value is an object")
-  @found.push(
-    obstacle_at("{@place}{fields[0].step}", case.feature, :unknown_choice(:text(case.name)))
-  )
-  @visit_fields(model, fields[..case.own_start], values[..case.own_start], version)
+  start = @found.size
+  if case.allowed_in.has(version) {
+    @visit(model, case.type_id, object, version)
+  } else {
+    // A version has no rules for a case that it lacks, except in the fields that all cases share.
+    :object(values) = object else panic("a case's value is an object")
+    shared = model.fields_of(case.type_id)[..case.own_start]
+    @visit_fields(model, shared, values[..shared.size], version)
+  }
+
+  if @found.size > start { @hide(start, case.allowed_in.opposite()) }
 }
 
 fn Search.visit_fields(
@@ -175,8 +189,22 @@ fn Search.visit_field(edit self, model: Model, field: Field, value: Value, versi
   } else if value is :absent {
     @report(field.feature, :missing_value)
   } else {
+    start = @found.size
     @visit(model, field.type_id, value, version)
+    if @found.size > start { @hide(start, versions_without(model, field, value)) }
   }
+}
+
+// Returns the versions that neither store the field nor fix it at this value.
+fn versions_without(model: Model, field: Field, value: Value) -> VersionSet {
+  var lacking = VersionSet.empty()
+  for version in 0..model.versions.size {
+    if not field.stored_in.has(version) and not field.implies(version, value) {
+      lacking.add(version)
+    }
+  }
+
+  lacking
 }
 
 fn why_not_stored(model: Model, field: Field, version: Version) -> Reason {

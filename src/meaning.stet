@@ -227,27 +227,50 @@ pub spec fn is_in_the_way(model: Model, document: Value, feature: Text, version:
   }
 }
 
-// Whether the feature blocks a version before the oldest that fits, or the very first if none does.
-pub spec fn forces_newer(model: Model, document: Value, feature: Text) -> Bool {
-  any version in 0..model.versions.size {
-    is_in_the_way(model, document, feature, version)
-      and (version == 0
-        or any newer in version + 1..model.versions.size { is_first_fit(model, document, newer) })
+// Whether the version lacks a field or a case around an obstacle of the feature, from one of the
+// first `count` versions.
+pub spec fn is_hidden(
+  model: Model,
+  document: Value,
+  feature: Text,
+  version: Version,
+  count: Size,
+) -> Bool {
+  any other in 0..count {
+    any obstacle in fit.find_obstacles(model, model.root, document, other) {
+      obstacle.feature == feature and obstacle.hidden_in.has(version)
+    }
   }
 }
 
-// Whether the feature blocks a version after one that fits, or if none does, after one that the
-// feature itself allows.
-pub spec fn rules_out_later(model: Model, document: Value, feature: Text) -> Bool {
-  nothing_fits = every version in 0..model.versions.size {
-    not can_hold(model, model.root, document, version)
+// Whether a version is one that the feature's two sides can be counted from. That's one that fits,
+// or if none does, one that the feature doesn't block. One in which it's hidden is a last resort.
+pub spec fn counts_from(model: Model, document: Value, feature: Text, version: Version) -> Bool {
+  count = model.versions.size
+  if any other in 0..count { can_hold(model, model.root, document, other) } {
+    return can_hold(model, model.root, document, version)
   }
 
+  not is_in_the_way(model, document, feature, version)
+    and (not is_hidden(model, document, feature, version, count) or every other in 0..count {
+      is_in_the_way(model, document, feature, other)
+        or is_hidden(model, document, feature, other, count)
+    })
+}
+
+// Whether the feature blocks a version before the first that it counts from.
+pub spec fn forces_newer(model: Model, document: Value, feature: Text) -> Bool {
   any version in 0..model.versions.size {
-    is_in_the_way(model, document, feature, version) and any older in 0..version {
-      can_hold(model, model.root, document, older)
-        or (nothing_fits and not is_in_the_way(model, document, feature, older))
-    }
+    is_in_the_way(model, document, feature, version)
+      and every older in 0..=version { not counts_from(model, document, feature, older) }
+  }
+}
+
+// Whether the feature blocks a version after one that it counts from.
+pub spec fn rules_out_later(model: Model, document: Value, feature: Text) -> Bool {
+  any version in 0..model.versions.size {
+    is_in_the_way(model, document, feature, version)
+      and any older in 0..version { counts_from(model, document, feature, older) }
   }
 }
 

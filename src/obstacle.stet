@@ -2,8 +2,15 @@
 
 import json { Tree }
 import ./bounds { Bound }
+import ./versions { VersionSet }
 
-pub type Obstacle { pub readonly feature: Text, pub readonly reason: Reason, place: Text }
+pub type Obstacle {
+  pub readonly feature: Text,
+  pub readonly reason: Reason,
+  place: Text,
+  // The versions that lack a field or a case around the place, so wouldn't report it.
+  internal hidden_in: VersionSet = VersionSet.empty(),
+}
 
 pub type Reason =
   | unknown_field  // The version has no such field, so the value would be lost.

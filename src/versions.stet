@@ -12,8 +12,39 @@ pub fn VersionSet.all(names: [Text]) -> VersionSet {
   VersionSet { members: List.filled(names.size, true) }
 }
 
+pub fn VersionSet.empty() -> VersionSet { VersionSet { members: [] } }
+
 pub fn VersionSet.has(self, version: Version) -> Bool {
   version < @members.size and @members[version]
+}
+
+// Whether it has a version from `start` up to `end`, which isn't included.
+pub fn VersionSet.has_any_in(self, start: Int, end: Int) -> Bool {
+  claim result == any version: Version { start <= version < end and @has(version) }
+
+  for version, is_member in @members {
+    if is_member and start <= version < end { return true }
+  }
+
+  false
+}
+
+pub fn VersionSet.add(edit self, version: Version) {
+  claim every other: Version { @has(other) == (other == version or (old self).has(other)) }
+
+  @members.grow_to(version + 1, false)
+  @members[version] = true
+}
+
+pub fn VersionSet.add_all(edit self, other: VersionSet) {
+  claim every version: Version {
+    @has(version) == (other.has(version) or (old self).has(version))
+  }
+
+  @members.grow_to(other.members.size, false)
+  for version, is_member in other.members {
+    if is_member { @members[version] = true }
+  }
 }
 
 pub fn VersionSet.list(self) -> List<Version> {
