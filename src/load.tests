@@ -298,3 +298,9 @@ test "a condition that nothing can meet is refused, and one that's just in reach
   expect tests_complaint(type, impossible) == ".a: can never be met"
   expect tests_complaint(type, possible) == "accepted"
 }
+
+test "variants in each other's shared fields don't multiply the types" {
+  variant = `{"type": "variant", "tag": "t", "cases": {"a": {}, "b": {}}, "fields": {"x": `
+  root = variant.repeat(10) + `{"type": "text"}` + "}}".repeat(10)
+  expect load(`{"versions": ["1"], "root": ` + root + "}").types.size <= 100
+}
