@@ -1,3 +1,5 @@
+import /tests/formats { Maker }
+
 fn complaint(schema: Str) -> Text {
   _ = load(schema) catch e { return "{e.place}: {e.reason}" }
   "accepted"
@@ -303,4 +305,14 @@ test "variants in each other's shared fields don't multiply the types" {
   variant = `{"type": "variant", "tag": "t", "cases": {"a": {}, "b": {}}, "fields": {"x": `
   root = variant.repeat(10) + `{"type": "text"}` + "}}".repeat(10)
   expect load(`{"versions": ["1"], "root": ` + root + "}").types.size <= 100
+}
+
+test "each type in a schema is loaded once, whatever it's inside" (seed: u64) {
+  var maker = Maker(seed)
+  source = maker.format().json()
+  model = load(source) catch InvalidSchema(_) { return }
+
+  // A generated variant has two cases, and each is an object and a tag.
+  defined = BuiltIn.all.sum(type => source.count("\"type\":\"{type.name}\""))
+  expect model.types.size == defined + 4 * source.count(`"cases":`)
 }
