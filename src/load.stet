@@ -110,7 +110,8 @@ fn Loader.define_type(edit self, id: TypeId, node: Node, label: Str, other_keys:
     :map => :map(@add_type(node.at("items"), "{label}[]", []))
     :object => {
       var fields = List<Field>()
-      @add_fields(edit fields, id, node.at("fields"), label)
+      type_ids = @add_field_types(node.at("fields"), label)
+      @add_fields(edit fields, id, node.at("fields"), type_ids, label)
       :object(fields)
     }
     :variant => :variant(node.at("tag").text(), @read_cases(node, label))
@@ -200,8 +201,17 @@ fn Loader.annotate_choice(self, take value: Value, node: Node, label: Str) -> Ch
 fn Loader.read_cases(edit self, variant: Node, label: Str) -> List<Case> {
   from variant
 
+  // The cases share these types. With a copy for each, variants inside them would multiply.
+  shared_ids = if variant.get("fields") is some(shared) {
+    @add_field_types(shared, label)
+  } else {
+    []
+  }
+
   var cases = List<Case>()
-  for member in variant.at("cases").entries() { cases.push(@read_case(variant, member, label)) }
+  for member in variant.at("cases").entries() {
+    cases.push(@read_case(variant, member, shared_ids, label))
+  }
 
   if cases.is_empty() {
     fail mistake_at(variant.at("cases"), "needs at least one case")
@@ -210,7 +220,13 @@ fn Loader.read_cases(edit self, variant: Node, label: Str) -> List<Case> {
   cases
 }
 
-fn Loader.read_case(edit self, variant: Node, case: json.Member, label: Str) -> Case {
+fn Loader.read_case(
+  edit self,
+  variant: Node,
+  case: json.Member,
+  shared_ids: [TypeId],
+  label: Str,
+) -> Case {
   from case, variant
 
   case.value.deny_unknown_names(["in", "feature", "fields", "combinations"])
@@ -218,10 +234,15 @@ fn Loader.read_case(edit self, variant: Node, case: json.Member, label: Str) -> 
   tag = variant.at("tag").text()
   choice = @annotate_choice(:text(case.name), case.value, qualified(label, tag))
   var fields: List<Field> = [@tag_field(tag, choice)]
-  if variant.get("fields") is some(shared) { @add_fields(edit fields, id, shared, label) }
+  if variant.get("fields") is some(shared) {
+    @add_fields(edit fields, id, shared, shared_ids, label)
+  }
+
   own_start = fields.size
   if case.value.get("fields") is some(own) {
-    @add_fields(edit fields, id, own, qualified(label, case.name))
+    own_label = qualified(label, case.name)
+    own_ids = @add_field_types(own, own_label)
+    @add_fields(edit fields, id, own, own_ids, own_label)
   }
 
   @types[id] = Type { kind: :object(fields) }
@@ -248,15 +269,36 @@ fn Loader.tag_field(edit self, tag: Str, choice: Choice) -> Field {
   }
 }
 
-fn Loader.add_fields(edit self, edit fields: List<Field>, owner: TypeId, node: Node, label: Str) {
+// Returns the type of each field.
+fn Loader.add_field_types(edit self, node: Node, label: Str) -> List<TypeId> {
   from node
 
+  var ids = List<TypeId>()
   for member in node.entries() {
+    ids.push(@add_type(member.value, qualified(label, member.name), field_keys))
+  }
+
+  ids
+}
+
+fn Loader.add_fields(
+  edit self,
+  edit fields: List<Field>,
+  owner: TypeId,
+  node: Node,
+  type_ids: [TypeId],
+  label: Str,
+) {
+  from node
+
+  for at, member in node.entries().list() {
     if fields.any(field => field.name == member.name) {
       fail mistake_at(member.value, "is already the variant's tag or one of its shared fields")
     }
 
-    fields.push(@read_field(owner, fields.size, member, qualified(label, member.name)))
+    fields.push(
+      @read_field(owner, fields.size, member, type_ids[at], qualified(label, member.name))
+    )
   }
 }
 
@@ -269,12 +311,10 @@ fn Loader.read_field(
   owner: TypeId,
   position: Size,
   member: json.Member,
+  type_id: TypeId,
   label: Str,
 ) -> Field {
-  from member
-
   node = member.value
-  type_id = @add_type(node, label, field_keys)
   stored_in = @read_in(node)
   optional_in = @read_optional(node.at("optional"))
 
