@@ -97,3 +97,15 @@ test "a damaged schema is refused, or else saves what it reports as fitting" (
     expect schema.read(report.write(version), version) == document
   }
 }
+
+// Returns the JSON of `count` things, without the brackets around them.
+fn listed(count: Size, thing: fn(Int) -> Text) -> Text {
+  List.filled_by(count, at => thing(at)).join(",")
+}
+
+test "a long list of codes is examined in time, with as many choices as there are languages" {
+  choices = listed(8_000, at => `{"value": "c` + "{at}" + `", "in": "4"}`)
+  schema =
+    schema_of(`"xs": {"type": "list", "items": {"type": "choice", "choices": [` + choices + "]}}")
+  expect fits(schema, `{"xs": [` + listed(100_000, at => "\"c{at % 8_000}\"") + "]}") == "4"
+}
