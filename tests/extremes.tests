@@ -1,6 +1,6 @@
 import json
 import oldestfit { InvalidDocument, InvalidSchema, Schema }
-import ./helpers { examine, fits, read_as, schema_of, write }
+import ./helpers { examine, fits, read_as, schema_of, schema_with, write }
 
 test "a format may have any number of versions" {
   names = List.filled_by(300, at => "\"{at}\"").join(",")
@@ -108,4 +108,26 @@ test "a long list of codes is examined in time, with as many choices as there ar
   schema =
     schema_of(`"xs": {"type": "list", "items": {"type": "choice", "choices": [` + choices + "]}}")
   expect fits(schema, `{"xs": [` + listed(100_000, at => "\"c{at % 8_000}\"") + "]}") == "4"
+}
+
+// A search of any of these lists for each item would run out of steps.
+test "nor does any other list of values in a schema slow each item down" {
+  list = "[" + listed(20_000, at => "{at}") + "]"
+  (items, tests, suitable) = each(
+    (`"choice", "choices": LIST`, `"is": 0`, "4"),
+    (`"integer"`, `"is": LIST`, "4"),
+    (`"integer"`, `"is_not": LIST`, "1 2 3 4"),
+  )
+
+  schema = schema_with(
+    `
+      "fields": {"xs": {"type": "list", "items": {"type": ITEMS}}},
+      "combinations": [{"feature": "f", "in": "4", "when": {"xs/*": {TESTS}}}]
+      `
+      .replace("ITEMS", items)
+      .replace("TESTS", tests)
+      .replace("LIST", list)
+  )
+
+  expect fits(schema, `{"xs": [` + "19999,".repeat(100_000) + "0]}") == suitable
 }
