@@ -11,7 +11,7 @@ pub data Condition { path: List<Step>, tests: List<Test> }
 // A field is named by its step in a JSON Pointer, such as "/width".
 pub type Step = field(Text) | each_item
 
-pub type Test = present(Bool) | one_of(List<Value>) | none_of(List<Value>) | within(Bound)
+pub type Test = present(Bool) | one_of(Set<Value>) | none_of(Set<Value>) | within(Bound)
 
 // Only `present` can pass where there's no value.
 pub fn Test.passes(self, value: Value) -> Bool {

@@ -37,12 +37,10 @@ fn decode_part(model: Model, id: TypeId, tree: Tree) -> Value {
   }
 }
 
-fn decode_choice(choices: [Choice], tree: Tree) -> Value {
-  if decode_scalar(tree) is some(value) and choices.any(choice => choice.value == value) {
-    return value
-  }
+fn decode_choice(choices: Map<Value, Choice>, tree: Tree) -> Value {
+  if decode_scalar(tree) is some(value) and choices.has(value) { return value }
 
-  fail not_among(choices.map(choice => encode_scalar(choice.value).json()))
+  fail not_among(choices.map((value, _) => encode_scalar(value).json()))
 }
 
 // Reads a choice, or a value to compare with, from a schema.

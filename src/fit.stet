@@ -72,15 +72,14 @@ fn Search.check_limits(edit self, limits: [Limit], value: Value, version: Versio
   }
 }
 
-fn Search.check_choice(edit self, choices: [Choice], value: Value, version: Version) {
-  claim @reported_unless(old self, every choice in choices {
-    if choice.value == value { choice.allowed_in.has(version) }
-  })
+fn Search.check_choice(edit self, choices: Map<Value, Choice>, value: Value, version: Version) {
+  claim @reported_unless(
+    old self,
+    if choices.get(value) is some(choice) { choice.allowed_in.has(version) },
+  )
 
-  for choice in choices {
-    if not choice.allowed_in.has(version) and choice.value == value {
-      @report(choice.feature, :unknown_choice(convert.encode_scalar(value)))
-    }
+  if choices.get(value) is some(choice) and not choice.allowed_in.has(version) {
+    @report(choice.feature, :unknown_choice(convert.encode_scalar(value)))
   }
 }
 

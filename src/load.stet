@@ -179,23 +179,23 @@ fn Loader.read_combinations(self, model: Model, owner: TypeId, entries: Node) ->
 }
 
 // A choice that every version has can be written as just its value.
-fn Loader.read_choices(self, entries: Node, label: Str) -> List<Choice> {
-  var choices = List<Choice>()
+fn Loader.read_choices(self, entries: Node, label: Str) -> Map<Value, Choice> {
+  var choices = Map<Value, Choice>()
   for node in entries.items() {
     is_annotated = node.value() is :object(_)
     if is_annotated { node.deny_unknown_names(["value", "in", "feature"]) }
     value = convert.read_scalar(if is_annotated { node.at("value") } else { node })
-    if choices.any(choice => choice.value == value) { fail mistake_at(node, "repeats a choice") }
-    choices.push(@annotate_choice(value, node, label))
+    if choices.has(value) { fail mistake_at(node, "repeats a choice") }
+    choices[value] = @annotate_choice(value, node, label)
   }
 
   if choices.is_empty() { fail mistake_at(entries, "needs at least one choice") }
   choices
 }
 
-fn Loader.annotate_choice(self, take value: Value, node: Node, label: Str) -> Choice {
+fn Loader.annotate_choice(self, value: Value, node: Node, label: Str) -> Choice {
   feature = read_feature(node, "{label} {convert.encode_scalar(value).json()}".trim_start())
-  Choice { value, feature, allowed_in: @read_in(node) }
+  Choice { feature, allowed_in: @read_in(node) }
 }
 
 fn Loader.read_cases(edit self, variant: Node, label: Str) -> List<Case> {
@@ -233,7 +233,7 @@ fn Loader.read_case(
   id = @reserve_type()
   tag = variant.at("tag").text()
   choice = @annotate_choice(:text(case.name), case.value, qualified(label, tag))
-  var fields: List<Field> = [@tag_field(tag, choice)]
+  var fields: List<Field> = [@tag_field(tag, case.name, choice.feature)]
   if variant.get("fields") is some(shared) {
     @add_fields(edit fields, id, shared, shared_ids, label)
   }
@@ -257,12 +257,13 @@ fn Loader.read_case(
 }
 
 // It's the case that a version may lack, so the tag is never in the way itself.
-fn Loader.tag_field(edit self, tag: Str, choice: Choice) -> Field {
-  @types.push(Type { kind: :choice([Choice { ..choice, allowed_in: VersionSet.all(@versions) }]) })
+fn Loader.tag_field(edit self, tag: Str, case_name: Str, feature: Str) -> Field {
+  choice = Choice { feature, allowed_in: VersionSet.all(@versions) }
+  @types.push(Type { kind: :choice(Map.of_pairs([(Value.text(case_name), choice)])) })
   Field {
     name: tag,
     step: places.step_to(tag),
-    feature: choice.feature,
+    feature,
     type_id: @types.size - 1,
     stored_in: VersionSet.all(@versions),
     implied: List.filled(@versions.size, none),

@@ -147,13 +147,13 @@ fn read_tests(model: Model, targets: [TypeId], node: Node) -> List<Test> {
 }
 
 // Reads one value, or a list of them.
-fn read_values(model: Model, targets: [TypeId], node: Node) -> List<Value> {
+fn read_values(model: Model, targets: [TypeId], node: Node) -> Set<Value> {
   entries = if node.value() is :list(_) { node.items().list() } else { [node] }
   if entries.is_empty() { fail mistake_at(node, "needs at least one value") }
 
-  var values = List<Value>()
+  var values = Set<Value>()
   for entry in entries {
-    values.push(convert.read_scalar(entry))
+    values.add(convert.read_scalar(entry))
     tree = entry.tree()
     if not targets.any(id => is_of_type(model, id, tree)) {
       fail mistake_at(entry, "isn't a value of the type at that path")

@@ -118,10 +118,8 @@ pub spec fn keeps_rules(model: Model, id: TypeId, value: Value, version: Version
   (every limit in type.limits {
     if limit.applies_in.has(version) { is_within(value, limit.bound) }
   })
-    and (if type.kind is :choice(choices) {
-      every choice in choices {
-        if choice.value == value { choice.allowed_in.has(version) }
-      }
+    and (if type.kind is :choice(choices) and choices.get(value) is some(choice) {
+      choice.allowed_in.has(version)
     })
     and (if type.kind is :variant(_, cases) and value is :case(at, _) {
       at < cases.size and cases[at].allowed_in.has(version)
@@ -154,8 +152,8 @@ pub spec fn satisfies(value: Value, test: Test) -> Bool {
   match test {
     :present(true) => value is not :absent
     :present(false) => value is :absent
-    :one_of(values) => any listed in values { listed == value }
-    :none_of(values) => value is not :absent and every listed in values { listed != value }
+    :one_of(values) => values.has(value)
+    :none_of(values) => value is not :absent and not values.has(value)
     :within(bound) => is_within(value, bound)
   }
 }

@@ -35,7 +35,7 @@ pub type Kind =
   | integer
   | number
   | text
-  | choice(List<Choice>)
+  | choice(Map<Value, Choice>)  // Each value is null, a Bool, a number or a text.
   | list(TypeId)
   | map(TypeId)
   | object(List<Field>)
@@ -56,8 +56,7 @@ pub data Limit { bound: Bound, feature: Text, applies_in: VersionSet }
 // A value uses the combination if it meets all the conditions.
 pub data Combination { conditions: List<Condition>, feature: Text, allowed_in: VersionSet }
 
-// The value is null, a Bool, a number or a text, and no two of a type's choices have the same one.
-pub data Choice { value: Value, feature: Text, allowed_in: VersionSet }
+pub data Choice { feature: Text, allowed_in: VersionSet }
 
 pub data Field {
   name: Text,

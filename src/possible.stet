@@ -22,9 +22,11 @@ pub fn can_pass(kind: Kind, tests: [Test]) -> Bool {
 // if only a size could be in the way.
 fn candidates(kind: Kind, tests: [Test], limits: [Bound]) -> List<Value>? {
   if kind is :boolean { return [:bool(false), :bool(true)] }
-  if kind is :choice(choices) { return choices.map(choice => choice.value) }
+  if kind is :choice(choices) { return choices.keys() }
   for test in tests {
-    if test is :one_of(values) { return values.filter(value => is_scalar_of(kind, value)) }
+    if test is :one_of(values) {
+      return values.keys().filter(value => is_scalar_of(kind, value))
+    }
   }
 
   if kind is :text and min(most(limits, :max_chars), most(limits, :max_bytes)) == 0 {

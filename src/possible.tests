@@ -33,8 +33,8 @@ fn NumberTest.tests(self) -> List<Test> {
       :within(Bound { kind: :max, amount: :number(hundredths(25 * (n + width))) }),
     ]
     :places(count) => [count_test(:max_places, count)]
-    :only(a, b) => [:one_of([a, b].map(n => Value.number(hundredths(25 * n))))]
-    :except(a, b) => [:none_of([a, b].map(n => Value.number(hundredths(25 * n))))]
+    :only(a, b) => [:one_of(Set.of([a, b].map(n => Value.number(hundredths(25 * n)))))]
+    :except(a, b) => [:none_of(Set.of([a, b].map(n => Value.number(hundredths(25 * n)))))]
   }
 }
 
@@ -57,7 +57,7 @@ test "a text can pass exactly if a search finds one" {
       tests = chars[..] + [count_test(:min_bytes, min_bytes), count_test(:max_bytes, max_bytes)]
       expect can_pass(:text, tests) == exists(texts, tests)
 
-      not_empty = tests + [Test.none_of([:text("")])]
+      not_empty = tests + [Test.none_of(Set.of([Value.text("")]))]
       expect can_pass(:text, not_empty) == exists(texts, not_empty)
     }
   }
