@@ -39,3 +39,8 @@ test "versions have distinct names that a set can spell" {
   name = each("", "1,2", "1..2", "1.", ".1", " 1")
   expect names_in("[{json.quote(name)}]") fails InvalidSchema { place: "[0]", .. }
 }
+
+test "a name that's only an invisible space is refused, since a set would read it as no name" {
+  name = each("\u{a0}", "\u{3000}", "\u{200b}")
+  expect names_in("[{json.quote(name)}]") fails InvalidSchema { place: "[0]", .. }
+}
