@@ -47,6 +47,6 @@
 - A schema contradicts itself if no document could use one of its combinations, or if a version's
   limits on a type allow no value. A few such schemas aren't caught, and README.md lists them.
 - A feature that the schema doesn't name is named by where it is, as in `page.width max 4096`.
-- A version's name can't be empty, have "," or "..", or begin or end with "." or a space.
+- A version's name can't be blank, have "," or "..", or begin or end with "." or a space.
 - A document may be nested 1,000 levels deep, to stay within the stack, and a schema's JSON 100. A
   condition's path can't lead deeper than a document goes.

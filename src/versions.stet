@@ -70,7 +70,7 @@ pub fn read_names(node: json.Node) -> List<Text> {
   for item in node.items() {
     name = item.text()
     if not is_unambiguous(name) {
-      fail mistake_at(item, `can't be empty, have "," or "..", or begin or end with "." or a space`)
+      fail mistake_at(item, `can't be blank, have "," or "..", or begin or end with "." or a space`)
     }
 
     if names.has(name) { fail mistake_at(item, "repeats version {name}") }
@@ -83,7 +83,7 @@ pub fn read_names(node: json.Node) -> List<Text> {
 
 // Whether a set that has this name in it can be read in only one way.
 fn is_unambiguous(name: Str) -> Bool {
-  not name.is_empty()
+  not name.is_blank()
     and name == name.trim()
     and not name.has(',')
     and not name.contains("..")
