@@ -129,11 +129,13 @@ type allow no value. That check misses three cases:
 ## What's proved
 These hold for every schema and document once they've been read from JSON, and for each call that
 returns. src/meaning.stet defines their terms, including what each bound and each test means.
-- The suitable versions are exactly those that can hold the document, and `oldest` is the first.
+- `examine` accepts every such document. The suitable versions are exactly those that can hold it,
+  and `oldest` is the first.
 - A version has obstacles, and `write` refuses it, exactly if it can't hold the document.
 - What `write` makes is a legal file of its version, which leaves a field out only if that version's
   default or fixed behavior is its value. Reading it back gives the same document.
-- `read` accepts every legal file, and gives the document that it means.
+- `read` accepts every legal file, and gives the document that it means. It never gives a document
+  that the version can't hold.
 - No version is turned down if any legal file of it means the document.
 - No part of a document breaks a suitable version's choices, limits, combinations or fixed behavior,
   even where the file leaves it out. This rests on a check of the defaults and fixed values that

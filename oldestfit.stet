@@ -48,6 +48,7 @@ pub fn Schema.versions(self) -> [Text] { @model.versions }
 // that it leaves out has no value, and doesn't take any version's default. For a saved file,
 // call `read` first.
 pub fn Schema.examine(self, document: Tree) -> Report fails InvalidDocument {
+  claim if convert.decode(@model, @model.root, document) returns _ { succeeds }
   claim if succeeds {
     identical(result.model, @model)
       and result.document == convert.decode(@model, @model.root, document)
@@ -115,6 +116,20 @@ pub fn Schema.read(self, file: Tree, version: Str) -> Tree
     }
   }
 
+  // Whatever the file, what's returned is a document that the version can hold.
+  claim if succeeds and convert.decode(@model, @model.root, file) returns saved {
+    if files.translate(
+      @model,
+      @model.root,
+      saved,
+      position_of(@model, version),
+      :from_file,
+    ) returns meant {
+      can_hold(@model, @model.root, meant, position_of(@model, version))
+        and result == convert.encode(@model, @model.root, meant)
+    }
+  }
+
   position = position_of(@model, version)
   written = convert.decode(@model, @model.root, file)
   document = files.translate(@model, @model.root, written, position, :from_file)
@@ -156,6 +171,14 @@ pub fn Report.obstacles(self, version: Str) -> List<Obstacle> fails UnknownVersi
   claim fails == not @model.versions.has(version)
   claim if succeeds {
     result.is_empty() == can_hold(@model, @model.root, @document, position_of(@model, version))
+  }
+
+  // These are the obstacles that the two lists of features come from.
+  claim if succeeds {
+    every feature: Text {
+      (any obstacle in result { obstacle.feature == feature })
+        == is_in_the_way(@model, @document, feature, position_of(@model, version))
+    }
   }
 
   fit.find_obstacles(@model, @model.root, @document, position_of(@model, version))
