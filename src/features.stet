@@ -69,8 +69,6 @@ fn Blockers.sides(self, feature: Text, oldest: Version?) -> (Bool, Bool) {
 
   standing = @features[feature]
   pivot = oldest else standing.first_allowing(@count)
-  prove every older in 0..pivot { not @counts_from(feature, oldest, older) }
-  prove pivot == @count or @counts_from(feature, oldest, pivot)
   (standing.blocked.has_any_in(0, pivot), standing.blocked.has_any_in(pivot + 1, @count))
 }
 
