@@ -14,6 +14,13 @@
   all the others. So a value that no version allows "forces a newer one" if its field was always
   there, and "rules out a later one" if its field came later. The alternative is a third list, of
   the features that no version can hold.
+- **Should a document from a stranger have a limit on its places?** Each obstacle holds its whole
+  place, so memory grows as the length of a map's key times the obstacles under it. A 125 KB document
+  with a 50 KB key takes 1.2 GB to examine. Ordinary keys cost little. The alternative is to refuse
+  long keys, or to give places that share their beginnings, which would change `Reason`.
+- **Should the check for impossible conditions be complete?** It misses the cases that README.md
+  lists. Such a schema loads, and its answers are right, but a mistyped combination never blocks a
+  version. The alternative is a fuller search, and refusing a named type that nothing uses.
 
 ## Rules that must always hold
 1. My document means the same in every version that's reported as suitable.

@@ -115,16 +115,18 @@ A **combination** is allowed only `in` some versions. A document uses it if all 
 ```
 
 A path starts at the object that has the combination, and `*` stands for any item of a list or a map.
+In a field's name, write `~` as `~0` and `/` as `~1`. A path can't name a field that's called `*`.
 The tests are `is` and `is_not`, which take a value or a list of them, `present`, which takes true or
 false, and the bounds. Each condition may be met by a different item, so to test two fields of the
 same item, put the combination on the item's type.
 
 A schema is refused if no document could use one of its combinations, or if a version's limits on a
-type allow no value. That check misses three cases:
+type allow no value. That check misses these cases:
 - The bounds only leave no room because the number has to be whole or has `max_places`, and the lower
   edge has over 18 digits when it's written to that many places.
 - `is_not` lists every text of an allowed size, other than size 0.
 - Conditions need more different items than a `max_items` among them allows.
+- The combination's type is a named one that nothing uses, or lies too deep for its path.
 
 ## What's proved
 These hold for every schema and document once they've been read from JSON, and for each call that
@@ -151,6 +153,7 @@ The rest is only tested:
 - Reading a schema. That includes its sets of versions and its conditions, filling in its defaults,
   finding which of them a version could use, and refusing mistakes and impossible conditions.
 - Converting documents to and from JSON, and refusing one of the wrong shape.
+- That `write` leaves out every field that it could.
 - Which place, reason and feature each obstacle is given, and which versions lack a field or a case
   around it.
 
