@@ -1,26 +1,13 @@
 # Notes
 
 ## Open questions
-- **May a default or a fixed value break its own version's rules?** Here it may not, and the schema
-  is refused (rule 5). It used to be let through, so a version with no zstd was said to hold zstd. The
-  cost is that a special value, such as a default of 0 beside a `min` of 10, or a fixed value that
-  only old versions had, has to be allowed in so many words. README.md shows how.
-- **What does a document that leaves a field out mean?** The spec doesn't say. Here it means that
-  the field has no value, and never "whatever the default is", since defaults differ by version. A
-  saved file, which does lean on defaults, is first read as the version that wrote it.
-- **Which versions does a feature "force" or "rule out" if nothing fits?** There's then no oldest
-  version to count from, so each feature counts from the first version that it doesn't block. A
-  version that lacks a field or a case around the feature is passed over, unless the feature blocks
-  all the others. So a value that no version allows "forces a newer one" if its field was always
-  there, and "rules out a later one" if its field came later. The alternative is a third list, of
-  the features that no version can hold.
-- **Should a document from a stranger have a limit on its places?** Each obstacle holds its whole
-  place, so memory grows as the length of a map's key times the obstacles under it. A 125 KB document
-  with a 50 KB key takes 1.2 GB to examine. Ordinary keys cost little. The alternative is to refuse
-  long keys, or to give places that share their beginnings, which would change `Reason`.
-- **Should the check for impossible conditions be complete?** It misses the cases that README.md
-  lists. Such a schema loads, and its answers are right, but a mistyped combination never blocks a
-  version. The alternative is a fuller search, and refusing a named type that nothing uses.
+- **Does a version "have" what's inside a field that it lacks?** For spellings, each thing goes by its
+  own `in`. So a file that spells out a fixed value uses its version's spellings inside it, and two
+  things can't be spelled alike even in a type that the version never reaches. The exception is a
+  case that a version lacks, whose own fields it lacks too, whatever their `saved_as` says.
+- **What's the "own `in`" of a `tag_saved_as`?** Here it's the `in` that's written beside it, if the
+  variant is a field. A variant that's a named type, an item or the root has none. The alternative
+  is to let a tag be respelled for any version.
 
 ## Rules that must always hold
 1. My document means the same in every version that's reported as suitable.
@@ -31,12 +18,22 @@
    fine as it is.
 5. A schema that contradicts itself, or a document that isn't of the schema's shape, is refused.
    Nothing in it is guessed at or dropped.
+6. A file that's written has only its own version's spellings, and reads back in that version as the
+   same document, however names were traded or grouped.
+7. Spellings never change which versions suit my document, or its obstacles.
+8. A schema without spellings gives the same answers as it did before there were any, about as fast.
 
 ## Other rules
 - Numbers are compared exactly, by value, so 1.0 is 1. They're written in one spelling, with an
   exponent only for a long run of zeros. One with an exponent of over 15 digits, as it's given or as
   it would be written, is refused.
 - Fields are written in the schema's order, with a variant's tag first, and a map's entries by key.
+  A group stands where the first field that's written inside it would.
+- A refusal's list of choices or cases has all that the version would read, in the schema's order.
+  So it has those that the version lacks, unless their names are spellings of something else there.
+- A file that has its tag under another version's name is refused at the place where the tag belongs.
+- If two things would be spelled alike, the schema is refused at the `saved_as` or `tag_saved_as` of
+  one of them. A `saved_as` of `{}` changes nothing, and nor does a spelling that's the schema's name.
 - Null is a value only where it's one of a choice's. It doesn't stand for a missing field.
 - A version that could never use a default or a fixed value, and doesn't allow it, simply doesn't
   have it.
@@ -53,7 +50,12 @@
   passes only `"present": false`, and not `is_not`.
 - A schema contradicts itself if no document could use one of its combinations, or if a version's
   limits on a type allow no value. A few such schemas aren't caught, and README.md lists them.
+- If nothing fits, each feature counts from the first version that it doesn't block. A version that
+  lacks a field or a case around the feature is passed over, unless the feature blocks all the
+  others. So a value that no version allows "forces a newer one" if its field was always there, and
+  "rules out a later one" if its field came later.
 - A feature that the schema doesn't name is named by where it is, as in `page.width max 4096`.
 - A version's name can't be blank, have "," or "..", or begin or end with "." or a space.
 - A document may be nested 1,000 levels deep, to stay within the stack, and a schema's JSON 100. A
-  condition's path can't lead deeper than a document goes.
+  condition's path can't lead deeper than a document goes. A file's groups don't count as levels.
+- A map's keys may be of any length, though each obstacle holds its whole place.

@@ -60,6 +60,10 @@ An unknown field or choice, or a value of the wrong type, fails with `InvalidDoc
 isn't in the schema fails with `UnknownVersion`. `read` and `write` fail with `DoesNotFit` if the
 version can't hold the document.
 
+Each obstacle holds its whole place, so memory grows as the length of a map's key times the obstacles
+under it. Ordinary keys cost little, but a 125 KB document with a 50 KB key can take 1.2 GB to examine.
+If documents come from strangers, limit the length of their keys first.
+
 ## The schema
 A schema has `versions`, which are names, oldest first, and the `root` type of a document. It may
 also have `types`, an object of named types, which can refer to each other and to themselves.
