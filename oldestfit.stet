@@ -103,12 +103,18 @@ pub fn Schema.examine(self, document: Tree) -> Report fails InvalidDocument {
 }
 
 // Returns the document that a file of this version stands for, with that version's defaults and
-// fixed behavior filled in. Fails if the version can't hold that document.
+// fixed behavior filled in. The file has the version's spellings, and the document has the schema's
+// names. Fails if the version can't hold that document.
 pub fn Schema.read(self, file: Tree, version: Str) -> Tree
     fails InvalidDocument | UnknownVersion | DoesNotFit {
   // A legal file is never refused, and is read as what it stands for.
   claim if @model.versions.has(version)
-      and convert.decode(@model, @model.root, file) returns saved {
+      and convert.decode(
+        @model,
+        @model.root,
+        file,
+        @model.spellings[position_of(@model, version)],
+      ) returns saved {
     every meant: Value {
       if stands_for(@model, @model.root, saved, meant, position_of(@model, version)) {
         succeeds and result == convert.encode(@model, @model.root, meant)
@@ -117,7 +123,13 @@ pub fn Schema.read(self, file: Tree, version: Str) -> Tree
   }
 
   // Whatever the file, what's returned is a document that the version can hold.
-  claim if succeeds and convert.decode(@model, @model.root, file) returns saved {
+  claim if succeeds
+      and convert.decode(
+        @model,
+        @model.root,
+        file,
+        @model.spellings[position_of(@model, version)],
+      ) returns saved {
     if files.translate(
       @model,
       @model.root,
@@ -131,7 +143,7 @@ pub fn Schema.read(self, file: Tree, version: Str) -> Tree
   }
 
   position = position_of(@model, version)
-  written = convert.decode(@model, @model.root, file)
+  written = convert.decode(@model, @model.root, file, @model.spellings[position])
   document = files.translate(@model, @model.root, written, position, :from_file)
   prove if stands_for(@model, @model.root, written, document, position) {
     can_hold(@model, @model.root, document, position)
@@ -184,8 +196,8 @@ pub fn Report.obstacles(self, version: Str) -> List<Obstacle> fails UnknownVersi
   fit.find_obstacles(@model, @model.root, @document, position_of(@model, version))
 }
 
-// Returns the file that says this document in this version. It leaves out each field whose value is
-// the version's default or fixed behavior. Fails unless the version is suitable.
+// Returns the file that says this document in this version's spellings. It leaves out each field
+// whose value is the version's default or fixed behavior. Fails unless the version is suitable.
 pub fn Report.write(self, version: Str) -> Tree fails UnknownVersion | DoesNotFit {
   claim succeeds
     == (@model.versions.has(version)
@@ -193,7 +205,12 @@ pub fn Report.write(self, version: Str) -> Tree fails UnknownVersion | DoesNotFi
   claim if succeeds {
     any saved: Value {
       stands_for(@model, @model.root, saved, @document, position_of(@model, version))
-        and result == convert.encode(@model, @model.root, saved)
+        and result == convert.encode(
+          @model,
+          @model.root,
+          saved,
+          @model.spellings[position_of(@model, version)],
+        )
     }
   }
 
@@ -206,7 +223,7 @@ pub fn Report.write(self, version: Str) -> Tree fails UnknownVersion | DoesNotFi
   ensure_fit(@model, @document, position)
   proof nothing_escapes(@model, @model.root, @document, position)
   file = files.translate(@model, @model.root, @document, position, :to_file)
-  convert.encode(@model, @model.root, file)
+  convert.encode(@model, @model.root, file, @model.spellings[position])
 }
 
 fn ensure_fit(model: Model, document: Value, version: Version) {

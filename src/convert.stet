@@ -1,21 +1,24 @@
-// Converts between JSON and Values. Only the shape is checked here, and nothing about versions.
+// Converts between JSON and Values. Only the shape is checked here, and not whether a version fits.
+// The JSON is a document's, unless it comes with the spellings of some version's files.
 
 import decimal { Unbounded }
 import json { Tree }
 import ./model { Case, Choice, Field, Model, TypeId, Value }
 import ./places
 import ./problems { InvalidDocument, mistake_at }
+import ./spellings { Spellings }
 
 // Every walk over a Value recurses, so this keeps them all within the stack.
 pub const max_levels = 1_000
 
-pub fn decode(model: Model, id: TypeId, tree: Tree) -> Value fails InvalidDocument {
-  decode_part(model, id, tree) catch TooDeep(_) {
+pub fn decode(model: Model, id: TypeId, tree: Tree, spellings: Spellings = Spellings {}) -> Value
+    fails InvalidDocument {
+  decode_part(model, id, tree, spellings) catch TooDeep(_) {
     fail refusal("is nested more than {max_levels} levels deep")
   }
 }
 
-fn decode_part(model: Model, id: TypeId, tree: Tree) -> Value {
+fn decode_part(model: Model, id: TypeId, tree: Tree, spellings: Spellings) -> Value {
   max_depth max_levels
 
   match (model.types[id].kind, tree) {
@@ -27,20 +30,30 @@ fn decode_part(model: Model, id: TypeId, tree: Tree) -> Value {
     (:number, _) => fail refusal("must be a number")
     (:text, :text(text)) => :text(text)
     (:text, _) => fail refusal("must be text")
-    (:choice(choices), _) => decode_choice(choices, tree)
-    (:list(item_id), :list(trees)) => decode_list(model, item_id, trees)
+    (:choice(choices), _) => decode_choice(id, choices, tree, spellings)
+    (:list(item_id), :list(trees)) => decode_list(model, item_id, trees, spellings)
     (:list(_), _) => fail refusal("must be a list")
-    (:map(item_id), :object(members)) => decode_map(model, item_id, members)
-    (:object(fields), :object(members)) => :object(decode_fields(model, fields, members))
-    (:variant(tag, cases), :object(members)) => decode_case(model, tag, cases, tree, members)
+    (:map(item_id), :object(members)) => decode_map(model, item_id, members, spellings)
+    (:object(fields), :object(members)) => :object(decode_fields(model, fields, members, spellings))
+    (:variant(tag, cases), :object(members)) =>
+      decode_case(model, tag, cases, tree, members, spellings)
     (:map(_) | :object(_) | :variant(_, _), _) => fail refusal("must be an object")
   }
 }
 
-fn decode_choice(choices: Map<Value, Choice>, tree: Tree) -> Value {
-  if decode_scalar(tree) is some(value) and choices.has(value) { return value }
+fn decode_choice(
+  id: TypeId,
+  choices: Map<Value, Choice>,
+  tree: Tree,
+  spellings: Spellings,
+) -> Value {
+  if decode_scalar(tree) is some(spelling)
+      and spellings.meaning_of(id, spelling) is some(value)
+      and choices.has(value) {
+    return value
+  }
 
-  fail not_among(choices.map((value, _) => encode_scalar(value).json()))
+  fail not_among(spellings.spell_all(id, choices.keys()))
 }
 
 // Reads a choice, or a value to compare with, from a schema.
@@ -62,10 +75,10 @@ fn decode_scalar(tree: Tree) -> Value? {
   }
 }
 
-fn decode_list(model: Model, item_id: TypeId, trees: [Tree]) -> Value {
+fn decode_list(model: Model, item_id: TypeId, trees: [Tree], spellings: Spellings) -> Value {
   var items = List<Value>()
   for at, tree in trees {
-    items.push(decode_part(model, item_id, tree) catch InvalidDocument(e) {
+    items.push(decode_part(model, item_id, tree, spellings) catch InvalidDocument(e) {
       fail inside("/{at}", e)
     })
   }
@@ -73,12 +86,12 @@ fn decode_list(model: Model, item_id: TypeId, trees: [Tree]) -> Value {
   :list(items)
 }
 
-fn decode_map(model: Model, item_id: TypeId, members: json.Fields) -> Value {
+fn decode_map(model: Model, item_id: TypeId, members: json.Fields, spellings: Spellings) -> Value {
   var keys = List<Text>(), items = List<Value>()
   for at in List.filled_by(members.names.size, at => at).sorted_by(at => members.names[at][..]) {
     key = members.names[at]
     keys.push(key)
-    items.push(decode_part(model, item_id, members.values[at]) catch InvalidDocument(e) {
+    items.push(decode_part(model, item_id, members.values[at], spellings) catch InvalidDocument(e) {
       fail inside(places.step_to(key), e)
     })
   }
@@ -86,21 +99,33 @@ fn decode_map(model: Model, item_id: TypeId, members: json.Fields) -> Value {
   :map(keys, items)
 }
 
-fn decode_case(model: Model, tag: Str, cases: [Case], tree: Tree, members: json.Fields) -> Value {
+fn decode_case(
+  model: Model,
+  tag: Str,
+  cases: [Case],
+  tree: Tree,
+  members: json.Fields,
+  spellings: Spellings,
+) -> Value {
   name = tree.at(tag).as_text()
   at = cases.find_where(case => name is some(given) and case.name == given)
-    else fail inside(places.step_to(tag), not_among(cases.map(case => json.quote(case.name))))
+    else fail inside(places.step_to(tag), not_among(cases.map(case => Value.text(case.name))))
 
-  :case(at, :object(decode_fields(model, model.fields_of(cases[at].type_id), members)))
+  :case(at, :object(decode_fields(model, model.fields_of(cases[at].type_id), members, spellings)))
 }
 
-fn decode_fields(model: Model, fields: [Field], members: json.Fields) -> List<Value> {
+fn decode_fields(
+  model: Model,
+  fields: [Field],
+  members: json.Fields,
+  spellings: Spellings,
+) -> List<Value> {
   var values = List.filled(fields.size, Value.absent)
   for position, name in members.names {
     at = fields.find_where(field => field.name == name)
       else fail inside(places.step_to(name), refusal("isn't a field of the schema"))
     tree = members.values[position]
-    values[at] = decode_part(model, fields[at].type_id, tree) catch InvalidDocument(e) {
+    values[at] = decode_part(model, fields[at].type_id, tree, spellings) catch InvalidDocument(e) {
       fail inside(fields[at].step, e)
     }
   }
@@ -109,16 +134,21 @@ fn decode_fields(model: Model, fields: [Field], members: json.Fields) -> List<Va
 }
 
 // An absent field is left out.
-pub fn encode(model: Model, id: TypeId, value: Value) -> Tree {
+pub fn encode(model: Model, id: TypeId, value: Value, spellings: Spellings = Spellings {}) -> Tree {
   match (model.types[id].kind, value) {
-    (:list(item_id), :list(items)) => :list(items.map(item => encode(model, item_id, item)))
+    (:choice(_), _) => encode_scalar(spellings.spelling_of(id, value))
+    (:list(item_id), :list(items)) =>
+      :list(items.map(item => encode(model, item_id, item, spellings)))
     (:map(item_id), :map(keys, items)) => {
       json.from_members(
-        List.filled_by(keys.size, at => (keys[at][..], encode(model, item_id, items[at])))
+        List.filled_by(
+          keys.size,
+          at => (keys[at][..], encode(model, item_id, items[at], spellings)),
+        )
       )
     }
-    (:object(fields), :object(values)) => encode_fields(model, fields, values)
-    (:variant(_, cases), :case(at, object)) => encode(model, cases[at].type_id, object)
+    (:object(fields), :object(values)) => encode_fields(model, fields, values, spellings)
+    (:variant(_, cases), :case(at, object)) => encode(model, cases[at].type_id, object, spellings)
     else => encode_scalar(value)
   }
 }
@@ -133,11 +163,11 @@ pub fn encode_scalar(value: Value) -> Tree {
   }
 }
 
-fn encode_fields(model: Model, fields: [Field], values: [Value]) -> Tree {
+fn encode_fields(model: Model, fields: [Field], values: [Value], spellings: Spellings) -> Tree {
   var members = List<(Str, Tree)>()
   for at, field in fields {
     if values[at] is not :absent {
-      members.push((field.name, encode(model, field.type_id, values[at])))
+      members.push((field.name, encode(model, field.type_id, values[at], spellings)))
     }
   }
 
@@ -174,7 +204,9 @@ fn whole_number(number: json.Number) -> Unbounded {
 // A refusal starts with an empty place, and gains a step at each level that it passes up through.
 fn refusal(reason: Str) -> InvalidDocument { InvalidDocument { place: "", reason } }
 
-fn not_among(choices: [Text]) -> InvalidDocument { refusal("must be one of {choices.join(", ")}") }
+fn not_among(choices: [Value]) -> InvalidDocument {
+  refusal("must be one of {choices.map(choice => encode_scalar(choice).json()).join(", ")}")
+}
 
 fn inside(step: Str, problem: InvalidDocument) -> InvalidDocument {
   InvalidDocument { place: "{step}{problem.place}", reason: problem.reason }

@@ -6,6 +6,7 @@ import ./conditions { Test }
 import ./convert
 import ./defaults { Declared }
 import ./load_conditions { read_conditions }
+import ./load_spellings { read_spellings }
 import ./meaning { allows_what_it_implies }
 import ./model { Case, Choice, Combination, Field, Kind, Limit, Model, Type, TypeId, Value }
 import ./places
@@ -31,6 +32,7 @@ type Loader {
   declared: List<Declared> = [],
   // The JSON of each type's combinations, which can't be read until every type is known.
   combinations: List<(TypeId, Node)> = [],
+  definitions: List<(TypeId, Node)> = [],  // The JSON of each type, for its spellings.
 }
 
 fn read_model(schema: Node) -> Model {
@@ -39,6 +41,7 @@ fn read_model(schema: Node) -> Model {
   if schema.get("types") is some(types) { loader.add_named_types(types) }
   root = loader.add_type(schema.at("root"), "", [])
   var model = Model { versions: loader.versions, types: loader.types, root }
+  model.spellings = read_spellings(model, loader.definitions)
   defaults.apply(edit model, loader.declared)
   for (id, node) in loader.combinations {
     combinations = loader.read_combinations(model, id, node)
@@ -118,6 +121,7 @@ fn Loader.define_type(edit self, id: TypeId, node: Node, label: Str, other_keys:
   }
 
   @types[id] = Type { limits: @read_limits(node, kind, label), kind }
+  @definitions.push((id, node))
   if node.get("combinations") is some(list) { @combinations.push((id, list)) }
 }
 
@@ -183,7 +187,10 @@ fn Loader.read_choices(self, entries: Node, label: Str) -> Map<Value, Choice> {
   var choices = Map<Value, Choice>()
   for node in entries.items() {
     is_annotated = node.value() is :object(_)
-    if is_annotated { node.deny_unknown_names(["value", "in", "feature"]) }
+    if is_annotated {
+      node.deny_unknown_names(["value", "in", "feature", "saved_as"])
+    }
+
     value = convert.read_scalar(if is_annotated { node.at("value") } else { node })
     if choices.has(value) { fail mistake_at(node, "repeats a choice") }
     choices[value] = @annotate_choice(value, node, label)

@@ -3,6 +3,7 @@
 import decimal { Unbounded }
 import ./bounds { Bound }
 import ./conditions { Condition }
+import ./spellings { Spellings }
 import ./versions { Version, VersionSet }
 
 // A document, or a part of one. Each meaning has just one Value, so `==` ignores how numbers were
@@ -21,7 +22,13 @@ pub type Value =
 // A position in a Model's types.
 pub type TypeId = Size
 
-pub data Model { versions: List<Text>, types: List<Type>, root: TypeId }
+pub data Model {
+  versions: List<Text>,
+  types: List<Type>,
+  root: TypeId,
+  // One for each version. They only matter where a file is converted to or from JSON.
+  spellings: List<Spellings> = [],
+}
 
 pub fn Model.fields_of(self, id: TypeId) -> [Field] {
   :object(fields) = @types[id].kind else panic("only an object has fields")

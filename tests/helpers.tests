@@ -26,3 +26,14 @@ pub fn write(schema: Schema, document: Str, version: Str) -> Text {
 pub fn read_as(schema: Schema, file: Str, version: Str) -> Text {
   schema.read(json.parse(file).tree(), version).json()
 }
+
+// Returns the document that a file means, or else why it's the wrong shape or doesn't fit.
+pub fn outcome(schema: Schema, file: Str, version: Str) -> Text {
+  read_as(schema, file, version) catch e { "{e}" }
+}
+
+// Returns what's wrong with the schema that has these fields, from the field's name on.
+pub fn complaint(fields: Str) -> Text {
+  _ = schema_of(fields) catch e { return "{e.place.trim_prefix("root.fields.")}: {e.reason}" }
+  "accepted"
+}

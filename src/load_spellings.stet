@@ -1,0 +1,78 @@
+// Reads a schema's `saved_as` annotations, and refuses those that would make a file ambiguous.
+
+import json { Node }
+import ./convert
+import ./model { Choice, Model, TypeId, Value }
+import ./problems { InvalidSchema, mistake_at }
+import ./spellings { Renames, SameSpelling, Spellings }
+import ./versions { Version, VersionSet }
+
+// Returns each version's spellings, given the JSON that defines each type.
+pub fn read_spellings(model: Model, definitions: [(TypeId, Node)]) -> List<Spellings> {
+  var all = List.filled(model.versions.size, Spellings {})
+  for (id, node) in definitions {
+    match model.types[id].kind {
+      :choice(choices) => add_choices(edit all, model, id, choices, node.at("choices"))
+      :boolean | :integer | :number | :text | :list(_) | :map(_) | :object(_) | :variant(_, _) => {}
+    }
+  }
+
+  all
+}
+
+fn add_choices(
+  edit all: List<Spellings>,
+  model: Model,
+  id: TypeId,
+  choices: Map<Value, Choice>,
+  entries: Node,
+) {
+  nodes = entries.items().list()
+  var by_version = Map<Version, Map<Value, Value>>()
+  for at, node in nodes {
+    saved_as = node.get("saved_as") else continue
+    for (entry, set) in read_sets(model, saved_as, choices.value_at(at).allowed_in) {
+      spelling = convert.read_scalar(entry)
+      for version in set.list() {
+        by_version.get_or_insert(version, Map())[choices.key_at(at)] = spelling
+      }
+    }
+  }
+
+  for version, respelled in by_version {
+    all[version].choices[id] = Renames(choices, version, respelled) catch SameSpelling(e) {
+      at = choices.position(e.choice) else panic("only a choice is respelled")
+      fail clash(model, version, nodes[at].at("saved_as"), convert.encode_scalar(e.other).json())
+    }
+  }
+}
+
+// Returns each spelling in a `saved_as`, with its versions. `present_in` is the thing's own `in`.
+fn read_sets(model: Model, saved_as: Node, present_in: VersionSet) -> List<(Node, VersionSet)> {
+  from saved_as
+
+  var found = List<(Node, VersionSet)>(), taken = VersionSet.empty()
+  for member in saved_as.entries() {
+    set = versions.parse_set(model.versions, member.name, member.value)
+    if set.list().is_empty() { fail mistake_at(member.value, "applies to no version") }
+    for version in set.list() {
+      name = model.versions[version]
+      if taken.has(version) {
+        fail mistake_at(member.value, "is a second spelling for version {name}")
+      }
+
+      if not present_in.has(version) {
+        fail mistake_at(member.value, "is for version {name}, which \"in\" leaves out")
+      }
+    }
+
+    taken.add_all(set)
+    found.push((member.value, set))
+  }
+
+  found
+}
+
+fn clash(model: Model, version: Version, saved_as: Node, other: Str) -> InvalidSchema {
+  mistake_at(saved_as, "clashes with the spelling of {other} in version {model.versions[version]}")
+}
