@@ -6,10 +6,12 @@ import json { Tree }
 import ./model { Case, Choice, Field, Model, TypeId, Value }
 import ./places
 import ./problems { InvalidDocument, mistake_at }
-import ./spellings { Spellings }
+import ./spellings { Layout, Spellings }
 
 // Every walk over a Value recurses, so this keeps them all within the stack.
 pub const max_levels = 1_000
+
+const not_a_field = "isn't a field of the schema"
 
 pub fn decode(model: Model, id: TypeId, tree: Tree, spellings: Spellings = Spellings {}) -> Value
     fails InvalidDocument {
@@ -34,7 +36,7 @@ fn decode_part(model: Model, id: TypeId, tree: Tree, spellings: Spellings) -> Va
     (:list(item_id), :list(trees)) => decode_list(model, item_id, trees, spellings)
     (:list(_), _) => fail refusal("must be a list")
     (:map(item_id), :object(members)) => decode_map(model, item_id, members, spellings)
-    (:object(fields), :object(members)) => :object(decode_fields(model, fields, members, spellings))
+    (:object(_), :object(members)) => decode_object(model, id, members, spellings)
     (:variant(tag, cases), :object(members)) =>
       decode_case(model, tag, cases, tree, members, spellings)
     (:map(_) | :object(_) | :variant(_, _), _) => fail refusal("must be an object")
@@ -111,7 +113,51 @@ fn decode_case(
   at = cases.find_where(case => name is some(given) and case.name == given)
     else fail inside(places.step_to(tag), not_among(cases.map(case => Value.text(case.name))))
 
-  :case(at, :object(decode_fields(model, model.fields_of(cases[at].type_id), members, spellings)))
+  :case(at, decode_object(model, cases[at].type_id, members, spellings))
+}
+
+fn decode_object(model: Model, id: TypeId, members: json.Fields, spellings: Spellings) -> Value {
+  fields = model.fields_of(id)
+  layout =
+    spellings.fields.get(id) else return :object(decode_fields(model, fields, members, spellings))
+  var values = List.filled(fields.size, Value.absent), path = List<Text>()
+  decode_group(model, fields, layout, members, spellings, edit path, edit values)
+  :object(values)
+}
+
+// Sets the values of the fields in a respelled object, or in the group at `path` inside it. A group
+// is read without a call of `decode_part`, so it doesn't count as a level.
+fn decode_group(
+  model: Model,
+  fields: [Field],
+  layout: Layout,
+  members: json.Fields,
+  spellings: Spellings,
+  edit path: List<Text>,
+  edit values: List<Value>,
+) {
+  for position, name in members.names {
+    path.push(name)
+    {
+      match (layout.member_at(path), members.values[position]) {
+        (some(:field(at)), tree) =>
+          values[at] = decode_part(model, fields[at].type_id, tree, spellings)
+        (some(:group(_)), :object(inner)) =>
+          decode_group(model, fields, layout, inner, spellings, edit path, edit values)
+        (some(:group(_)), _) => fail refusal("must be an object")
+        (none, _) => fail not_a_member(fields, path)
+      }
+    } catch InvalidDocument(e) {
+      fail inside(places.step_to(name), e)
+    }
+
+    _ = path.pop()
+  }
+}
+
+fn not_a_member(fields: [Field], path: [Text]) -> InvalidDocument {
+  is_respelled = path is [name] and fields.any(field => field.name == name)
+  refusal(if is_respelled { "is spelled differently in this version" } else { not_a_field })
 }
 
 fn decode_fields(
@@ -123,7 +169,7 @@ fn decode_fields(
   var values = List.filled(fields.size, Value.absent)
   for position, name in members.names {
     at = fields.find_where(field => field.name == name)
-      else fail inside(places.step_to(name), refusal("isn't a field of the schema"))
+      else fail inside(places.step_to(name), refusal(not_a_field))
     tree = members.values[position]
     values[at] = decode_part(model, fields[at].type_id, tree, spellings) catch InvalidDocument(e) {
       fail inside(fields[at].step, e)
@@ -147,7 +193,11 @@ pub fn encode(model: Model, id: TypeId, value: Value, spellings: Spellings = Spe
         )
       )
     }
-    (:object(fields), :object(values)) => encode_fields(model, fields, values, spellings)
+    (:object(fields), :object(values)) => if spellings.fields.get(id) is some(layout) {
+      encode_groups(model, fields, layout, values, spellings)
+    } else {
+      encode_fields(model, fields, values, spellings)
+    }
     (:variant(_, cases), :case(at, object)) => encode(model, cases[at].type_id, object, spellings)
     else => encode_scalar(value)
   }
@@ -172,6 +222,25 @@ fn encode_fields(model: Model, fields: [Field], values: [Value], spellings: Spel
   }
 
   json.from_members(members)
+}
+
+// A group is made when the first field is put in it, so that's where it stands.
+fn encode_groups(
+  model: Model,
+  fields: [Field],
+  layout: Layout,
+  values: [Value],
+  spellings: Spellings,
+) -> Tree {
+  var object = json.from_members([])
+  for at, field in fields {
+    if values[at] is :absent { continue }
+    path = layout.paths[at].map(name => name[..])
+    is_put = object.put_at(path, encode(model, field.type_id, values[at], spellings))
+    if not is_put { panic("no field has the path of a group") }
+  }
+
+  object
 }
 
 pub fn exact_number(number: json.Number) -> Unbounded {

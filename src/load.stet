@@ -55,6 +55,7 @@ fn read_model(schema: Node) -> Model {
 
 const field_keys: List<Str> = [
   "in", "feature", "optional", "default", "default_by_version", "fixed", "fixed_by_version",
+  "saved_as",
 ]
 
 // Every name gets its id first, so that types can refer to each other and to themselves.

@@ -4,7 +4,7 @@ import json { Node }
 import ./convert
 import ./model { Choice, Model, TypeId, Value }
 import ./problems { InvalidSchema, mistake_at }
-import ./spellings { Renames, SameSpelling, Spellings }
+import ./spellings { Layout, Renames, SamePath, SameSpelling, Spellings }
 import ./versions { Version, VersionSet }
 
 // Returns each version's spellings, given the JSON that defines each type.
@@ -13,7 +13,8 @@ pub fn read_spellings(model: Model, definitions: [(TypeId, Node)]) -> List<Spell
   for (id, node) in definitions {
     match model.types[id].kind {
       :choice(choices) => add_choices(edit all, model, id, choices, node.at("choices"))
-      :boolean | :integer | :number | :text | :list(_) | :map(_) | :object(_) | :variant(_, _) => {}
+      :object(_) => add_fields(edit all, model, id, saved_as_in(node))
+      :boolean | :integer | :number | :text | :list(_) | :map(_) | :variant(_, _) => {}
     }
   }
 
@@ -45,6 +46,49 @@ fn add_choices(
       fail clash(model, version, nodes[at].at("saved_as"), convert.encode_scalar(e.other).json())
     }
   }
+}
+
+// Takes the `saved_as` of each of the object's fields.
+fn add_fields(edit all: List<Spellings>, model: Model, id: TypeId, annotations: [Node?]) {
+  fields = model.fields_of(id)
+  var by_version = Map<Version, Map<Size, List<Text>>>()
+  for at, annotation in annotations {
+    saved_as = annotation else continue
+    for (entry, set) in read_sets(model, saved_as, fields[at].stored_in) {
+      path = read_path(entry)
+      for version in set.list() { by_version.get_or_insert(version, Map())[at] = path }
+    }
+  }
+
+  for version, respelled in by_version {
+    paths = List.filled_by(fields.size, at => respelled.get(at) else [fields[at].name])
+    is_present = fields.map(field => field.stored_in.has(version))
+    all[version].fields[id] = Layout(paths, is_present) catch SamePath(e) {
+      (at, other) = if respelled.has(e.later) { (e.later, e.earlier) } else { (e.earlier, e.later) }
+      saved_as = annotations[at] else panic("the schema's own names never clash")
+      fail clash(model, version, saved_as, json.quote(fields[other].name))
+    }
+  }
+}
+
+// Returns the `saved_as` of each field that's listed in this JSON.
+fn saved_as_in(owner: Node) -> List<Node?> {
+  from owner
+
+  fields = owner.get("fields") else return []
+  fields.entries().map(member => member.value.get("saved_as"))
+}
+
+const max_path_size = 4
+
+fn read_path(node: Node) -> List<Text> {
+  if node.as_text() is some(name) { return [name] }
+  names = if node.as_list() is some(items) { items.map(item => item.text()) } else { [] }
+  if not 1 <= names.size <= max_path_size {
+    fail mistake_at(node, "must be text, or a list of 1 to {max_path_size} texts")
+  }
+
+  names
 }
 
 // Returns each spelling in a `saved_as`, with its versions. `present_in` is the thing's own `in`.
