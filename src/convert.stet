@@ -38,7 +38,7 @@ fn decode_part(model: Model, id: TypeId, tree: Tree, spellings: Spellings) -> Va
     (:map(item_id), :object(members)) => decode_map(model, item_id, members, spellings)
     (:object(_), :object(members)) => decode_object(model, id, members, spellings)
     (:variant(tag, cases), :object(members)) =>
-      decode_case(model, tag, cases, tree, members, spellings)
+      decode_case(model, id, tag, cases, tree, members, spellings)
     (:map(_) | :object(_) | :variant(_, _), _) => fail refusal("must be an object")
   }
 }
@@ -103,15 +103,30 @@ fn decode_map(model: Model, item_id: TypeId, members: json.Fields, spellings: Sp
 
 fn decode_case(
   model: Model,
+  id: TypeId,
   tag: Str,
   cases: [Case],
   tree: Tree,
   members: json.Fields,
   spellings: Spellings,
 ) -> Value {
-  name = tree.at(tag).as_text()
-  at = cases.find_where(case => name is some(given) and case.name == given)
-    else fail inside(places.step_to(tag), not_among(cases.map(case => Value.text(case.name))))
+  // The tag is the first field of every case, and is never in a group.
+  saved_tag: Str = if spellings.fields.get(cases[0].type_id) is some(layout) {
+    layout.paths[0][0]
+  } else {
+    tag
+  }
+
+  name = if tree.at(saved_tag).as_text() is some(given) {
+    spellings.meaning_of(id, :text(given))
+  } else {
+    none
+  }
+
+  at = cases.find_where(case => name is some(:text(meant)) and case.name == meant) else {
+    names = spellings.spell_all(id, cases.map(case => Value.text(case.name)))
+    fail inside(places.step_to(saved_tag), not_among(names))
+  }
 
   :case(at, decode_object(model, cases[at].type_id, members, spellings))
 }

@@ -132,7 +132,7 @@ fn BuiltIn.keys(self) -> List<Str> {
     :choice => ["choices"]
     :list | :map => ["items"]
     :object => ["fields", "combinations"]
-    :variant => ["tag", "fields", "cases", "combinations"]
+    :variant => ["tag", "tag_saved_as", "fields", "cases", "combinations"]
   }
 }
 
@@ -155,7 +155,7 @@ fn Loader.read_limits(self, owner: Node, kind: Kind, label: Str) -> List<Limit> 
       }
 
       feature = read_feature(node, "{label} {bound.kind.name} {bound.amount}".trim_start())
-      limits.push(Limit { bound, feature, applies_in: @read_in(node) })
+      limits.push(Limit { bound, feature, applies_in: versions.read_in(@versions, node) })
     }
   }
 
@@ -203,7 +203,7 @@ fn Loader.read_choices(self, entries: Node, label: Str) -> Map<Value, Choice> {
 
 fn Loader.annotate_choice(self, value: Value, node: Node, label: Str) -> Choice {
   feature = read_feature(node, "{label} {convert.encode_scalar(value).json()}".trim_start())
-  Choice { feature, allowed_in: @read_in(node) }
+  Choice { feature, allowed_in: versions.read_in(@versions, node) }
 }
 
 fn Loader.read_cases(edit self, variant: Node, label: Str) -> List<Case> {
@@ -237,7 +237,7 @@ fn Loader.read_case(
 ) -> Case {
   from case, variant
 
-  case.value.deny_unknown_names(["in", "feature", "fields", "combinations"])
+  case.value.deny_unknown_names(["in", "feature", "saved_as", "fields", "combinations"])
   id = @reserve_type()
   tag = variant.at("tag").text()
   choice = @annotate_choice(:text(case.name), case.value, qualified(label, tag))
@@ -324,7 +324,7 @@ fn Loader.read_field(
   label: Str,
 ) -> Field {
   node = member.value
-  stored_in = @read_in(node)
+  stored_in = versions.read_in(@versions, node)
   optional_in = @read_optional(node.at("optional"))
 
   var taken = List<VersionSet>()
@@ -427,12 +427,6 @@ fn Loader.read_optional(self, node: Node) -> VersionSet {
     :text(set) => versions.parse_set(@versions, set, node)
     else => fail mistake_at(node, "must be true, false or a set of versions")
   }
-}
-
-// Returns the versions that have the thing at `node`, which are all of them unless it says.
-fn Loader.read_in(self, node: Node) -> VersionSet {
-  set = node.get("in") else return VersionSet.all(@versions)
-  versions.parse_set(@versions, set.text(), set)
 }
 
 fn read_feature(node: Node, label: Str) -> Text {

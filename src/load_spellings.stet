@@ -2,7 +2,7 @@
 
 import json { Node }
 import ./convert
-import ./model { Choice, Model, TypeId, Value }
+import ./model { Case, Choice, Model, TypeId, Value }
 import ./problems { InvalidSchema, mistake_at }
 import ./spellings { Layout, Renames, SamePath, SameSpelling, Spellings }
 import ./versions { Version, VersionSet }
@@ -12,28 +12,66 @@ pub fn read_spellings(model: Model, definitions: [(TypeId, Node)]) -> List<Spell
   var all = List.filled(model.versions.size, Spellings {})
   for (id, node) in definitions {
     match model.types[id].kind {
-      :choice(choices) => add_choices(edit all, model, id, choices, node.at("choices"))
-      :object(_) => add_fields(edit all, model, id, saved_as_in(node))
-      :boolean | :integer | :number | :text | :list(_) | :map(_) | :variant(_, _) => {}
+      :choice(choices) => add_choices(
+        edit all,
+        model,
+        id,
+        choices,
+        node.at("choices").items().list(),
+        convert.read_scalar,
+      )
+      :object(_) => add_fields(edit all, model, id, saved_as_in(node), none)
+      :variant(_, cases) => add_variant(edit all, model, id, cases, node)
+      :boolean | :integer | :number | :text | :list(_) | :map(_) => {}
     }
   }
 
   all
 }
 
+// A variant's cases are respelled as choices are, and its tag as the first field of each case.
+fn add_variant(edit all: List<Spellings>, model: Model, id: TypeId, cases: [Case], variant: Node) {
+  tag_saved_as = variant.get("tag_saved_as")
+  if tag_saved_as is some(saved_as) {
+    // Unlike another field, the tag can't be in a group, and its `in` is the variant's.
+    present_in = versions.read_in(model.versions, variant)
+    for (entry, _) in read_sets(model, saved_as, present_in) { _ = read_name(entry) }
+  }
+
+  nodes = variant.at("cases").entries().map(member => member.value)
+  names = Map.of(
+    cases,
+    case => (Value.text(case.name), Choice { feature: case.feature, allowed_in: case.allowed_in }),
+  )
+  add_choices(edit all, model, id, names, nodes, read_name)
+
+  shared = [tag_saved_as] + saved_as_in(variant)
+  for at, case in cases {
+    tag_id = model.fields_of(case.type_id)[0].type_id
+    :choice(only_name) = model.types[tag_id].kind else panic("a tag is a choice")
+    add_choices(edit all, model, tag_id, only_name, [nodes[at]], read_name)
+    add_fields(edit all, model, case.type_id, shared + saved_as_in(nodes[at]), case)
+  }
+}
+
+fn read_name(node: Node) -> Value {
+  :text(node.as_text() else fail mistake_at(node, "must be text"))
+}
+
+// Takes the JSON of each of the choices.
 fn add_choices(
   edit all: List<Spellings>,
   model: Model,
   id: TypeId,
   choices: Map<Value, Choice>,
-  entries: Node,
+  nodes: [Node],
+  read_spelling: fn(Node) -> Value fails InvalidSchema | json.Error,
 ) {
-  nodes = entries.items().list()
   var by_version = Map<Version, Map<Value, Value>>()
   for at, node in nodes {
     saved_as = node.get("saved_as") else continue
     for (entry, set) in read_sets(model, saved_as, choices.value_at(at).allowed_in) {
-      spelling = convert.read_scalar(entry)
+      spelling = read_spelling(entry)
       for version in set.list() {
         by_version.get_or_insert(version, Map())[choices.key_at(at)] = spelling
       }
@@ -48,8 +86,14 @@ fn add_choices(
   }
 }
 
-// Takes the `saved_as` of each of the object's fields.
-fn add_fields(edit all: List<Spellings>, model: Model, id: TypeId, annotations: [Node?]) {
+// Takes the `saved_as` of each of the object's fields, and the case that it belongs to, if any.
+fn add_fields(
+  edit all: List<Spellings>,
+  model: Model,
+  id: TypeId,
+  annotations: [Node?],
+  case: Case?,
+) {
   fields = model.fields_of(id)
   var by_version = Map<Version, Map<Size, List<Text>>>()
   for at, annotation in annotations {
@@ -61,9 +105,21 @@ fn add_fields(edit all: List<Spellings>, model: Model, id: TypeId, annotations: 
   }
 
   for version, respelled in by_version {
-    paths = List.filled_by(fields.size, at => respelled.get(at) else [fields[at].name])
-    is_present = fields.map(field => field.stored_in.has(version))
+    // A version that lacks a case lacks the case's own fields too.
+    lacked = if case is some(it) and not it.allowed_in.has(version) { some(it) } else { none }
+    end = lacked?.own_start else fields.size
+    is_present = List.filled_by(fields.size, at => at < end and fields[at].stored_in.has(version))
+    paths = List.filled_by(
+      fields.size,
+      at => if is_present[at] and respelled.get(at) is some(path) {
+        path
+      } else {
+        [fields[at].name]
+      },
+    )
     all[version].fields[id] = Layout(paths, is_present) catch SamePath(e) {
+      // The tag and the shared fields only count in the cases that the version has.
+      if lacked is not none { continue }
       (at, other) = if respelled.has(e.later) { (e.later, e.earlier) } else { (e.earlier, e.later) }
       saved_as = annotations[at] else panic("the schema's own names never clash")
       fail clash(model, version, saved_as, json.quote(fields[other].name))

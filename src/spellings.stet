@@ -4,6 +4,7 @@ import ./model { Choice, TypeId, Value }
 import ./versions { Version }
 
 // Only the types that the version spells differently are listed, so `Spellings {}` is a document's.
+// A variant is listed under `choices`, with its cases' names as texts.
 pub data Spellings { choices: Map<TypeId, Renames> = Map(), fields: Map<TypeId, Layout> = Map() }
 
 pub fn Spellings.spelling_of(self, id: TypeId, choice: Value) -> read Value {

@@ -91,6 +91,12 @@ fn is_unambiguous(name: Str) -> Bool {
     and not name.ends_with(".")
 }
 
+// Returns the versions that have the thing at `node`, which are all of them unless it says.
+pub fn read_in(names: [Text], node: json.Node) -> VersionSet {
+  set = node.get("in") else return VersionSet.all(names)
+  parse_set(names, set.text(), set)
+}
+
 // Reads a set such as "..1.1, 2.0, 3.0..". A range includes both its ends, and a blank text is the
 // empty set. A mistake is reported at `node`.
 pub fn parse_set(names: [Text], text: Str, node: json.Node) -> VersionSet {
