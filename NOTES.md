@@ -32,6 +32,8 @@
 - A refusal's list of choices or cases has all that the version would read, in the schema's order.
   So it has those that the version lacks, unless their names are spellings of something else there.
 - A file that has its tag under another version's name is refused at the place where the tag belongs.
+- A version that has none of a variant's cases may spell its tag and shared fields alike. It then reads
+  them by the schema's names, and no file with that variant fits it.
 - If two things would be spelled alike, the schema is refused at the `saved_as` or `tag_saved_as` of
   one of them. A `saved_as` of `{}` changes nothing, and nor does a spelling that's the schema's name.
 - Null is a value only where it's one of a choice's. It doesn't stand for a missing field.
