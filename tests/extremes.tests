@@ -131,3 +131,41 @@ test "nor does any other list of values in a schema slow each item down" {
 
   expect fits(schema, `{"xs": [` + "19999,".repeat(100_000) + "0]}") == suitable
 }
+
+test "nor does a long list of respelled choices, in either direction" {
+  choices = listed(20_000, at => "\{\"value\": {at}, \"saved_as\": \{\"..2\": {at + 1}}}")
+  schema =
+    schema_of(`"xs": {"type": "list", "items": {"type": "choice", "choices": [` + choices + "]}}")
+  document = `{"xs":[` + "19999,".repeat(50_000) + "0]}"
+  file = `{"xs":[` + "20000,".repeat(50_000) + "1]}"
+  expect examine(schema, document).write("1").json() == file
+  expect read_as(schema, file, "1") == document
+}
+
+// Returns this many objects, each at `path` in the one before.
+fn nested(levels: Int, path: [Str]) -> json.Tree {
+  var tree = json.from_members([])
+  for _ in 1..levels {
+    var outer = json.from_members([])
+    _ = outer.put_at(path, tree)
+    tree = outer
+  }
+
+  tree
+}
+
+test "groups don't count toward the limit on depth" {
+  schema = Schema.parse(`
+    {"versions": ["1"], "root": {"type": "link"}, "types": {"link": {"type": "object", "fields": {
+      "next": {"type": "link", "optional": true, "saved_as": {"1": ["a", "b", "c", "d"]}}
+    }}}}
+    `)
+
+  (document, file) = (nested(1_000, ["next"]), nested(1_000, ["a", "b", "c", "d"]))
+  expect schema.examine(document).write("1").json() == file.json()
+  expect schema.read(file, "1").json() == document.json()
+  expect schema.read(nested(1_001, ["a", "b", "c", "d"]), "1") fails InvalidDocument {
+    place: "",
+    reason: "is nested more than 1000 levels deep",
+  }
+}
