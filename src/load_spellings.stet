@@ -50,7 +50,7 @@ fn add_variant(edit all: List<Spellings>, model: Model, id: TypeId, cases: [Case
     tag_id = model.fields_of(case.type_id)[0].type_id
     :choice(only_name) = model.types[tag_id].kind else panic("a tag is a choice")
     add_choices(edit all, model, tag_id, only_name, [nodes[at]], read_name)
-    add_fields(edit all, model, case.type_id, shared + saved_as_in(nodes[at]), case)
+    add_fields(edit all, model, case.type_id, (copy shared) + saved_as_in(nodes[at]), case)
   }
 }
 
@@ -92,7 +92,7 @@ fn add_fields(
   model: Model,
   id: TypeId,
   annotations: [Node?],
-  case: Case?,
+  case: read Case?,
 ) {
   fields = model.fields_of(id)
   var by_version = Map<Version, Map<Size, List<Text>>>()
@@ -106,20 +106,21 @@ fn add_fields(
 
   for version, respelled in by_version {
     // A version that lacks a case lacks the case's own fields too.
-    lacked = if case is some(it) and not it.allowed_in.has(version) { some(it) } else { none }
-    end = lacked?.own_start else fields.size
+    end = if case is some(it) and not it.allowed_in.has(version) {
+      it.own_start
+    } else {
+      fields.size
+    }
+
     is_present = List.filled_by(fields.size, at => at < end and fields[at].stored_in.has(version))
-    paths = List.filled_by(
-      fields.size,
-      at => if is_present[at] and respelled.get(at) is some(path) {
-        path
-      } else {
-        [fields[at].name]
-      },
-    )
+    var paths: List<List<Text>> = fields.map(field => [field.name])
+    for at, path in respelled {
+      if is_present[at] { paths[at] = path }
+    }
+
     all[version].fields[id] = Layout(paths, is_present) catch SamePath(e) {
       // The tag and the shared fields only count in the cases that the version has.
-      if lacked is not none { continue }
+      if case is some(it) and not it.allowed_in.has(version) { continue }
       (at, other) = if respelled.has(e.later) { (e.later, e.earlier) } else { (e.earlier, e.later) }
       saved_as = annotations[at] else panic("the schema's own names never clash")
       fail clash(model, version, saved_as, json.quote(fields[other].name))
