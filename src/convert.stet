@@ -209,7 +209,8 @@ pub fn encode(model: Model, id: TypeId, value: Value, spellings: Spellings = Spe
       )
     }
     (:object(fields), :object(values)) => if spellings.fields.get(id) is some(layout) {
-      encode_groups(model, fields, layout, values, spellings)
+      written = List.filled_by(values.size, at => Size(at)).filter(at => values[at] is not :absent)
+      encode_group(model, fields, layout, values, spellings, written, 0)
     } else {
       encode_fields(model, fields, values, spellings)
     }
@@ -239,23 +240,32 @@ fn encode_fields(model: Model, fields: [Field], values: [Value], spellings: Spel
   json.from_members(members)
 }
 
-// A group is made when the first field is put in it, so that's where it stands.
-fn encode_groups(
+// Returns a respelled object, or a group that's `depth` groups into it. `inside` has the positions
+// of the fields to write there, in order, and each member stands where the first of its fields
+// does.
+fn encode_group(
   model: Model,
   fields: [Field],
   layout: Layout,
   values: [Value],
   spellings: Spellings,
+  inside: [Size],
+  depth: Size,
 ) -> Tree {
-  var object = json.from_members([])
-  for at, field in fields {
-    if values[at] is :absent { continue }
-    path = layout.paths[at].map(name => name[..])
-    is_put = object.put_at(path, encode(model, field.type_id, values[at], spellings))
-    if not is_put { panic("no field has the path of a group") }
+  var members = List<(Str, Tree)>()
+  for name, positions in inside.group_by(at => layout.paths[at][depth][..]) {
+    first = positions[0]
+    member = if layout.paths[first].size == depth + 1 {
+      encode(model, fields[first].type_id, values[first], spellings)
+    } else {
+      // allow(may-not-terminate): a path has at most four names, and `encode` goes into the value.
+      encode_group(model, fields, layout, values, spellings, positions, depth + 1)
+    }
+
+    members.push((name, member))
   }
 
-  object
+  json.from_members(members)
 }
 
 pub fn exact_number(number: json.Number) -> Unbounded {
