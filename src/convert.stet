@@ -209,8 +209,7 @@ pub fn encode(model: Model, id: TypeId, value: Value, spellings: Spellings = Spe
       )
     }
     (:object(fields), :object(values)) => if spellings.fields.get(id) is some(layout) {
-      written = List.filled_by(values.size, at => Size(at)).filter(at => values[at] is not :absent)
-      encode_group(model, fields, layout, values, spellings, written, 0)
+      encode_respelled(model, fields, layout, values, spellings)
     } else {
       encode_fields(model, fields, values, spellings)
     }
@@ -240,28 +239,34 @@ fn encode_fields(model: Model, fields: [Field], values: [Value], spellings: Spel
   json.from_members(members)
 }
 
-// Returns a respelled object, or a group that's `depth` groups into it. `inside` has the positions
-// of the fields to write there, in order, and each member stands where the first of its fields
-// does.
-fn encode_group(
+fn encode_respelled(
   model: Model,
   fields: [Field],
   layout: Layout,
   values: [Value],
   spellings: Spellings,
-  inside: [Size],
-  depth: Size,
 ) -> Tree {
-  var members = List<(Str, Tree)>()
-  for name, positions in inside.group_by(at => layout.paths[at][depth][..]) {
-    first = positions[0]
-    member = if layout.paths[first].size == depth + 1 {
-      encode(model, fields[first].type_id, values[first], spellings)
-    } else {
-      // allow(may-not-terminate): a path has at most four names, and `encode` goes into the value.
-      encode_group(model, fields, layout, values, spellings, positions, depth + 1)
+  var entries = List<([Text], Tree)>()
+  for at, field in fields {
+    if values[at] is not :absent {
+      entries.push((layout.paths[at], encode(model, field.type_id, values[at], spellings)))
     }
+  }
 
+  grouped(entries)
+}
+
+// Returns an object with each value at its path. A group stands where its first value would.
+fn grouped(take entries: List<([Text], Tree)>) -> Tree {
+  var by_name = Map<Str, List<([Text], Tree)>>()
+  for (path, value) in take entries { by_name.get_or_insert(path[0], []).push((path[1..], value)) }
+
+  var members = List<(Str, Tree)>()
+  for (name, inside) in take by_name.into_list() {
+    var rest = take inside
+
+    // allow(may-not-terminate): each call takes a name off every path.
+    member = if rest[0].0.is_empty() { rest.remove(0).1 } else { grouped(rest) }
     members.push((name, member))
   }
 
