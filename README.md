@@ -40,9 +40,9 @@ demo/ has a larger example. Build it with `stet build demo/main.stet -o tmp/demo
 
 ## Documents and files
 A **document** states all that it means. A field that it leaves out has no value, and doesn't take a
-default. A **file** is what one version saves, and may lean on that version's defaults. So pass a
-saved file through `read` before you examine it. Both are a `json.Tree`. Recording which version a
-file is in is left to you.
+default. A **file** is what one version saves, and may lean on that version's defaults and use its
+spellings. So pass a saved file through `read` before you examine it. Both are a `json.Tree`.
+Recording which version a file is in is left to you.
 
 | Call | What it gives |
 |-|-|
@@ -54,7 +54,7 @@ file is in is left to you.
 | `report.forcing_newer` | The features that block a version before the oldest that fits. |
 | `report.ruling_out_later` | The features that block a version after it. |
 | `report.obstacles(version)` | What's in the way. Each has a `feature`, a `reason` to match on, and `places()`, which are JSON Pointers. |
-| `report.write(version)` | The file to save, without the fields that the version implies. |
+| `report.write(version)` | The file to save, in that version's spellings and without the fields that it implies. |
 
 An unknown field or choice, or a value of the wrong type, fails with `InvalidDocument`. A version that
 isn't in the schema fails with `UnknownVersion`. `read` and `write` fail with `DoesNotFit` if the
@@ -75,10 +75,10 @@ left out. `feature` gives it a name for reports, and several things may share on
 | `type` | Its other keys |
 |-|-|
 | `boolean`, `integer`, `number`, `text` | |
-| `choice` | `choices`, a list. Each is a text, a number, true, false or null, or is `{"value": …, "in": …, "feature": …}`. |
+| `choice` | `choices`, a list. Each is a text, a number, true, false or null, or is `{"value": …, "in": …, "feature": …, "saved_as": …}`. |
 | `list`, `map` | `items`, a type. A map is an object with any keys. |
 | `object` | `fields`, by name, and perhaps `combinations`. |
-| `variant` | `tag`, the field that names the case, and `cases`, by name. It may have `fields` and `combinations` that all its cases share. A case may have `in`, `feature`, `fields` and `combinations`. |
+| `variant` | `tag`, the field that names the case, and `cases`, by name. It may have `tag_saved_as`, and `fields` and `combinations` that all its cases share. A case may have `in`, `feature`, `saved_as`, `fields` and `combinations`. |
 | The name of one of `types` | |
 
 A **field** is a type with any of these keys added:
@@ -90,6 +90,7 @@ A **field** is a type with any of these keys added:
 | `optional` | True, or a set of versions. There, leaving it out means no value. With neither this nor a default, it's required. |
 | `fixed` | How the versions without the field always behave. If that isn't given, they only hold a document in which it has no value. |
 | `default_by_version`, `fixed_by_version` | The same where they changed, as in `{"..1.1": 72, "2.0..": 96}`. |
+| `saved_as` | How some versions' files spell it. See "Renames and moves". |
 
 A default or a fixed value has to be one that its version allows, by its type's choices, cases, limits
 and combinations, and by the fields inside it. So a choice's `in` includes the versions that only
@@ -132,6 +133,60 @@ type allow no value. That check misses these cases:
 - Conditions need more different items than a `max_items` among them allows.
 - The combination's type is a named one that nothing uses, or lies too deep for its path.
 
+## Renames and moves
+A field, a case, or a choice in its long form may have `saved_as`, which gives its spelling in some
+versions' files. A variant may have `tag_saved_as`, for its tag. Other versions use the schema's name.
+Here, version 1 called `source` "input" and wrote "word" as true, and version 3 moved `font_size`:
+
+```json
+{"versions": ["1", "2", "3"], "root": {"type": "object", "fields": {
+  "source": {"type": "text", "saved_as": {"1": "input"}},
+  "font_size": {"type": "integer", "default": 12, "saved_as": {"3..": ["font", "size"]}},
+  "wrap": {"type": "choice", "choices": [{"value": "word", "saved_as": {"1": true}}, "none"]}
+}}}
+```
+
+One document then suits all three, and each of these files reads back as it:
+
+| Version | File |
+|-|-|
+| 1 | `{"input":"hi","font_size":14,"wrap":true}` |
+| 2 | `{"source":"hi","font_size":14,"wrap":"word"}`, which is the document itself |
+| 3 | `{"source":"hi","font":{"size":14},"wrap":"word"}` |
+
+A tag's or a case's spelling is a text. A choice's is a text, a number, true, false or null. A field's
+is a text, or a list of one to four texts. The last is its name, and the others are **groups** around
+it, outermost first. A group is an object that's only in the file, and means nothing. Fields of one
+object may share it. It's only written if a field inside it is, and a missing or empty one leaves out
+all its fields. Groups don't count toward the limit on depth.
+
+Only files have spellings. Documents, defaults, fixed values, conditions, features and obstacles use
+the schema's names, and have no groups. A map's keys are never respelled.
+
+`read` takes only its version's spellings. Any other, even the schema's name, fails with
+`InvalidDocument`, as does a group that isn't an object or has an unknown member. That refusal gives
+the place, and any list of choices or cases, as the version spells them.
+
+Things may trade spellings, and a spelling may pass from one thing to another. What a version lacks is
+read by the schema's name, unless the version uses that for something that it has, or for a group.
+
+A schema is refused if:
+- A version would spell alike two of its cases in one variant, two of its choices in one type (numbers
+  by value), two of its fields in one object, or a field and a group. In each case that the version
+  has, the tag and the shared fields count with the case's own.
+- The sets of one `saved_as` or `tag_saved_as` overlap, one is empty, or one has a version that the
+  `in` beside it leaves out.
+- A spelling has the wrong form.
+
+Spellings can't describe these, so give each form a field of its own, with its own `in`, and convert
+between them yourself:
+- A value that needs converting, such as inches that became millimeters, or a number that became a
+  text. Only a choice's values can be respelled.
+- A field that was split in two, or two that were merged.
+- A field that moved into or out of a list, a map, or an object that the document itself has.
+- A tag inside a group, or a change in a map's keys.
+- Two spellings of one thing in the same version.
+
 ## What's proved
 These hold for every schema and document once they've been read from JSON, and for each call that
 returns. src/meaning.stet defines their terms, including what each bound and each test means.
@@ -149,6 +204,9 @@ returns. src/meaning.stet defines their terms, including what each bound and eac
 - `forcing_newer` and `ruling_out_later` have exactly the features of the obstacles on each side of
   the oldest version, once each. If nothing fits, they follow the rule in NOTES.md.
 - An obstacle's `places()` has no repeats, and for a combination it has just those in its groups.
+- In the table that's built from one type's spellings in one version, each choice, case or field that
+  the version has is found again by its spelling, and by no other. Building it fails only if two of
+  them clash. Filling the tables from a schema, and using them on JSON, are only tested.
 
 The proofs take the standard library's word for how two numbers compare, and for a number's decimal
 places and a text's characters.
@@ -156,7 +214,9 @@ places and a text's characters.
 The rest is only tested:
 - Reading a schema. That includes its sets of versions and its conditions, filling in its defaults,
   finding which of them a version could use, and refusing mistakes and impossible conditions.
-- Converting documents to and from JSON, and refusing one of the wrong shape.
+- Converting documents and files to and from JSON, and refusing one of the wrong shape. That includes
+  writing and reading a version's spellings and groups, and so that a respelled file reads back.
+- That adding spellings to a schema changes no report.
 - That `write` leaves out every field that it could.
 - Which place, reason and feature each obstacle is given, and which versions lack a field or a case
   around it.
@@ -164,4 +224,6 @@ The rest is only tested:
 Two tests compare the package with a search of every file, on generated formats. tests/model.tests
 tries every document of one small shape. tests/shapes.tests tries a few documents each of formats of
 any shape, searches the files of the smaller ones, and checks every obstacle's places and feature and
-the two lists of features against a plain reading of this page.
+the two lists of features against a plain reading of this page. tests/respelled_shapes.tests gives
+those formats spellings, and compares their files and refusals with a plain reading, and their reports
+with those of the same formats without spellings.
