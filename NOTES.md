@@ -1,13 +1,12 @@
 # Notes
 
 ## Open questions
-- **Does a version "have" what's inside a field that it lacks?** For spellings, each thing goes by its
-  own `in`. So a file that spells out a fixed value uses its version's spellings inside it, and two
-  things can't be spelled alike even in a type that the version never reaches. The exception is a
-  case that a version lacks, whose own fields it lacks too, whatever their `saved_as` says.
-- **What's the "own `in`" of a `tag_saved_as`?** Here it's the `in` that's written beside it, if the
-  variant is a field. A variant that's a named type, an item or the root has none. The alternative
-  is to let a tag be respelled for any version.
+- **What if a number is finer than a version's units?** The ticket doesn't say. 0.0005 times 1000 isn't
+  whole, and rounding it would break rule 1, so that version doesn't suit. The obstacle is the one that
+  a `max_places` limit gives, with a feature such as `delay max_places 3`. A schema can't rename that.
+- **May a default or a fixed value be that fine?** Here it may, since a file leaves it out, and the
+  ticket doesn't list it among the refusals. Nor is a schema refused if a version's limits leave only
+  such numbers. The alternative is to refuse both, as a `max_places` limit would.
 
 ## Rules that must always hold
 1. My document means the same in every version that's reported as suitable.
@@ -18,15 +17,24 @@
    fine as it is.
 5. A schema that contradicts itself, or a document that isn't of the schema's shape, is refused.
    Nothing in it is guessed at or dropped.
-6. A file that's written has only its own version's spellings, and reads back in that version as the
-   same document, however names were traded or grouped.
+6. A file that's written has only its own version's spellings and units, and reads back in that version
+   as the same document, however names were traded or grouped.
 7. Spellings never change which versions suit my document, or its obstacles.
 8. A schema without spellings gives the same answers as it did before there were any, about as fast.
+   So does one without `saved_times`.
+9. Multiplying and dividing by a factor are exact, however many digits a number has. Nothing is rounded.
 
 ## Other rules
 - Numbers are compared exactly, by value, so 1.0 is 1. They're written in one spelling, with an
   exponent only for a long run of zeros. One with an exponent of over 15 digits, as it's given or as
-  it would be written, is refused.
+  a document would have it written, is refused. If a factor would take an exponent past that, the
+  point moves instead, as in `1000e999999999999999`.
+- For spellings and units, each thing goes by its own `in`, even inside a field that the version lacks.
+  So a file that spells out a fixed value uses its version's spellings and units inside it, and two
+  things can't be spelled alike even in a type that the version never reaches. The exception is a case
+  that a version lacks, whose own fields have the schema's names, whatever their `saved_as` says.
+- The `in` of a `tag_saved_as` or a `saved_times` is the one that's written beside it, if its type is a
+  field. A named type, an item or the root has none.
 - Fields are written in the schema's order, with a variant's tag first, and a map's entries by key.
   A group stands where the first field that's written inside it would.
 - A refusal's list of choices or cases has all that the version would read, in the schema's order.
@@ -35,7 +43,8 @@
 - A version that has none of a variant's cases may spell its tag and shared fields alike. It then reads
   them by the schema's names, and no file with that variant fits it.
 - If two things would be spelled alike, the schema is refused at the `saved_as` or `tag_saved_as` of
-  one of them. A `saved_as` of `{}` changes nothing, and nor does a spelling that's the schema's name.
+  one of them. A `saved_as` or a `saved_times` of `{}` changes nothing, and nor does a spelling that's
+  the schema's name.
 - Null is a value only where it's one of a choice's. It doesn't stand for a missing field.
 - A version that could never use a default or a fixed value, and doesn't allow it, simply doesn't
   have it.
