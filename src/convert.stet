@@ -28,7 +28,7 @@ fn decode_part(model: Model, id: TypeId, tree: Tree, spellings: Spellings) -> Va
     (:boolean, _) => fail refusal("must be true or false")
     (:integer, :number(number)) => :number(whole_number(number))
     (:integer, _) => fail refusal("must be a whole number")
-    (:number, :number(number)) => :number(exact_number(number))
+    (:number, :number(number)) => :number(decode_number(id, number, spellings))
     (:number, _) => fail refusal("must be a number")
     (:text, :text(text)) => :text(text)
     (:text, _) => fail refusal("must be text")
@@ -41,6 +41,11 @@ fn decode_part(model: Model, id: TypeId, tree: Tree, spellings: Spellings) -> Va
       decode_case(model, id, tag, cases, tree, members, spellings)
     (:map(_) | :object(_) | :variant(_, _), _) => fail refusal("must be an object")
   }
+}
+
+fn decode_number(id: TypeId, number: json.Number, spellings: Spellings) -> Unbounded {
+  units = spellings.units.get(id) else return exact_number(number)
+  units.from_file(whole_number(number))
 }
 
 fn decode_choice(
@@ -197,6 +202,8 @@ fn decode_fields(
 // An absent field is left out.
 pub fn encode(model: Model, id: TypeId, value: Value, spellings: Spellings = Spellings {}) -> Tree {
   match (model.types[id].kind, value) {
+    (:number, :number(number)) if spellings.units.get(id) is some(units) =>
+      :number(spelled(units.to_file(number)))
     (:choice(_), _) => encode_scalar(spellings.spelling_of(id, value))
     (:list(item_id), :list(items)) =>
       :list(items.map(item => encode(model, item_id, item, spellings)))

@@ -128,7 +128,8 @@ fn Loader.define_type(edit self, id: TypeId, node: Node, label: Str, other_keys:
 
 fn BuiltIn.keys(self) -> List<Str> {
   match self {
-    :boolean | :integer | :number | :text => []
+    :boolean | :integer | :text => []
+    :number => ["saved_times"]
     :choice => ["choices"]
     :list | :map => ["items"]
     :object => ["fields", "combinations"]

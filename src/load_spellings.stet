@@ -1,10 +1,12 @@
-// Reads a schema's `saved_as` annotations, and refuses those that would make a file ambiguous.
+// Reads a schema's `saved_as` and `saved_times` annotations, and refuses those that would make a
+// file ambiguous.
 
 import json { Node }
 import ./convert
 import ./model { Case, Choice, Model, TypeId, Value }
-import ./problems { InvalidSchema, mistake_at }
+import ./problems { InvalidDocument, InvalidSchema, mistake_at }
 import ./spellings { Layout, Renames, SamePath, SameSpelling, Spellings }
+import ./units { Units }
 import ./versions { Version, VersionSet }
 
 // Returns each version's spellings, given the JSON that defines each type.
@@ -22,11 +24,27 @@ pub fn read_spellings(model: Model, definitions: [(TypeId, Node)]) -> List<Spell
       )
       :object(_) => add_fields(edit all, model, id, saved_as_in(node), none)
       :variant(_, cases) => add_variant(edit all, model, id, cases, node)
-      :boolean | :integer | :number | :text | :list(_) | :map(_) => {}
+      :number => add_units(edit all, model, id, node)
+      :boolean | :integer | :text | :list(_) | :map(_) => {}
     }
   }
 
   all
+}
+
+fn add_units(edit all: List<Spellings>, model: Model, id: TypeId, number: Node) {
+  saved_times = number.get("saved_times") else return
+  present_in = versions.read_in(model.versions, number)
+  for (entry, set) in read_sets(model, saved_times, present_in, "factor") {
+    zeros =
+      read_factor(entry) else fail mistake_at(entry, "must be 10, 100, and so on up to 1000000000")
+    for version in set.list() { all[version].units[id] = Units { zeros } }
+  }
+}
+
+fn read_factor(node: Node) -> Int? {
+  :number(number) = node.tree() else return none
+  units.zeros_in(convert.exact_number(number) catch InvalidDocument(_) { return none })
 }
 
 // A variant's cases are respelled as choices are, and its tag as the first field of each case.
@@ -148,18 +166,24 @@ fn read_path(node: Node) -> List<Text> {
   names
 }
 
-// Returns each spelling in a `saved_as`, with its versions. `present_in` is the thing's own `in`.
-fn read_sets(model: Model, saved_as: Node, present_in: VersionSet) -> List<(Node, VersionSet)> {
-  from saved_as
+// Returns each spelling or factor in an annotation, with its versions. `present_in` is the thing's
+// own `in`.
+fn read_sets(
+  model: Model,
+  annotation: Node,
+  present_in: VersionSet,
+  noun: Str = "spelling",
+) -> List<(Node, VersionSet)> {
+  from annotation
 
   var found = List<(Node, VersionSet)>(), taken = VersionSet.empty()
-  for member in saved_as.entries() {
+  for member in annotation.entries() {
     set = versions.parse_set(model.versions, member.name, member.value)
     if set.list().is_empty() { fail mistake_at(member.value, "applies to no version") }
     for version in set.list() {
       name = model.versions[version]
       if taken.has(version) {
-        fail mistake_at(member.value, "is a second spelling for version {name}")
+        fail mistake_at(member.value, "is a second {noun} for version {name}")
       }
 
       if not present_in.has(version) {
