@@ -1,8 +1,10 @@
 // Decides whether one version can hold a document, by looking for everything that's in the way.
 
+import decimal { Unbounded }
+import ./bounds { Bound }
 import ./conditions
 import ./convert
-import ./meaning { can_hold, is_implied, is_used, is_within }
+import ./meaning { can_hold, is_implied, is_used, is_whole_in_units, is_within }
 import ./model { Case, Choice, Combination, Field, Limit, Model, TypeId, Value }
 import ./obstacle { Obstacle, Reason, obstacle_at }
 import ./places
@@ -42,6 +44,7 @@ fn Search.visit(edit self, model: Model, id: TypeId, value: Value, version: Vers
   type = model.types[id]
   @check_limits(type.limits, value, version)
   match (type.kind, value) {
+    (:number, :number(number)) => @check_units(model, id, number, version)
     (:choice(choices), _) => @check_choice(choices, value, version)
     (:list(item_id), :list(items)) => @visit_list(model, item_id, items, version)
     (:map(item_id), :map(keys, items)) => @visit_map(model, item_id, keys, items, version)
@@ -69,6 +72,15 @@ fn Search.check_limits(edit self, limits: [Limit], value: Value, version: Versio
     if limit.applies_in.has(version) and not limit.bound.admits(value) {
       @report(limit.feature, :limit(limit.bound))
     }
+  }
+}
+
+// A number that's finer than the version's units would have to be rounded.
+fn Search.check_units(edit self, model: Model, id: TypeId, number: Unbounded, version: Version) {
+  claim @reported_unless(old self, is_whole_in_units(model, id, number, version))
+
+  if model.spellings[version].units.get(id) is some(units) and number.size().1 > units.zeros {
+    @report(units.feature, :limit(Bound { kind: :max_places, amount: :count(units.zeros) }))
   }
 }
 

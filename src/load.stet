@@ -32,7 +32,7 @@ type Loader {
   declared: List<Declared> = [],
   // The JSON of each type's combinations, which can't be read until every type is known.
   combinations: List<(TypeId, Node)> = [],
-  definitions: List<(TypeId, Node)> = [],  // The JSON of each type, for its spellings.
+  definitions: List<(TypeId, Node, Text)> = [],  // Each type's JSON and label, for its spellings.
 }
 
 fn read_model(schema: Node) -> Model {
@@ -122,7 +122,7 @@ fn Loader.define_type(edit self, id: TypeId, node: Node, label: Str, other_keys:
   }
 
   @types[id] = Type { limits: @read_limits(node, kind, label), kind }
-  @definitions.push((id, node))
+  @definitions.push((id, node, label))
   if node.get("combinations") is some(list) { @combinations.push((id, list)) }
 }
 

@@ -9,10 +9,10 @@ import ./spellings { Layout, Renames, SamePath, SameSpelling, Spellings }
 import ./units { Units }
 import ./versions { Version, VersionSet }
 
-// Returns each version's spellings, given the JSON that defines each type.
-pub fn read_spellings(model: Model, definitions: [(TypeId, Node)]) -> List<Spellings> {
+// Returns each version's spellings, given the JSON that defines each type, and its label.
+pub fn read_spellings(model: Model, definitions: [(TypeId, Node, Text)]) -> List<Spellings> {
   var all = List.filled(model.versions.size, Spellings {})
-  for (id, node) in definitions {
+  for (id, node, label) in definitions {
     match model.types[id].kind {
       :choice(choices) => add_choices(
         edit all,
@@ -24,7 +24,7 @@ pub fn read_spellings(model: Model, definitions: [(TypeId, Node)]) -> List<Spell
       )
       :object(_) => add_fields(edit all, model, id, saved_as_in(node), none)
       :variant(_, cases) => add_variant(edit all, model, id, cases, node)
-      :number => add_units(edit all, model, id, node)
+      :number => add_units(edit all, model, id, node, label)
       :boolean | :integer | :text | :list(_) | :map(_) => {}
     }
   }
@@ -32,13 +32,14 @@ pub fn read_spellings(model: Model, definitions: [(TypeId, Node)]) -> List<Spell
   all
 }
 
-fn add_units(edit all: List<Spellings>, model: Model, id: TypeId, number: Node) {
+fn add_units(edit all: List<Spellings>, model: Model, id: TypeId, number: Node, label: Str) {
   saved_times = number.get("saved_times") else return
   present_in = versions.read_in(model.versions, number)
   for (entry, set) in read_sets(model, saved_times, present_in, "factor") {
     zeros =
       read_factor(entry) else fail mistake_at(entry, "must be 10, 100, and so on up to 1000000000")
-    for version in set.list() { all[version].units[id] = Units { zeros } }
+    feature = "{label} max_places {zeros}".trim_start()
+    for version in set.list() { all[version].units[id] = Units { zeros, feature } }
   }
 }
 

@@ -1,5 +1,6 @@
 // What a schema says, in the terms that the claims use. None of this is compiled.
 
+import decimal { Unbounded }
 import ./bounds { Bound }
 import ./conditions { Step, Test }
 import ./fit
@@ -25,13 +26,14 @@ pub spec fn can_hold(model: Model, id: TypeId, value: Value, version: Version) -
     }
     (:variant(_, cases), :case(at, object)) =>
       at < cases.size and can_hold(model, cases[at].type_id, object, version)
+    (:number, :number(number)) => is_whole_in_units(model, id, number, version)
     else => true
   }
 }
 
 // Whether `file` is a legal file of this version, and the version reads it as `document`. Each
 // field that's left out has the version's default or fixed value, and each that's written is one
-// that the version stores.
+// that the version stores. Here a file still has the schema's names and the document's units.
 pub spec fn stands_for(
   model: Model,
   id: TypeId,
@@ -64,7 +66,20 @@ pub spec fn stands_for(
       and at == written_at
       and at < cases.size
       and stands_for(model, cases[at].type_id, written, object, version)
+    (:number, :number(number)) => file == document and is_whole_in_units(model, id, number, version)
     else => file == document
+  }
+}
+
+// Whether a document's number is whole once it's multiplied by the version's factor, if it has one.
+pub spec fn is_whole_in_units(
+  model: Model,
+  id: TypeId,
+  number: Unbounded,
+  version: Version,
+) -> Bool {
+  if version < model.spellings.size and model.spellings[version].units.get(id) is some(units) {
+    number.size().1 <= units.zeros
   }
 }
 

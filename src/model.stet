@@ -26,7 +26,8 @@ pub data Model {
   versions: List<Text>,
   types: List<Type>,
   root: TypeId,
-  // One for each version. They only matter where a file is converted to or from JSON.
+  // One for each version. Apart from their units, they only matter where a file is converted to or
+  // from JSON.
   spellings: List<Spellings> = [],
 }
 

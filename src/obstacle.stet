@@ -17,7 +17,7 @@ pub type Reason =
   | fixed(Tree)  // The version has no such field, and always behaves as if it had this value.
   | missing_value  // The field has no value, and the version has no way to say so.
   | unknown_choice(Tree)  // The version doesn't have this choice.
-  | limit(Bound)  // The value is outside this bound of the version's.
+  | limit(Bound)  // The value is outside this bound of the version's, or finer than its units.
   // The version doesn't allow these together. There's a group of places for each of the
   // combination's conditions, and it's enough to change all the places in any one group.
   | combination(List<List<Text>>)

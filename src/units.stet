@@ -2,8 +2,9 @@
 
 import decimal { Unbounded }
 
-// The factor is a 1 with this many zeros, and a file has the document's number times that.
-pub data Units { zeros: Int }
+// The factor is a 1 with this many zeros, and a file has the document's number times that. The
+// feature is what's in the way if the product isn't whole.
+pub data Units { zeros: Int, feature: Text }
 
 // Returns the number of zeros in a factor, or none if `saved_times` can't have it.
 pub fn zeros_in(factor: Unbounded) -> Int? {

@@ -135,3 +135,37 @@ test "only a number has units, and only where it could have limits" {
       + `, "saved_times": {"1": 10}}}`
   ) fails InvalidSchema { place: "root.saved_times", .. }
 }
+
+test "a version doesn't suit if its units would round a number" {
+  document = `{"delay":0.0005,"levels":[1,0.125]}`
+  report = examine(mixer(), document)
+  expect report.suitable == ["2", "3"]
+  expect report.forcing_newer == ["delay max_places 3", "levels[] max_places 2"]
+  expect obstacles(mixer(), document, "1") == [
+    "/delay must have at most 3 decimal places (delay max_places 3)",
+    "/levels/1 must have at most 2 decimal places (levels[] max_places 2)",
+  ]
+
+  expect report.write("1") fails DoesNotFit { .. }
+  expect write(mixer(), document, "3") == `{"delay":0.0005,"levels":[1000,125]}`
+}
+
+test "that may rule out a later version, however small the remainder" {
+  level = each("0.0001", "-1e-999999999999999", "1." + "0".repeat(50_000) + "1")
+  report = examine(mixer(), "\{\"delay\":1,\"levels\":[{level}]}")
+  expect report.suitable == ["2"] and report.ruling_out_later == ["levels[] max_places 3"]
+}
+
+test "a number has to keep a version's limits as well as fit its units" {
+  expect obstacles(mixer(), `{"delay":60.0001,"levels":[]}`, "1") == [
+    "/delay must be at most 60 (long delays)",
+    "/delay must have at most 3 decimal places (delay max_places 3)",
+  ]
+}
+
+test "the root may have units" {
+  schema = Schema.parse(`{"versions": ["1"], "root": {"type": "number", "saved_times": {"1": 10}}}`)
+  expect write(schema, "0.50", "1") == "5"
+  expect obstacles(schema, "0.55", "1")
+    == ["the document must have at most 1 decimal place (max_places 1)"]
+}
