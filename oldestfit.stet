@@ -221,7 +221,7 @@ pub fn Report.write(self, version: Str) -> Tree fails UnknownVersion | DoesNotFi
 
   position = position_of(@model, version)
   ensure_fit(@model, @document, position)
-  proof nothing_escapes(@model, @model.root, @document, position)
+  proof nothing_escapes(@model, @model.root, @document, position, :written)
   file = files.translate(@model, @model.root, @document, position, :to_file)
   convert.encode(@model, @model.root, file, @model.spellings[position])
 }

@@ -58,7 +58,10 @@ pub fn drop_unusable(edit model: Model, declarations: [Declared]) {
         if usable[version].has(declared.owner) { continue }
         field = field_of(model, declared)
         value = field.implied_value(version) else continue
-        if fit.find_obstacles(model, field.type_id, value, version).is_empty() { continue }
+        if fit.find_obstacles(model, field.type_id, value, version, :left_out).is_empty() {
+          continue
+        }
+
         imply(edit model, declared, version, none)
         has_dropped = true
       }
@@ -105,7 +108,8 @@ pub fn ensure_allowed(model: Model, declarations: [Declared]) {
     for at, field in fields {
       for version in 0..field.implied.size {
         value = field.implied_value(version) else continue
-        obstacle = fit.find_obstacles(model, field.type_id, value, version).first() else continue
+        obstacle =
+          fit.find_obstacles(model, field.type_id, value, version, :left_out).first() else continue
         declared = declarations.first_where(each => {
           each.owner == owner and each.field == at and each.versions.has(version)
         }) else panic("every implied value was declared")

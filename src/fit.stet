@@ -4,23 +4,33 @@ import decimal { Unbounded }
 import ./bounds { Bound }
 import ./conditions
 import ./convert
-import ./meaning { can_hold, is_implied, is_used, is_whole_in_units, is_within }
+import ./meaning { can_hold_as, is_implied, is_used, is_whole_in_units, is_within }
 import ./model { Case, Choice, Combination, Field, Limit, Model, TypeId, Value }
 import ./obstacle { Obstacle, Reason, obstacle_at }
 import ./places
 import ./versions { Version, VersionSet }
 
-// The obstacles' places start from the value.
-pub fn find_obstacles(model: Model, id: TypeId, value: Value, version: Version) -> List<Obstacle> {
-  claim result.is_empty() == can_hold(model, id, value, version)
+// Whether a file has to write a value. One that's left out, such as a default, keeps all the same
+// rules, but its numbers may be finer than the version's units.
+pub type Form = written | left_out
 
-  var search = Search {}
+// The obstacles' places start from the value.
+pub fn find_obstacles(
+  model: Model,
+  id: TypeId,
+  value: Value,
+  version: Version,
+  form: Form = :written,
+) -> List<Obstacle> {
+  claim result.is_empty() == can_hold_as(model, id, value, version, form)
+
+  var search = Search { form }
   search.visit(model, id, value, version)
   search.found
 }
 
 // The place is that of the value that's being visited.
-type Search { place: Text = "", found: List<Obstacle> = [] }
+type Search { form: Form, place: Text = "", found: List<Obstacle> = [] }
 
 // Whether the search has found something new exactly if all isn't well.
 spec fn Search.reported_unless(self, before: Search, is_well: Bool) -> Bool {
@@ -39,12 +49,12 @@ fn Search.hide(edit self, start: Size, lacking: VersionSet) {
 }
 
 fn Search.visit(edit self, model: Model, id: TypeId, value: Value, version: Version) {
-  claim @reported_unless(old self, can_hold(model, id, value, version))
+  claim @reported_unless(old self, can_hold_as(model, id, value, version, @form))
 
   type = model.types[id]
   @check_limits(type.limits, value, version)
   match (type.kind, value) {
-    (:number, :number(number)) => @check_units(model, id, number, version)
+    (:number, :number(number)) if @form == :written => @check_units(model, id, number, version)
     (:choice(choices), _) => @check_choice(choices, value, version)
     (:list(item_id), :list(items)) => @visit_list(model, item_id, items, version)
     (:map(item_id), :map(keys, items)) => @visit_map(model, item_id, keys, items, version)
@@ -116,7 +126,9 @@ fn Search.check_unused(
 }
 
 fn Search.visit_list(edit self, model: Model, id: TypeId, items: [Value], version: Version) {
-  claim @reported_unless(old self, every item in items { can_hold(model, id, item, version) })
+  claim @reported_unless(old self, every item in items {
+    can_hold_as(model, id, item, version, @form)
+  })
 
   start = @place.size
   for at, item in items {
@@ -134,7 +146,9 @@ fn Search.visit_map(
   items: [Value],
   version: Version,
 ) {
-  claim @reported_unless(old self, every item in items { can_hold(model, id, item, version) })
+  claim @reported_unless(old self, every item in items {
+    can_hold_as(model, id, item, version, @form)
+  })
 
   start = @place.size
   for at, item in items {
@@ -147,7 +161,7 @@ fn Search.visit_map(
 fn Search.visit_case(edit self, model: Model, case: Case, object: Value, version: Version) {
   claim @reported_unless(
     old self,
-    case.allowed_in.has(version) and can_hold(model, case.type_id, object, version),
+    case.allowed_in.has(version) and can_hold_as(model, case.type_id, object, version, @form),
   )
 
   if not case.allowed_in.has(version) {
@@ -178,7 +192,7 @@ fn Search.visit_fields(
   require values.size == fields.size
 
   claim @reported_unless(old self, every at, value in values {
-    can_hold_field(model, fields[at], value, version)
+    can_hold_field(model, fields[at], value, version, @form)
   })
 
   start = @place.size
@@ -190,7 +204,7 @@ fn Search.visit_fields(
 }
 
 fn Search.visit_field(edit self, model: Model, field: Field, value: Value, version: Version) {
-  claim @reported_unless(old self, can_hold_field(model, field, value, version))
+  claim @reported_unless(old self, can_hold_field(model, field, value, version, @form))
 
   // The field can be left out, so it doesn't matter whether the version could spell its value.
   if field.implies(version, value) { return }
@@ -223,9 +237,15 @@ fn why_not_stored(model: Model, field: Field, version: Version) -> Reason {
   :fixed(convert.encode(model, field.type_id, fixed))
 }
 
-spec fn can_hold_field(model: Model, field: Field, value: Value, version: Version) -> Bool {
+spec fn can_hold_field(
+  model: Model,
+  field: Field,
+  value: Value,
+  version: Version,
+  form: Form,
+) -> Bool {
   is_implied(field, value, version)
     or (field.stored_in.has(version)
       and value is not :absent
-      and can_hold(model, field.type_id, value, version))
+      and can_hold_as(model, field.type_id, value, version, form))
 }

@@ -3,30 +3,41 @@
 import decimal { Unbounded }
 import ./bounds { Bound }
 import ./conditions { Step, Test }
-import ./fit
+import ./fit { Form }
 import ./model { Combination, Field, Kind, Model, TypeId, Value }
 import ./versions { Version }
 
 // Whether a version can hold a value: the value keeps that version's rules, and each of its fields
 // is either implied or can be written.
 pub spec fn can_hold(model: Model, id: TypeId, value: Value, version: Version) -> Bool {
+  can_hold_as(model, id, value, version, :written)
+}
+
+// The same for a value that a file writes, or for one that it leaves out, where units don't matter.
+pub spec fn can_hold_as(
+  model: Model,
+  id: TypeId,
+  value: Value,
+  version: Version,
+  form: Form,
+) -> Bool {
   if id >= model.types.size or not keeps_rules(model, id, value, version) { return false }
   match (model.types[id].kind, value) {
     (:list(item_id), :list(items)) => every item in items {
-      can_hold(model, item_id, item, version)
+      can_hold_as(model, item_id, item, version, form)
     }
     (:map(item_id), :map(_, items)) => every item in items {
-      can_hold(model, item_id, item, version)
+      can_hold_as(model, item_id, item, version, form)
     }
     (:object(fields), :object(values)) => values.size == fields.size and every at, inner in values {
       is_implied(fields[at], inner, version)
         or (fields[at].stored_in.has(version)
           and inner is not :absent
-          and can_hold(model, fields[at].type_id, inner, version))
+          and can_hold_as(model, fields[at].type_id, inner, version, form))
     }
     (:variant(_, cases), :case(at, object)) =>
-      at < cases.size and can_hold(model, cases[at].type_id, object, version)
-    (:number, :number(number)) => is_whole_in_units(model, id, number, version)
+      at < cases.size and can_hold_as(model, cases[at].type_id, object, version, form)
+    (:number, :number(number)) => form == :left_out or is_whole_in_units(model, id, number, version)
     else => true
   }
 }
@@ -88,14 +99,14 @@ pub spec fn is_implied(field: Field, value: Value, version: Version) -> Bool {
   version < field.implied.size and field.implied[version] == some(value)
 }
 
-// Whether each version can hold every default and fixed value that it has.
+// Whether each version can hold every default and fixed value that it has, by leaving it out.
 pub spec fn allows_what_it_implies(model: Model) -> Bool {
   every type in model.types {
     if type.kind is :object(fields) {
       every field in fields {
         every version, implied in field.implied {
           if implied is some(value) and value is not :absent {
-            can_hold(model, field.type_id, value, version)
+            can_hold_as(model, field.type_id, value, version, :left_out)
           }
         }
       }
@@ -329,14 +340,14 @@ pub proof fn holds_what_it_reads(
 }
 
 // Leaving a field out never gets a value past its version's rules.
-pub proof fn nothing_escapes(model: Model, id: TypeId, value: Value, version: Version) {
-  require allows_what_it_implies(model), can_hold(model, id, value, version)
+pub proof fn nothing_escapes(model: Model, id: TypeId, value: Value, version: Version, form: Form) {
+  require allows_what_it_implies(model), can_hold_as(model, id, value, version, form)
   claim is_allowed_throughout(model, id, value, version)
 
   match (model.types[id].kind, value) {
     (:list(item_id), :list(items)) | (:map(item_id), :map(_, items)) => {
       prove every item in items { is_allowed_throughout(model, item_id, item, version) } by {
-        nothing_escapes(model, item_id, item, version)
+        nothing_escapes(model, item_id, item, version, form)
       }
     }
     (:object(fields), :object(values)) => {
@@ -345,11 +356,14 @@ pub proof fn nothing_escapes(model: Model, id: TypeId, value: Value, version: Ve
           is_allowed_throughout(model, fields[at].type_id, inner, version)
         }
       } by {
-        if inner is not :absent { nothing_escapes(model, fields[at].type_id, inner, version) }
+        inner_form = if is_implied(fields[at], inner, version) { Form.left_out } else { form }
+        if inner is not :absent {
+          nothing_escapes(model, fields[at].type_id, inner, version, inner_form)
+        }
       }
     }
     (:variant(_, cases), :case(at, object)) => {
-      nothing_escapes(model, cases[at].type_id, object, version)
+      nothing_escapes(model, cases[at].type_id, object, version, form)
     }
     else => {}
   }

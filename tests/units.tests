@@ -169,3 +169,40 @@ test "the root may have units" {
   expect obstacles(schema, "0.55", "1")
     == ["the document must have at most 1 decimal place (max_places 1)"]
 }
+
+test "a default that's finer than the units is still left out" {
+  schema = schema_of(`"n": {"type": "number", "default": 0.125, "saved_times": {"1": 10}}`)
+  expect fits(schema, `{"n":0.125}`) == "1 2 3 4" and fits(schema, `{"n":0.25}`) == "2 3 4"
+  expect write(schema, `{"n":0.125}`, "1") == `{}` and read_as(schema, `{}`, "1") == `{"n":0.125}`
+  expect outcome(schema, `{"n":1.25}`, "1") == "/n must be a whole number"
+}
+
+test "so is such a number inside a default or a fixed value, but only while all of that is left out" {
+  schema = Schema.parse(`
+    {"versions": ["1", "2", "3"],
+      "types": {"tenths": {"type": "number", "saved_times": {"..2": 10}}},
+      "root": {"type": "object", "fields": {
+        "xs": {"type": "list", "items": {"type": "tenths"}, "in": "2..", "fixed": [0.25], "default": [0.25]}
+      }}}
+    `)
+
+  version = each("1", "2")
+  expect write(schema, `{"xs":[0.25]}`, version) == `{}`
+  expect read_as(schema, `{}`, version) == `{"xs":[0.25]}`
+  expect obstacles(schema, `{"xs":[0.25,1]}`, "2")
+    == ["/xs/0 must have at most 1 decimal place (tenths max_places 1)"]
+}
+
+test "a default still has to keep its version's limits" {
+  expect complaint(
+    `"n": {"type": "number", "default": 0.25, "saved_times": {"1": 10}, "limits": [{"in": "1", "max_places": 1}]}`
+  )
+    == "n.default: isn't allowed in version 1, where it must have at most 1 decimal place (n max_places 1)"
+}
+
+test "limits may leave a version only its default" {
+  schema = schema_of(
+    `"n": {"type": "number", "default": 0.05, "saved_times": {"1": 10}, "limits": [{"above": 0, "below": 0.1}]}`
+  )
+  expect fits(schema, `{"n":0.05}`) == "1 2 3 4" and fits(schema, `{"n":0.06}`) == "2 3 4"
+}
