@@ -26,7 +26,7 @@ fn decode_part(model: Model, id: TypeId, tree: Tree, spellings: Spellings) -> Va
   match (model.types[id].kind, tree) {
     (:boolean, :bool(flag)) => :bool(flag)
     (:boolean, _) => fail refusal("must be true or false")
-    (:integer, :number(number)) => :number(whole_number(number))
+    (:integer, :number(number)) => :number(whole(exact_number(number)))
     (:integer, _) => fail refusal("must be a whole number")
     (:number, :number(number)) => :number(decode_number(id, number, spellings))
     (:number, _) => fail refusal("must be a number")
@@ -45,7 +45,9 @@ fn decode_part(model: Model, id: TypeId, tree: Tree, spellings: Spellings) -> Va
 
 fn decode_number(id: TypeId, number: json.Number, spellings: Spellings) -> Unbounded {
   units = spellings.units.get(id) else return exact_number(number)
-  units.from_file(whole_number(number))
+  meant = units.from_file(whole(as_given(number)))
+  ensure_writable(meant)
+  meant
 }
 
 fn decode_choice(
@@ -203,7 +205,7 @@ fn decode_fields(
 pub fn encode(model: Model, id: TypeId, value: Value, spellings: Spellings = Spellings {}) -> Tree {
   match (model.types[id].kind, value) {
     (:number, :number(number)) if spellings.units.get(id) is some(units) =>
-      :number(spelled(units.to_file(number)))
+      :number(json_number(units.to_file(number)))
     (:choice(_), _) => encode_scalar(spellings.spelling_of(id, value))
     (:list(item_id), :list(items)) =>
       :list(items.map(item => encode(model, item_id, item, spellings)))
@@ -229,7 +231,7 @@ pub fn encode_scalar(value: Value) -> Tree {
   match value {
     :null => :null
     :bool(flag) => :bool(flag)
-    :number(number) => :number(spelled(number))
+    :number(number) => :number(json_number(number.text()))
     :text(text) => :text(text)
     else => panic("a value has the shape of the type that decoded it")
   }
@@ -281,30 +283,34 @@ fn grouped(take entries: List<([Text], Tree)>) -> Tree {
 }
 
 pub fn exact_number(number: json.Number) -> Unbounded {
+  exact = as_given(number)
+  ensure_writable(exact)
+  exact
+}
+
+fn as_given(number: json.Number) -> Unbounded {
   // Unbounded caps an enormous exponent, which would make different numbers equal. `compare`
   // returns none well before that.
   ensure_short_exponent(number)
-  exact = Unbounded.read(number.source) else panic("every JSON number is a decimal")
+  Unbounded.read(number.source) else panic("every JSON number is a decimal")
+}
 
-  // Writing a number can move its point, and what's written has to be readable too. Only a number
-  // near the limit is worth spelling out to see.
-  (whole, fraction) = exact.size()
-  if max(whole, fraction) > 100_000_000_000_000 { ensure_short_exponent(spelled(exact)) }
-  exact
+// Writing a number can move its point, and what's written has to be readable too. Only a number
+// near the limit is worth spelling out to see.
+fn ensure_writable(number: Unbounded) {
+  (before, after) = number.size()
+  if max(before, after) > 100_000_000_000_000 { ensure_short_exponent(json_number(number.text())) }
 }
 
 fn ensure_short_exponent(number: json.Number) {
   if number.compare(number) is none { fail refusal("has an exponent of over 15 digits") }
 }
 
-fn spelled(number: Unbounded) -> json.Number {
-  json.Number.of(number.text()) else panic("a decimal is JSON")
-}
+fn json_number(text: Str) -> json.Number { json.Number.of(text) else panic("a decimal is JSON") }
 
-fn whole_number(number: json.Number) -> Unbounded {
-  exact = exact_number(number)
-  if exact.size().1 > 0 { fail refusal("must be a whole number") }
-  exact
+fn whole(take number: Unbounded) -> Unbounded {
+  if number.size().1 > 0 { fail refusal("must be a whole number") }
+  number
 }
 
 // A refusal starts with an empty place, and gains a step at each level that it passes up through.

@@ -12,14 +12,30 @@ pub fn zeros_in(factor: Unbounded) -> Int? {
   if 1 <= zeros <= 9 and factor.int() == some(10.pow(zeros)) { zeros } else { none }
 }
 
-pub fn Units.to_file(self, number: Unbounded) -> Unbounded { moved(number, @zeros) }
+// The most that an exponent of 15 digits can be.
+const max_exponent = 999_999_999_999_999
 
-pub fn Units.from_file(self, number: Unbounded) -> Unbounded { moved(number, -@zeros) }
+// Returns the number times the factor, as a file spells it. Zeros take the place of any part of the
+// exponent that would make it too long to read back.
+pub fn Units.to_file(self, number: Unbounded) -> Text {
+  (digits, exponent) = parts_of(number)
+  if exponent + @zeros <= max_exponent { return joined(digits, exponent + @zeros).text() }
+  "{joined(digits, exponent + @zeros - max_exponent)}e{max_exponent}"
+}
 
-// Moves the point this many places to the right. Only the exponent changes, so no digit is lost.
-fn moved(number: Unbounded, places: Int) -> Unbounded {
+pub fn Units.from_file(self, number: Unbounded) -> Unbounded {
+  (digits, exponent) = parts_of(number)
+  joined(digits, exponent - @zeros)
+}
+
+// Returns what comes before the "e", and the exponent. A factor only changes the exponent, so no
+// digit is lost.
+fn parts_of(number: Unbounded) -> (Text, Int) {
   text = number.text()
-  (digits, given) = text.cut('e')
-  exponent = (given else "0").to_int() else panic("a long exponent has been refused")
-  Unbounded.read("{digits}e{exponent + places}") else panic("it's a decimal")
+  (digits, exponent) = text.cut('e')
+  (digits, (exponent else "0").to_int() else panic("a long exponent has been refused"))
+}
+
+fn joined(digits: Str, exponent: Int) -> Unbounded {
+  Unbounded.read("{digits}e{exponent}") else panic("it's a decimal")
 }

@@ -169,3 +169,26 @@ test "groups don't count toward the limit on depth" {
     reason: "is nested more than 1000 levels deep",
   }
 }
+
+test "a factor never gives a file an exponent that's too long to read" {
+  schema = schema_of(`"n": {"type": "number", "saved_times": {"1": 1000}}`)
+  (number, saved) = each(
+    ("1e999999999999996", "1e999999999999999"),
+    ("1e999999999999997", "10e999999999999999"),
+    ("1e999999999999999", "1000e999999999999999"),
+    ("-1234e999999999999999", "-1234000e999999999999999"),
+  )
+
+  (document, file) = ("\{\"n\":{number}}", "\{\"n\":{saved}}")
+  expect write(schema, document, "1") == file and read_as(schema, file, "1") == document
+}
+
+test "nor does it give a document one" {
+  schema = schema_of(`"n": {"type": "number", "saved_times": {"1": 1000}}`)
+  file =
+    each(`{"n":10000e999999999999999}`, `{"n":1e1000000000000000}`, `{"n":1e99999999999999999999}`)
+  expect read_as(schema, file, "1") fails InvalidDocument {
+    place: "/n",
+    reason: "has an exponent of over 15 digits",
+  }
+}
