@@ -15,9 +15,11 @@ pub fn Format.json(self) -> Text {
   object_of([("versions", names), ("types", @types), ("root", @root)]).json()
 }
 
-pub type Maker { rng: Rng, types: Tree = object_of([]) }
+pub type Maker { rng: Rng, has_units: Bool, types: Tree = object_of([]) }
 
-pub fn Maker.new(seed: u64) -> Maker { Maker { rng: random.new(seed) } }
+pub fn Maker.new(seed: u64, has_units: Bool = false) -> Maker {
+  Maker { rng: random.new(seed), has_units }
+}
 
 pub fn Maker.format(edit self) -> Format {
   _ = @types.put("leaf", @type(1))
@@ -54,11 +56,18 @@ fn Maker.annotated(edit self, take tree: Tree, chance: F64 = 0.85) -> Tree {
 fn Maker.type(edit self, depth: Int) -> Tree {
   names = members(@types).map(named => named.0).join(" ")
   nesting = if depth > 0 { "list map object variant" } else { "" }
-  name = @pick("boolean integer number text choice {names} {nesting} {nesting}")
+  numbers = if @has_units { "number ".repeat(5) } else { "number" }
+  name = @pick("boolean integer {numbers} text choice {names} {nesting} {nesting}")
   if name == "object" { return @object(depth) }
 
   var type = object_of([("type", :text(name))])
   match name {
+    "number" if @has_units => {
+      factors = versions
+        .filter(_ => @rng.chance(0.6))
+        .map(version => (version, parsed(@pick("10 10 100 1000"))))
+      _ = type.put("saved_times", object_of(factors))
+    }
     "choice" => {
       choices = [`"a"`, "1", "null"].map(value => @annotated(object_of([("value", parsed(value))])))
       _ = type.put("choices", :list(choices))
@@ -178,6 +187,14 @@ fn Maker.fields(edit self, names: [Str], depth: Int) -> Tree {
 
 fn Maker.field(edit self, depth: Int) -> Tree {
   var field = @annotated(@type(depth), 0.75), optional = List<Text>(), value = @value(field)
+  if member(field, "saved_times") is some(factors) {
+    present_in = text_at(field, "in")
+    _ = field.put(
+      "saved_times",
+      object_of(members(factors).filter(entry => present_in.contains(entry.0))),
+    )
+  }
+
   for key in ["default_by_version", "fixed_by_version"] { _ = field.put(key, object_of([])) }
   for version in versions {
     reader = Reader { types: @types, version }
@@ -187,8 +204,7 @@ fn Maker.field(edit self, depth: Int) -> Tree {
     }
 
     if @rng.chance(0.4) { value = @value(field) }
-    is_allowed =
-      reader.filled(field, value) is some(meant) and reader.faults(field, meant).is_empty()
+    is_allowed = reader.filled(field, value) is some(meant) and reader.can_imply(field, meant)
 
     // Now and then, a version is given a value that it doesn't allow, or that isn't complete.
     if is_allowed or @rng.chance(0.08) {
@@ -208,7 +224,7 @@ pub fn Maker.value(edit self, named: Tree) -> Tree {
   match text_at(type, "type") {
     "boolean" => parsed(@pick("true false"))
     "integer" => parsed(@pick("0 1 2"))
-    "number" => parsed(@pick("0 0.5 1 1.25 2"))
+    "number" => parsed(@pick("0 0.5 1 1.25 2" + if @has_units { " -0.125" } else { "" }))
     "text" => parsed(@pick(`"" "a" "é" "ab"`))
     "choice" => parsed(@pick(`"a" 1 null`))
     "list" => :list(List.filled_by(@rng.below(3), _ => @value(item)))

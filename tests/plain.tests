@@ -5,8 +5,9 @@ import json { Tree }
 
 pub const versions: List<Text> = ["1", "2", "3", "4"]
 
-// How one version reads a schema. `types` has the named types.
-pub data Reader { types: Tree, version: Text }
+// How one version reads a schema. `types` has the named types. Units don't matter in a value that's
+// left out.
+pub data Reader { types: Tree, version: Text, is_left_out: Bool = false }
 
 // An obstacle's feature, its sorted places, and the versions that lack a field or a case around it.
 pub data Fault { feature: Text, places: List<Text>, hidden_in: List<Text> = [] }
@@ -101,10 +102,36 @@ pub fn Reader.is_sound(self, named: Tree) -> Bool {
 fn Reader.omitted(self, field: Tree) -> Tree?? {
   if @declared(field) is some(declared) {
     value = try @filled(field, declared)
-    return if @faults(field, value).is_empty() { some(some(value)) } else { none }
+    return if @can_imply(field, value) { some(some(value)) } else { none }
   }
 
   if @has(field) and not text_at(field, "optional").contains(@version) { none } else { some(none) }
+}
+
+pub fn Reader.can_imply(self, field: Tree, value: Tree) -> Bool {
+  Reader { ..self, is_left_out: true }.faults(field, value).is_empty()
+}
+
+pub fn Reader.factor(self, type: Tree) -> Tree? {
+  member(try member(type, "saved_times"), @version)
+}
+
+// Multiplies a file's numbers by the version's factors. Returns none if a product isn't whole. The
+// generated numbers are eighths, which floats hold exactly.
+pub fn Reader.in_units(self, named: Tree, file: Tree) -> Tree? {
+  type = @resolved(named)
+  if @factor(type) is some(factor) {
+    product = (try file.as_float()) * (try factor.as_float())
+    if product != product.floor() { return none }
+    return Tree.number(json.Number.from_int(try product.to_int()))
+  }
+
+  var parts = parts_of(file)
+  for edit part in parts {
+    if type_of_part(type, file, part.0) is some(inner) { part.1 = try @in_units(inner, part.1) }
+  }
+
+  with_parts(file, parts)
 }
 
 // Fills in what a file leaves out. Returns none if some of that is required.
@@ -127,6 +154,7 @@ pub fn Reader.is_legal(self, named: Tree, file: Tree, document: Tree) -> Bool {
   type = @resolved(named)
   meant = Map.of_pairs(parts_of(document))
   @broken_rules(type, document, "").is_empty()
+    and @in_units(type, file) is not none
     and fields_of(type, file).all(((name, field)) => file.get(name) is none or @has(field))
     and parts_of(file).all(((name, part)) => {
       inner = type_of_part(type, file, name) else return true
@@ -134,29 +162,42 @@ pub fn Reader.is_legal(self, named: Tree, file: Tree, document: Tree) -> Bool {
     })
 }
 
-// Returns all that keeps the version from holding a value.
-pub fn Reader.faults(self, named: Tree, value: Tree, place: Str = "") -> List<Fault> {
+// Returns all that keeps the version from holding a value. `at` is where its type is in the schema.
+pub fn Reader.faults(self, named: Tree, value: Tree, place: Str = "", at: Str = "") -> List<Fault> {
   type = @resolved(named)
+  label = if type == named { Text(at) } else { text_at(named, "type") }
   var faults = @broken_rules(type, value, place)
+  if not @is_left_out and @factor(type) is some(factor) and @in_units(type, value) is none {
+    feature = "{label} max_places {factor.json().count("0")}".trim_start()
+    faults.push(Fault { feature, places: [place] })
+  }
+
   if member(type, "items") is some(item_type) {
     for (name, item) in parts_of(value) {
-      faults.append(@faults(item_type, item, "{place}{step(name)}"))
+      faults.append(@faults(item_type, item, "{place}{step(name)}", "{label}[]"))
     }
   }
 
   case = @known_case(type, value)
   for (name, field) in members(member(type, "fields")) + members(member(case, "fields")) {
-    found = @field_faults(field, member(value, name), "{place}{step(name)}")
+    owner = if case.at("fields").get(name) is none {
+      ""
+    } else {
+      text_at(value, text_at(type, "tag"))
+    }
+
+    field_at = [label, owner, name].filter(part => part != "").join(".")
+    found = @field_faults(field, member(value, name), "{place}{step(name)}", field_at)
     faults.append(inside_case(found, case_of(type, value)))
   }
 
   faults
 }
 
-fn Reader.field_faults(self, field: Tree, value: Tree?, place: Str) -> List<Fault> {
+fn Reader.field_faults(self, field: Tree, value: Tree?, place: Str, at: Str) -> List<Fault> {
   if @omitted(field) == some(value) { return [] }
   if not @has(field) { return [fault(field, [place])] }
-  faults = @faults(field, value else return [fault(field, [place])], place)
+  faults = @faults(field, value else return [fault(field, [place])], place, at)
   if faults.is_empty() { return [] }
   hidden(faults, versions.filter(version => {
     other = Reader { ..self, version }

@@ -129,6 +129,8 @@ pub fn unspelled(reader: Reader, named: Tree, file: Tree, place: Str = "") -> Tr
   type = reader.resolved(named)
   all = options(reader, type)
   match (text_at(type, "type"), file) {
+    ("number", :number(number))
+      if reader.factor(type) is not none and number.source.has('.') => fail WrongShape { place }
     ("boolean", :bool(_)) | ("number", :number(_)) | ("text", :text(_)) => file
     ("integer", :number(number)) if not number.source.has('.') => file
     ("choice", _) => all[find(all, [file]) else fail WrongShape { place }].name

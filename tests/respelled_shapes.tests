@@ -123,8 +123,8 @@ fn Pair.compare_file(self, file: Tree, version: Str) -> Text {
 }
 
 // Returns how each of the format's files came out, or that it was refused.
-fn compare_format(seed: u64) -> List<Text> {
-  var maker = Maker(seed), respeller = Respeller { rng: random.new(seed) }
+fn compare_format(seed: u64, has_units: Bool = false) -> List<Text> {
+  var maker = Maker(seed, has_units), respeller = Respeller { rng: random.new(seed) }
   bare_format = maker.format()
   bare = Schema.parse(bare_format.json()) catch InvalidSchema(_) { return [] }
 
@@ -157,6 +157,8 @@ fn compare_format(seed: u64) -> List<Text> {
 test "spellings change only a format's files, and as a plain reading says" (seed: u64) {
   _ = compare_format(seed)
 }
+
+test "so it is for a format with units" (seed: u64) { _ = compare_format(seed, has_units: true) }
 
 test "so it is for 300 fixed formats, which between them often have each outcome" {
   set_time_limit(120s)

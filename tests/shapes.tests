@@ -39,9 +39,12 @@ fn compare_files(format: Format, schema: Schema, report: Report, document: Tree)
   candidates = all_files(format.reader("1"), format.root, document)
   for version in versions {
     reader = format.reader(version)
-    files = candidates.filter(file => {
-      reader.filled(format.root, file) == document and reader.is_legal(format.root, file, document)
-    })
+    files = candidates
+      .filter(file => {
+        reader.filled(format.root, file) == document
+          and reader.is_legal(format.root, file, document)
+      })
+      .map(file => reader.in_units(format.root, file) else panic("it's legal"))
 
     expect report.suitable.has(version) == not files.is_empty()
     if files.min_by(file => file.json().size) is some(shortest) {
@@ -100,8 +103,8 @@ fn compare_document(format: Format, schema: Schema, document: Tree) -> List<Text
 }
 
 // Returns how each of the format's documents came out, or that it was refused.
-fn compare_format(seed: u64) -> List<Text> {
-  var maker = Maker(seed)
+fn compare_format(seed: u64, has_units: Bool = false) -> List<Text> {
+  var maker = Maker(seed, has_units)
   format = maker.format()
   if not versions.all(version => format.reader(version).is_sound(format.root)) {
     expect Schema.parse(format.json()) fails InvalidSchema { .. }
@@ -115,10 +118,13 @@ fn compare_format(seed: u64) -> List<Text> {
     meant = format.reader(version).filled(format.root, file)
     suitable = compare_document(format, schema, meant else file)
     outcomes.push(suitable.join(""))
+
+    // respelled_shapes.tests reads files whose numbers aren't whole.
+    saved = format.reader(version).in_units(format.root, file) else continue
     if meant is some(document) and suitable.has(version) {
-      expect sorted(schema.read(file, version)) == document
+      expect sorted(schema.read(saved, version)) == document
     } else {
-      expect schema.read(file, version) fails DoesNotFit { .. }
+      expect schema.read(saved, version) fails DoesNotFit { .. }
     }
   }
 
@@ -133,6 +139,15 @@ test "so do 300 fixed ones, which between them fit every set of versions" {
   set_time_limit(120s)
   var outcomes = Set<Text>()
   for seed in 0..300 { outcomes.extend(compare_format(u64(seed))) }
+  expect outcomes.has("refused") and outcomes.size == 1 + 16
+}
+
+test "so does a format with units" (seed: u64) { _ = compare_format(seed, has_units: true) }
+
+test "and so do 300 fixed ones with units" {
+  set_time_limit(120s)
+  var outcomes = Set<Text>()
+  for seed in 0..300 { outcomes.extend(compare_format(u64(seed), has_units: true)) }
   expect outcomes.has("refused") and outcomes.size == 1 + 16
 }
 
