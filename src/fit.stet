@@ -1,6 +1,5 @@
 // Decides whether one version can hold a document, by looking for everything that's in the way.
 
-import decimal { Unbounded }
 import ./bounds { Bound }
 import ./conditions
 import ./convert
@@ -54,7 +53,7 @@ fn Search.visit(edit self, model: Model, id: TypeId, value: Value, version: Vers
   type = model.types[id]
   @check_limits(type.limits, value, version)
   match (type.kind, value) {
-    (:number, :number(number)) if @form == :written => @check_units(model, id, number, version)
+    (:number, _) if @form == :written => @check_units(model, id, value, version)
     (:choice(choices), _) => @check_choice(choices, value, version)
     (:list(item_id), :list(items)) => @visit_list(model, item_id, items, version)
     (:map(item_id), :map(keys, items)) => @visit_map(model, item_id, keys, items, version)
@@ -86,10 +85,14 @@ fn Search.check_limits(edit self, limits: [Limit], value: Value, version: Versio
 }
 
 // A number that's finer than the version's units would have to be rounded.
-fn Search.check_units(edit self, model: Model, id: TypeId, number: Unbounded, version: Version) {
-  claim @reported_unless(old self, is_whole_in_units(model, id, number, version))
+fn Search.check_units(edit self, model: Model, id: TypeId, value: Value, version: Version) {
+  claim @reported_unless(
+    old self,
+    if value is :number(number) { is_whole_in_units(model, id, number, version) },
+  )
 
-  if model.spellings[version].units.get(id) is some(units) and number.size().1 > units.zeros {
+  units = model.spellings[version].units.get(id) else return
+  if value is :number(number) and number.size().1 > units.zeros {
     @report(units.feature, :limit(Bound { kind: :max_places, amount: :count(units.zeros) }))
   }
 }
