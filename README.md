@@ -41,7 +41,7 @@ demo/ has a larger example. Build it with `stet build demo/main.stet -o tmp/demo
 ## Documents and files
 A **document** states all that it means. A field that it leaves out has no value, and doesn't take a
 default. A **file** is what one version saves, and may lean on that version's defaults and use its
-spellings. So pass a saved file through `read` before you examine it. Both are a `json.Tree`.
+spellings and units. So pass a saved file through `read` before you examine it. Both are a `json.Tree`.
 Recording which version a file is in is left to you.
 
 | Call | What it gives |
@@ -54,7 +54,7 @@ Recording which version a file is in is left to you.
 | `report.forcing_newer` | The features that block a version before the oldest that fits. |
 | `report.ruling_out_later` | The features that block a version after it. |
 | `report.obstacles(version)` | What's in the way. Each has a `feature`, a `reason` to match on, and `places()`, which are JSON Pointers. |
-| `report.write(version)` | The file to save, in that version's spellings and without the fields that it implies. |
+| `report.write(version)` | The file to save, in that version's spellings and units, and without the fields that it implies. |
 
 An unknown field or choice, or a value of the wrong type, fails with `InvalidDocument`. A version that
 isn't in the schema fails with `UnknownVersion`. `read` and `write` fail with `DoesNotFit` if the
@@ -74,7 +74,8 @@ left out. `feature` gives it a name for reports, and several things may share on
 
 | `type` | Its other keys |
 |-|-|
-| `boolean`, `integer`, `number`, `text` | |
+| `boolean`, `integer`, `text` | |
+| `number` | Perhaps `saved_times`. See "Changes of units". |
 | `choice` | `choices`, a list. Each is a text, a number, true, false or null, or is `{"value": …, "in": …, "feature": …, "saved_as": …}`. |
 | `list`, `map` | `items`, a type. A map is an object with any keys. |
 | `object` | `fields`, by name, and perhaps `combinations`. |
@@ -178,10 +179,41 @@ A schema is refused if:
   `in` beside it leaves out.
 - A spelling has the wrong form.
 
-Spellings can't describe these, so give each form a field of its own, with its own `in`, and convert
-between them yourself:
-- A value that needs converting, such as inches that became millimeters, or a number that became a
-  text. Only a choice's values can be respelled.
+## Changes of units
+A `number` type may have `saved_times`, wherever it may have limits. Each key is a set of versions, and
+each value is a factor: 10, 100, and so on up to 1000000000. Those versions' files keep a whole number,
+which is the document's value times the factor. Here, version 1 kept whole milliseconds, and version 2
+keeps seconds:
+
+```json
+{"versions": ["1", "2"], "root": {"type": "object", "fields": {
+  "delay": {"type": "number", "default": 0.5, "saved_as": {"1": "delay_ms"}, "saved_times": {"1": 1000}}
+}}}
+```
+
+| Document | Version 1's file | Version 2's file |
+|-|-|-|
+| `{"delay":1.5}` | `{"delay_ms":1500}` | `{"delay":1.5}` |
+| `{"delay":0.5}` | `{}` | `{}` |
+| `{"delay":0.0005}` | It doesn't suit. | `{"delay":0.0005}` |
+
+Only files have these units. Documents, defaults, fixed values, limits, conditions and obstacles are in
+the document's. `read` divides by the factor, and fails with `InvalidDocument` if the file's number
+isn't whole. Multiplying and dividing are exact, however many digits a number has.
+
+Nothing is rounded, so a version doesn't suit if it would have to write a number that's finer than its
+units. The obstacle is the one that a `max_places` limit gives, and in the example its feature is
+`delay max_places 3`. A default or a fixed value may be finer, since a file leaves it out.
+
+A schema is refused if `saved_times` is on any other type or has any other factor. So it is if its sets
+overlap, one is empty, or one has a version that the `in` beside it leaves out.
+
+## What can't be described
+Spellings and units can't describe these, so give each form a field of its own, with its own `in`, and
+convert between them yourself:
+- Any other conversion of a value, such as inches that became millimeters, seconds that became minutes,
+  Celsius that became Kelvin, or a number that became a text. Only a choice's values can be respelled.
+- A file in larger units than the document's, or one whose multiplied numbers needn't be whole.
 - A field that was split in two, or two that were merged.
 - A field that moved into or out of a list, a map, or an object that the document itself has.
 - A tag inside a group, or a change in a map's keys.
@@ -197,6 +229,8 @@ returns. src/meaning.stet defines their terms, including what each bound and eac
   default or fixed behavior is its value. Reading it back gives the same document.
 - `read` accepts every legal file, and gives the document that it means. It never gives a document
   that the version can't hold.
+- Each number that `write` doesn't leave out has no more decimal places than its version's factor has
+  zeros, so the product is whole. Multiplying and dividing are only tested.
 - No version is turned down if any legal file of it means the document.
 - No part of a document breaks a suitable version's choices, limits, combinations or fixed behavior,
   even where the file leaves it out. This rests on a check of the defaults and fixed values that
@@ -212,10 +246,10 @@ The proofs take the standard library's word for how two numbers compare, and for
 places and a text's characters.
 
 The rest is only tested:
-- Reading a schema. That includes its sets of versions and its conditions, filling in its defaults,
+- Reading a schema. That includes its sets of versions, factors and conditions, filling in its defaults,
   finding which of them a version could use, and refusing mistakes and impossible conditions.
 - Converting documents and files to and from JSON, and refusing one of the wrong shape. That includes
-  writing and reading a version's spellings and groups, and so that a respelled file reads back.
+  writing and reading a version's spellings, groups and units, and so that such a file reads back.
 - That adding spellings to a schema changes no report.
 - That `write` leaves out every field that it could.
 - Which place, reason and feature each obstacle is given, and which versions lack a field or a case
@@ -226,4 +260,4 @@ tries every document of one small shape. tests/shapes.tests tries a few document
 any shape, searches the files of the smaller ones, and checks every obstacle's places and feature and
 the two lists of features against a plain reading of this page. tests/respelled_shapes.tests gives
 those formats spellings, and compares their files and refusals with a plain reading, and their reports
-with those of the same formats without spellings.
+with those of the same formats without spellings. The last two also run on formats with units.
