@@ -220,40 +220,44 @@ convert between them yourself:
 - Two spellings of one thing in the same version.
 
 ## What's proved
-These hold for every schema and document once they've been read from JSON, and for each call that
-returns. src/meaning.stet defines their terms, including what each bound and each test means.
-- `examine` accepts every such document. The suitable versions are exactly those that can hold it,
-  and `oldest` is the first.
-- A version has obstacles, and `write` refuses it, exactly if it can't hold the document.
-- What `write` makes is a legal file of its version, which leaves a field out only if that version's
-  default or fixed behavior is its value. Reading it back gives the same document.
-- `read` accepts every legal file, and gives the document that it means. It never gives a document
-  that the version can't hold.
-- Each number that `write` doesn't leave out has no more decimal places than its version's factor has
-  zeros, so the product is whole. Multiplying and dividing are only tested.
+The proofs cover the steps between reading JSON and writing it. **Turning JSON into a schema, a
+document or a file, and back, is only tested.** That includes spellings, groups, and multiplying and
+dividing by a factor. So it's only tested that the JSON that you save reads back as your document.
+
+Between those two ends, these hold for every schema and document, in each call that returns:
+- `examine` reports on every document of the right shape. The suitable versions are exactly those that
+  can hold it, and `oldest` is the first.
 - No version is turned down if any legal file of it means the document.
+- A version has obstacles, and `write` refuses it, exactly if it can't hold the document.
+- `write` makes a legal file that means the same document. It leaves a field out only if that version's
+  default or fixed behavior is its value.
+- `read` accepts every legal file, and gives the document that it means. That document keeps all the
+  version's rules. The limit on depth isn't one of those: with its defaults filled in, a document may
+  be too deep for `examine`.
+- No number that's written is finer than its version's units, so none needs rounding.
 - No part of a document breaks a suitable version's choices, limits, combinations or fixed behavior,
   even where the file leaves it out. This rests on a check of the defaults and fixed values that
   `Schema.parse` makes on every call.
-- `forcing_newer` and `ruling_out_later` have exactly the features of the obstacles on each side of
-  the oldest version, once each. If nothing fits, they follow the rule in NOTES.md.
-- An obstacle's `places()` has no repeats, and for a combination it has just those in its groups.
-- In the table that's built from one type's spellings in one version, each choice, case or field that
-  the version has is found again by its spelling, and by no other. Building it fails only if two of
-  them clash. Filling the tables from a schema, and using them on JSON, are only tested.
+- `forcing_newer` has exactly the features of the obstacles before the oldest suitable version, and
+  `ruling_out_later` those after it, once each. If nothing fits, they follow the rule in NOTES.md.
+- An obstacle's `places()` lists the places that the obstacle holds, once each.
+- Looking up a spelling finds the right choice, case or field among those that the version has, even
+  if names were traded. No other spelling finds it, and a clash is only reported where there is one.
+  That's proved for one type's table of spellings. Filling and using the tables are only tested.
 
-The proofs take the standard library's word for how two numbers compare, and for a number's decimal
-places and a text's characters.
+src/meaning.stet defines these terms, including what each bound and each test means. The proofs take
+the standard library's word for how two numbers compare, and for a number's decimal places and a text's
+characters.
 
-The rest is only tested:
-- Reading a schema. That includes its sets of versions, factors and conditions, filling in its defaults,
-  finding which of them a version could use, and refusing mistakes and impossible conditions.
-- Converting documents and files to and from JSON, and refusing one of the wrong shape. That includes
-  writing and reading a version's spellings, groups and units, and so that such a file reads back.
+These are only tested too:
+- That an obstacle has the right places, reason and feature.
+- That a schema is understood as you wrote it. That includes its sets of versions, factors and
+  conditions, filling in its defaults, and finding which of them a version could use.
+- That a mistaken schema, or a document or a file of the wrong shape, is refused, and a sound one isn't.
 - That adding spellings to a schema changes no report.
 - That `write` leaves out every field that it could.
-- Which place, reason and feature each obstacle is given, and which versions lack a field or a case
-  around it.
+- Finding which versions lack the field or the case around an obstacle. If nothing fits, that can decide
+  which of the two lists a feature is in.
 
 Two tests compare the package with a search of every file, on generated formats. tests/model.tests
 tries every document of one small shape. tests/shapes.tests tries a few documents each of formats of
