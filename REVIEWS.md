@@ -56,3 +56,76 @@ panic.
 I also tried three of the contradictions that README.md says are missed: no room between 19-digit
 edges, `is_not` with every one-byte text, and a combination on an unused type. Each is accepted, as it
 says, and I saw no harm in that.
+
+## 2027-01-09, second review, of d1bc4fc
+I looked where the review above didn't, and found two small bugs. Neither gives a wrong list of versions
+or a wrong file. The code hasn't changed since that review, so its bug is still open.
+
+### What I tried
+- The two lists of features, against a model of my own, on about 84,000 documents of 17,000 generated
+  schemas. No version fitted 37,600 of them. It agreed on all but 13. In each of those, a version had
+  none of a variant's cases and so lost a fixed value that it doesn't allow, as NOTES.md says it should.
+- Whether a combination is refused just when no document could use it, against a search of values, on
+  60,000 generated combinations. They differed on three, which are all bug 1.
+- 1,825 small changes to one schema, such as a wrong type, a null, or a missing or extra key. I read
+  through those that were accepted, and none was a mistake. Also duplicate keys, extreme bounds, and
+  annotations at the schema's limit on depth, none of which was dropped.
+- Eight tasks that share one schema, and deep documents in a JavaScript build and on a small stack.
+- Time for `Schema.parse`. A 2.7 MB schema of 1,600 types took 0.5 s. The slowest, at 5 s each, had
+  2,000 cases with 400 combinations, or an `is` of 8,000 choices on a field that two cases have.
+- Time for 400,000 items that use ten combinations (7 s), deep variants and wide objects.
+- Two gaps that README.md names. Conditions that need more items than a `max_items` allows are accepted,
+  and a path to a field called `*` is refused. I saw no harm in either.
+
+### Bugs
+**1. A combination is refused as impossible, though the package finds a document that meets it.**
+
+```json
+{"versions": ["1", "2"], "root": {"type": "variant", "tag": "kind",
+  "cases": {
+    "free": {"fields": {"size": {"type": "number"}}},
+    "preset": {"fields": {"size": {"type": "choice", "choices": [8, 12]}}}},
+  "combinations": [{"feature": "big", "in": "2",
+    "when": {"kind": {"is": "preset"}, "size": {"above": 10}}}]}}
+```
+
+- Input: parse this schema. Then keep each of its two conditions alone, and examine
+  `{"kind":"preset","size":12}`.
+- Right answer: the schema is accepted, and that document suits only "2". README.md refuses a
+  combination if no document could use it, and this document meets both conditions. If a bound isn't
+  meant to test a choice, then it's the answer for `size` alone that's wrong, and should be "1" and "2".
+- What it did: `Schema.parse` failed with "root.combinations[0].when: can never all be met at once".
+  With either condition alone, the schema was accepted, and the document used "big" and suited only "2".
+
+**2. Built as JavaScript, it panics on a document that's within the limit on depth.**
+
+```json
+{"versions": ["1"], "root": {"type": "n"}, "types": {"n": {"type": "variant", "tag": "t",
+  "cases": {"a": {"fields": {"k": {"type": "n", "optional": true}}}}}}}
+```
+
+- Input: build a caller with `stet build --js`, and run it in Node 22. The document is `{"t":"a","k":`
+  900 times, then `{"t":"a"}`, then `}` 900 times, parsed by `json.parse_with` with a `max_depth` of
+  10,000. Examine it.
+- Right answer: it suits "1", as it does in a native build. With 1,500 in place of 900, it fails with
+  `InvalidDocument`. NOTES.md says that a document may be 1,000 levels deep, "to stay within the stack",
+  and nothing says that the package is only for native builds.
+- What it did: `examine` panicked with "stopped: Depth", for both 900 and 1,500. 800 worked.
+- With groups it takes fewer levels. Use `"n": {"type": "object", "fields": {"k": {"type": "n",
+  "optional": true, "saved_as": {"1": ["a", "b", "c", "d"]}}}}`, and `{"k":` 600 times around `{}`.
+  `examine` and `write` succeeded, and `read` panicked on the file that was written. 500 worked.
+- Native builds with the usual stack were fine. With `--stack 1048576`, which is what a library's tasks
+  get by default, `examine` in a task panicked on 800 levels of variants.
+
+### For the owner to decide
+1. **A large fixed value makes each of its obstacles costly.** Take a field that nine of ten versions fix
+   at a list of 256 numbers, such as a palette. A 1.2 MB list of 100,000 items that differ from it took
+   10 s and 1.3 GB to examine.
+2. **A few schemas are refused for reasons that README.md doesn't give.** Each refusal says where.
+   - A named type that's just another's name, as in `"width": {"type": "length"}`, "must be a built-in
+     type here". README.md says that named types can refer to each other.
+   - A count such as `"max_bytes": 1e3` or `8.0`, though NOTES.md says that 1.0 is 1, and a factor may
+     be `1e3`.
+3. **A repeated key in a schema is refused with no place,** as "the schema: has a duplicate key in an
+   object". README.md says that a refusal says where, and a field that was pasted twice is hard to find
+   in a long schema.
