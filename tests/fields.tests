@@ -1,4 +1,4 @@
-import oldestfit { InvalidDocument, UnknownVersion }
+import oldestfit { InvalidDocument, Schema, UnknownVersion }
 import ./helpers { examine, fits, obstacles, schema_of, write }
 
 test "a field fits the versions that had it, even with a gap" {
@@ -48,4 +48,21 @@ test "a field that isn't optional is required, and null can be a default" {
 
   expect obstacles(schema, `{"ink": null}`, "1") == ["/id needs a value (id)"]
   expect write(schema, `{"id": 1, "ink": null}`, "1") == `{"id":1}`
+}
+
+// Returns the schema of a list of objects with the integers p0 to p399.
+fn wide_list(required: Int? = none) -> Schema {
+  fields = List.filled_by(400, at => {
+    "\"p{at}\": \{\"type\": \"integer\", \"optional\": {required != at}}"
+  })
+
+  items = `{"type": "object", "fields": {` + fields.join(",") + "}}"
+  Schema.parse(`{"versions": ["1"], "root": {"type": "list", "items": ` + items + "}}")
+}
+
+test "a few of many fields are written in the schema's order, and a required one is missed" {
+  expect write(wide_list(), `[{"p399":2,"p0":1},{}]`, "1") == `[{"p0":1,"p399":2},{}]`
+  expect fits(wide_list(required: 200), `[{"p0":1}]`) == ""
+  expect obstacles(wide_list(required: 200), `[{"p0":1}]`, "1")
+    == ["/0/p200 needs a value ([].p200)"]
 }
