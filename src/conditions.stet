@@ -43,7 +43,8 @@ pub fn find_places(
       find_places(model, cases[at].type_id, object, path, tests)
     (:field(name), :object(fields), :object(values)) => {
       at = fields.find_where(field => field.step == name) else return find_absent(path, tests)
-      find_places(model, fields[at].type_id, values[at], rest, tests).map(place => "{name}{place}")
+      inner = values.entries[values.find(at) else return find_absent(path, tests)].value
+      find_places(model, fields[at].type_id, inner, rest, tests).map(place => "{name}{place}")
     }
     (:each_item, :list(item_id), :list(items)) | (:each_item, :map(item_id), :map(_, items)) => {
       var found = List<Text>()

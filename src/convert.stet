@@ -3,6 +3,7 @@
 
 import decimal { Unbounded }
 import json { Tree }
+import ./field_values { Entry, FieldValues }
 import ./model { Case, Choice, Field, Model, TypeId, Value }
 import ./places
 import ./problems { InvalidDocument, mistake_at }
@@ -140,14 +141,20 @@ fn decode_case(
 
 fn decode_object(model: Model, id: TypeId, members: json.Fields, spellings: Spellings) -> Value {
   fields = model.fields_of(id)
-  layout =
-    spellings.fields.get(id) else return :object(decode_fields(model, fields, members, spellings))
-  var values = List.filled(fields.size, Value.absent), path = List<Text>()
-  decode_group(model, fields, layout, members, spellings, edit path, edit values)
-  :object(values)
+  var entries = List<Entry>()
+  entries.reserve(members.names.size)
+  if spellings.fields.get(id) is some(layout) {
+    var path = List<Text>()
+    decode_group(model, fields, layout, members, spellings, edit path, edit entries)
+  } else {
+    decode_fields(model, fields, members, spellings, edit entries)
+  }
+
+  entries.sort_by(entry => entry.at)
+  :object(FieldValues(entries))
 }
 
-// Sets the values of the fields in a respelled object, or in the group at `path` inside it. A group
+// Adds the values of the fields in a respelled object, or in the group at `path` inside it. A group
 // is read without a call of `decode_part`, so it doesn't count as a level.
 fn decode_group(
   model: Model,
@@ -156,16 +163,16 @@ fn decode_group(
   members: json.Fields,
   spellings: Spellings,
   edit path: List<Text>,
-  edit values: List<Value>,
+  edit entries: List<Entry>,
 ) {
   for position, name in members.names {
     path.push(name)
     {
       match (layout.member_at(path), members.values[position]) {
         (some(:field(at)), tree) =>
-          values[at] = decode_part(model, fields[at].type_id, tree, spellings)
+          entries.push(Entry { at, value: decode_part(model, fields[at].type_id, tree, spellings) })
         (some(:group(_)), :object(inner)) =>
-          decode_group(model, fields, layout, inner, spellings, edit path, edit values)
+          decode_group(model, fields, layout, inner, spellings, edit path, edit entries)
         (some(:group(_)), _) => fail refusal("must be an object")
         (none, _) => fail not_a_member(fields, path)
       }
@@ -187,21 +194,20 @@ fn decode_fields(
   fields: [Field],
   members: json.Fields,
   spellings: Spellings,
-) -> List<Value> {
-  var values = List.filled(fields.size, Value.absent)
+  edit entries: List<Entry>,
+) {
   for position, name in members.names {
     at = fields.find_where(field => field.name == name)
       else fail inside(places.step_to(name), refusal(not_a_field))
     tree = members.values[position]
-    values[at] = decode_part(model, fields[at].type_id, tree, spellings) catch InvalidDocument(e) {
+    value = decode_part(model, fields[at].type_id, tree, spellings) catch InvalidDocument(e) {
       fail inside(fields[at].step, e)
     }
-  }
 
-  values
+    entries.push(Entry { at, value })
+  }
 }
 
-// An absent field is left out.
 pub fn encode(model: Model, id: TypeId, value: Value, spellings: Spellings = Spellings {}) -> Tree {
   match (model.types[id].kind, value) {
     (:number, :number(number)) if spellings.units.get(id) is some(units) =>
@@ -237,12 +243,11 @@ pub fn encode_scalar(value: Value) -> Tree {
   }
 }
 
-fn encode_fields(model: Model, fields: [Field], values: [Value], spellings: Spellings) -> Tree {
+fn encode_fields(model: Model, fields: [Field], values: FieldValues, spellings: Spellings) -> Tree {
   var members = List<(Str, Tree)>()
-  for at, field in fields {
-    if values[at] is not :absent {
-      members.push((field.name, encode(model, field.type_id, values[at], spellings)))
-    }
+  for entry in values.entries {
+    field = fields.get(entry.at) else panic("an object only has its type's fields")
+    members.push((field.name, encode(model, field.type_id, entry.value, spellings)))
   }
 
   json.from_members(members)
@@ -252,14 +257,13 @@ fn encode_respelled(
   model: Model,
   fields: [Field],
   layout: Layout,
-  values: [Value],
+  values: FieldValues,
   spellings: Spellings,
 ) -> Tree {
   var entries = List<([Text], Tree)>()
-  for at, field in fields {
-    if values[at] is not :absent {
-      entries.push((layout.paths[at], encode(model, field.type_id, values[at], spellings)))
-    }
+  for entry in values.entries {
+    field = fields.get(entry.at) else panic("an object only has its type's fields")
+    entries.push((layout.paths[entry.at], encode(model, field.type_id, entry.value, spellings)))
   }
 
   grouped(entries)

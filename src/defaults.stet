@@ -9,6 +9,7 @@
 
 import json { Tree }
 import ./convert
+import ./field_values { Entry, FieldValues }
 import ./fit
 import ./meaning { allows_what_it_implies }
 import ./model { Field, Model, TypeId, Value }
@@ -165,12 +166,18 @@ fn complete(model: Model, id: TypeId, edit value: Value, version: Version) {
   }
 }
 
-fn complete_fields(model: Model, fields: [Field], edit values: List<Value>, version: Version) {
+fn complete_fields(model: Model, fields: [Field], edit values: FieldValues, version: Version) {
+  var entries = replace(edit values, FieldValues([])).entries, next = 0
   for at, field in fields {
-    if values[at] is :absent {
-      values[at] = field.implied[version] else fail LeftOut { name: field.name }
+    if entries.get(next)?.at != at {
+      value = field.implied[version] else fail LeftOut { name: field.name }
+      if value is :absent { continue }
+      entries.insert(next, Entry { at, value })
     }
 
-    complete(model, field.type_id, edit values[at], version)
+    complete(model, field.type_id, edit entries[next].value, version)
+    next += 1
   }
+
+  values = FieldValues(entries)
 }

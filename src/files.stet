@@ -1,5 +1,6 @@
 // Converts between a document and one version's file, which leaves out what that version implies.
 
+import ./field_values { Entry, FieldValues }
 import ./meaning { can_hold, is_implied, stands_for }
 import ./model { Field, Model, TypeId, Value }
 import ./versions { Version }
@@ -21,8 +22,20 @@ pub fn translate(
     (:list(item_id), :list(items)) => :list(translate_items(model, item_id, items, version, way))
     (:map(item_id), :map(keys, items)) =>
       :map(keys, translate_items(model, item_id, items, version, way))
-    (:object(fields), :object(values)) =>
-      :object(translate_fields(model, fields, values, version, way))
+    (:object(fields), :object(values)) => {
+      translated = translate_fields(model, fields, values, version, way)
+      prove every meant: FieldValues {
+        if way == :from_file and stands_for(model, id, value, :object(meant), version) {
+          translated == meant
+        }
+      } by {
+        if way == :from_file and stands_for(model, id, value, :object(meant), version) {
+          field_values.equal_if_alike(translated, meant, fields.size)
+        }
+      }
+
+      :object(translated)
+    }
     (:variant(_, cases), :case(at, object)) =>
       :case(at, translate(model, cases[at].type_id, object, version, way))
     else => value
@@ -47,39 +60,58 @@ fn translate_items(
 fn translate_fields(
   model: Model,
   fields: [Field],
-  values: [Value],
+  values: FieldValues,
   version: Version,
   way: Direction,
-) -> List<Value> {
-  require values.size == fields.size
-  claim result.size == values.size
-  claim every at, value in values {
-    is_field_translation(model, fields[at], value, result[at], version, way)
+) -> FieldValues {
+  claim result.ends_by(fields.size)
+  claim every at, field in fields {
+    is_field_translation(
+      model,
+      field,
+      values.get(at) else :absent,
+      result.get(at) else :absent,
+      version,
+      way,
+    )
   }
 
-  var translated = List<Value>()
+  var translated = List<Entry>()
   for at, field in fields {
-    translated.push(translate_field(model, field, values[at], version, way))
+    invariant every entry in translated {
+      entry.at < at
+        and is_field_translation(
+          model,
+          fields[entry.at],
+          values.get(entry.at) else :absent,
+          entry.value,
+          version,
+          way,
+        )
+    }
+
+    invariant every done in 0..at {
+      (any entry in translated { entry.at == done })
+        or is_field_translation(
+          model,
+          fields[done],
+          values.get(done) else :absent,
+          :absent,
+          version,
+          way,
+        )
+    }
+
+    if values.find(at) is some(found) {
+      value = values.entries[found].value
+      if way == :to_file and field.implies(version, value) { continue }
+      translated.push(Entry { at, value: translate(model, field.type_id, value, version, way) })
+    } else if way == :from_file and field.implied_value(version) is some(meant) {
+      translated.push(Entry { at, value: meant })
+    }
   }
 
-  translated
-}
-
-fn translate_field(
-  model: Model,
-  field: Field,
-  value: Value,
-  version: Version,
-  way: Direction,
-) -> Value {
-  claim is_field_translation(model, field, value, result, version, way)
-
-  match way {
-    :to_file => if field.implies(version, value) { return :absent }
-    :from_file => if value is :absent and field.implied[version] is some(meant) { return meant }
-  }
-
-  translate(model, field.type_id, value, version, way)
+  FieldValues(translated)
 }
 
 // A document that fits becomes a file that stands for it, and a file becomes the document that it

@@ -3,6 +3,7 @@
 import ./bounds { Bound }
 import ./conditions
 import ./convert
+import ./field_values { FieldValues }
 import ./meaning { can_hold_as, is_implied, is_used, is_whole_in_units, is_within }
 import ./model { Case, Choice, Combination, Field, Limit, Model, TypeId, Value }
 import ./obstacle { Obstacle, Reason, obstacle_at }
@@ -57,7 +58,10 @@ fn Search.visit(edit self, model: Model, id: TypeId, value: Value, version: Vers
     (:choice(choices), _) => @check_choice(choices, value, version)
     (:list(item_id), :list(items)) => @visit_list(model, item_id, items, version)
     (:map(item_id), :map(keys, items)) => @visit_map(model, item_id, keys, items, version)
-    (:object(fields), :object(values)) => @visit_fields(model, fields, values, version)
+    (:object(fields), :object(values)) => {
+      values.ensure_ends_by(fields.size)
+      @visit_fields(model, fields, values, version)
+    }
     (:variant(_, cases), :case(at, object)) => @visit_case(model, cases[at], object, version)
     else => {}
   }
@@ -179,7 +183,7 @@ fn Search.visit_case(edit self, model: Model, case: Case, object: Value, version
     // A version has no rules for a case that it lacks, except in the fields that all cases share.
     :object(values) = object else panic("a case's value is an object")
     shared = model.fields_of(case.type_id)[..case.own_start]
-    @visit_fields(model, shared, values[..shared.size], version)
+    @visit_fields(model, shared, values, version)
   }
 
   if @found.size > start { @hide(start, case.allowed_in.opposite()) }
@@ -189,24 +193,37 @@ fn Search.visit_fields(
   edit self,
   model: Model,
   fields: [Field],
-  values: [Value],
+  values: FieldValues,
   version: Version,
 ) {
-  require values.size == fields.size
-
-  claim @reported_unless(old self, every at, value in values {
-    can_hold_field(model, fields[at], value, version, @form)
+  claim @reported_unless(old self, every at, field in fields {
+    can_hold_field(model, field, values.get(at) else :absent, version, @form)
   })
 
   start = @place.size
   for at, field in fields {
     @place.add(field.step)
-    @visit_field(model, field, values[at], version)
+    if values.find(at) is some(found) {
+      @visit_field(model, field, values.entries[found].value, version)
+    } else {
+      @check_left_out(model, field, version)
+    }
+
     @place.truncate(start)
   }
 }
 
+fn Search.check_left_out(edit self, model: Model, field: Field, version: Version) {
+  if field.implies(version, :absent) { return }
+  is_stored = field.stored_in.has(version)
+  @report(
+    field.feature,
+    if is_stored { :missing_value } else { why_not_stored(model, field, version) },
+  )
+}
+
 fn Search.visit_field(edit self, model: Model, field: Field, value: Value, version: Version) {
+  proved require value is not :absent
   claim @reported_unless(old self, can_hold_field(model, field, value, version, @form))
 
   // The field can be left out, so it doesn't matter whether the version could spell its value.
@@ -214,8 +231,6 @@ fn Search.visit_field(edit self, model: Model, field: Field, value: Value, versi
 
   if not field.stored_in.has(version) {
     @report(field.feature, why_not_stored(model, field, version))
-  } else if value is :absent {
-    @report(field.feature, :missing_value)
   } else {
     start = @found.size
     @visit(model, field.type_id, value, version)

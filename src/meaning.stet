@@ -29,12 +29,16 @@ pub spec fn can_hold_as(
     (:map(item_id), :map(_, items)) => every item in items {
       can_hold_as(model, item_id, item, version, form)
     }
-    (:object(fields), :object(values)) => values.size == fields.size and every at, inner in values {
-      is_implied(fields[at], inner, version)
-        or (fields[at].stored_in.has(version)
-          and inner is not :absent
-          and can_hold_as(model, fields[at].type_id, inner, version, form))
-    }
+    (:object(fields), :object(values)) => values.ends_by(fields.size)
+      and every at, field in fields {
+        if values.get(at) is some(inner) {
+          is_implied(field, inner, version)
+            or (field.stored_in.has(version)
+              and can_hold_as(model, field.type_id, inner, version, form))
+        } else {
+          is_implied(field, :absent, version)
+        }
+      }
     (:variant(_, cases), :case(at, object)) =>
       at < cases.size and can_hold_as(model, cases[at].type_id, object, version, form)
     (:number, :number(number)) => form == :left_out or is_whole_in_units(model, id, number, version)
@@ -62,15 +66,15 @@ pub spec fn stands_for(
       and items.size == written.size
       and every at, item in written { stands_for(model, item_id, item, items[at], version) }
     (:object(fields), :object(written)) => document is :object(values)
-      and values.size == fields.size
-      and written.size == fields.size
-      and every at, inner in written {
-        if inner is :absent {
-          is_implied(fields[at], values[at], version)
+      and values.ends_by(fields.size)
+      and written.ends_by(fields.size)
+      and every at, field in fields {
+        if written.get(at) is some(inner) {
+          field.stored_in.has(version)
+            and values.get(at) is some(meant)
+            and stands_for(model, field.type_id, inner, meant, version)
         } else {
-          fields[at].stored_in.has(version)
-            and values[at] is not :absent
-            and stands_for(model, fields[at].type_id, inner, values[at], version)
+          is_implied(field, values.get(at) else :absent, version)
         }
       }
     (:variant(_, cases), :case(written_at, written)) => document is :case(at, object)
@@ -127,10 +131,13 @@ pub spec fn is_allowed_throughout(
     (:list(item_id), :list(items)) | (:map(item_id), :map(_, items)) => every item in items {
       is_allowed_throughout(model, item_id, item, version)
     }
-    (:object(fields), :object(values)) => values.size == fields.size and every at, inner in values {
-      (fields[at].stored_in.has(version) or is_implied(fields[at], inner, version))
-        and (inner is :absent or is_allowed_throughout(model, fields[at].type_id, inner, version))
-    }
+    (:object(fields), :object(values)) => values.ends_by(fields.size)
+      and every at, field in fields {
+        (field.stored_in.has(version) or is_implied(field, values.get(at) else :absent, version))
+          and if values.get(at) is some(inner) {
+            is_allowed_throughout(model, field.type_id, inner, version)
+          }
+      }
     (:variant(_, cases), :case(at, object)) =>
       at < cases.size and is_allowed_throughout(model, cases[at].type_id, object, version)
     else => true
@@ -202,7 +209,8 @@ pub spec fn meets(model: Model, id: TypeId, value: Value, path: [Step], tests: [
       at < cases.size and meets(model, cases[at].type_id, object, path, tests)
     (:field(name), :object(fields), :object(values)) => {
       at = fields.find_where(field => field.step == name) else return absence_meets(path, tests)
-      at < values.size and meets(model, fields[at].type_id, values[at], path[1..], tests)
+      inner = values.get(at) else return absence_meets(path, tests)
+      meets(model, fields[at].type_id, inner, path[1..], tests)
     }
     (:each_item, :list(item_id), :list(items)) => any item in items {
       meets(model, item_id, item, path[1..], tests)
@@ -324,11 +332,13 @@ pub proof fn holds_what_it_reads(
       }
     }
     (:object(fields), :object(written), :object(values)) => {
-      prove every at, inner in written {
-        if inner is not :absent { can_hold(model, fields[at].type_id, values[at], version) }
+      prove every at, field in fields {
+        if written.get(at) is not none and values.get(at) is some(meant) {
+          can_hold(model, field.type_id, meant, version)
+        }
       } by {
-        if inner is not :absent {
-          holds_what_it_reads(model, fields[at].type_id, inner, values[at], version)
+        if written.get(at) is some(inner) and values.get(at) is some(meant) {
+          holds_what_it_reads(model, field.type_id, inner, meant, version)
         }
       }
     }
@@ -351,14 +361,14 @@ pub proof fn nothing_escapes(model: Model, id: TypeId, value: Value, version: Ve
       }
     }
     (:object(fields), :object(values)) => {
-      prove every at, inner in values {
-        if inner is not :absent {
-          is_allowed_throughout(model, fields[at].type_id, inner, version)
+      prove every at, field in fields {
+        if values.get(at) is some(inner) {
+          is_allowed_throughout(model, field.type_id, inner, version)
         }
       } by {
-        inner_form = if is_implied(fields[at], inner, version) { Form.left_out } else { form }
-        if inner is not :absent {
-          nothing_escapes(model, fields[at].type_id, inner, version, inner_form)
+        if values.get(at) is some(inner) {
+          inner_form = if is_implied(field, inner, version) { Form.left_out } else { form }
+          nothing_escapes(model, field.type_id, inner, version, inner_form)
         }
       }
     }

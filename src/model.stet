@@ -3,20 +3,21 @@
 import decimal { Unbounded }
 import ./bounds { Bound }
 import ./conditions { Condition }
+import ./field_values { FieldValues }
 import ./spellings { Spellings }
 import ./versions { Version, VersionSet }
 
 // A document, or a part of one. Each meaning has just one Value, so `==` ignores how numbers were
 // spelled and the order that members came in.
 pub type Value =
-  | absent
+  | absent  // What a field has if it has no value. No other Value contains this.
   | null
   | bool(Bool)
   | number(Unbounded)
   | text(Text)
   | list(List<Value>)
   | map(keys: List<Text>, items: List<Value>)  // Sorted by key.
-  | object(List<Value>)  // One for each of its type's fields, in their order.
+  | object(FieldValues)
   | case(Size, Value)  // Which of a variant's cases it is, and that case's object.
 
 // A position in a Model's types.
