@@ -1,7 +1,7 @@
 // A combination that no document uses would never block a version, so its schema is refused.
 
 import oldestfit { InvalidSchema, Schema }
-import ./helpers { examine, schema_with }
+import ./helpers { examine, fits, schema_with }
 
 const fields = `
   "fields": {
@@ -129,4 +129,51 @@ test "two items may be of different cases, and a field that's named like a tag m
       "kind": {"present": false}, "pens/*/kind": {"is": "dot"}, "pens/*/points": {"min": 1}
     }}]
     `) succeeds
+}
+
+// Returns a schema in which `size` has this type in one case, and is a choice in the other.
+fn sizes(type: Str, choices: Str, tests: Str) -> Schema {
+  Schema.parse(
+    `
+      {"versions": ["1", "2"], "root": {"type": "variant", "tag": "kind",
+        "cases": {
+          "free": {"fields": {"size": {"type": TYPE}}},
+          "preset": {"fields": {"size": {"type": "choice", "choices": CHOICES}}}},
+        "combinations": [{"feature": "big", "in": "2",
+          "when": {"kind": {"is": "preset"}, "size": {TESTS}}}]}}
+      `
+      .replace("TYPE", type)
+      .replace("CHOICES", choices)
+      .replace("TESTS", tests)
+  )
+}
+
+test "a bound that's accepted tests a choice's number" {
+  schema = sizes(`"number"`, "[8, 12]", `"above": 10`)
+  report = examine(schema, `{"kind":"preset","size":12}`)
+  expect report.suitable == ["2"]
+  expect report.obstacles("1").map(each => "{each.feature} {each.places()}")
+    == [`big ["/kind", "/size"]`]
+  expect fits(schema, each(`{"kind":"preset","size":8}`, `{"kind":"free","size":12}`)) == "1 2"
+  expect sizes(`"number"`, "[8, 12]", `"above": 12`) fails InvalidSchema {
+    reason: "can never all be met at once",
+    ..,
+  }
+}
+
+test "or its text" {
+  schema = sizes(`"text"`, `["auto", "large"]`, `"max_bytes": 4`)
+  expect fits(schema, `{"kind":"preset","size":"auto"}`) == "2"
+  expect fits(schema, `{"kind":"preset","size":"large"}`) == "1 2"
+  expect sizes(`"text"`, `["auto", "large"]`, `"max_bytes": 3`) fails InvalidSchema {
+    reason: "can never all be met at once",
+    ..,
+  }
+}
+
+test "a bound whose path leads only to choices is refused" {
+  expect sizes(`"choice", "choices": [20]`, "[8, 12]", `"above": 10`) fails InvalidSchema {
+    place: "root.combinations[0].when.size.above",
+    reason: "doesn't apply to this type",
+  }
 }
