@@ -1,7 +1,9 @@
 // A combination that no document uses would never block a version, so its schema is refused.
 
+import json
 import oldestfit { InvalidSchema, Schema }
 import ./helpers { examine, fits, schema_with }
+import ./plain { members, passes }
 
 const fields = `
   "fields": {
@@ -175,5 +177,76 @@ test "a bound whose path leads only to choices is refused" {
   expect sizes(`"choice", "choices": [20]`, "[8, 12]", `"above": 10`) fails InvalidSchema {
     place: "root.combinations[0].when.size.above",
     reason: "doesn't apply to this type",
+  }
+}
+
+// Each type has enough values that if any value passes some of `drawn_tests`, one of these does.
+const drawn_types: List<(Str, Str)> = [
+  (`"boolean"`, "true false"),
+  (`"integer"`, "-1 0 1 2 3"),
+  (`"number"`, "-1 0 0.5 1 1.25 1.5 2 3"),
+  (`"text"`, `"" "a" "b" "é" "ab" "éé"`),
+  (`"choice", "choices": [1, 1.5]`, "1 1.5"),
+  (`"choice", "choices": ["a", "éé"]`, `"a" "éé"`),
+  (`"choice", "choices": [2, "é", true, null]`, `2 "é" true null`),
+  (`"list", "items": {"type": "integer"}`, "[] [1] [1,1]"),
+  (`"map", "items": {"type": "integer"}`, `{} {"a":1} {"a":1,"b":1}`),
+  (`"object", "fields": {}`, "\{}"),
+]
+
+const drawn_tests: List<Str> = [
+  `"present": true`,
+  `"present": false`,
+  `"is": 1`,
+  `"is": "a"`,
+  `"is_not": 1`,
+  `"is_not": "a"`,
+  `"is_not": true`,
+  `"min": 2`,
+  `"max": 1`,
+  `"above": 1`,
+  `"below": 2`,
+  `"max_places": 0`,
+  `"min_chars": 2`,
+  `"max_chars": 1`,
+  `"min_bytes": 2`,
+  `"max_bytes": 1`,
+  `"min_items": 2`,
+  `"max_items": 1`,
+]
+
+// The other cases give the path every type, so that each test applies to something there.
+test "tests on a field of any type are refused exactly if none of its values passes them" {
+  at = each(0..drawn_types.size)
+  cases = List.filled_by(drawn_types.size, case => {
+    `"CASE": {"fields": {"x": {"type": TYPE}}}`
+      .replace("CASE", "{case}")
+      .replace("TYPE", drawn_types[case].0)
+  })
+
+  schema = `
+    {"versions": ["1"], "root": {"type": "variant", "tag": "t", "cases": {CASES},
+      "combinations": [{"feature": "f", "in": "", "when": {"t": {"is": "CASE"}, "x": TESTS}}]}}
+    `
+    .replace("CASES", cases.join(","))
+    .replace("CASE", "{at}")
+
+  var values: List<json.Tree?> = [none]
+  for value in drawn_types[at].1.words() { values.push(json.parse(value).tree()) }
+  for a, first in drawn_tests {
+    for second in drawn_tests[..a] + [""] {
+      if first.cut(':').0 == second.cut(':').0 { continue }  // JSON can't repeat a name.
+
+      tests = braces([first, second])
+      parts = members(json.parse(tests).tree())
+      if values.any(value => parts.all(((key, operand)) => passes(value, key, operand))) {
+        expect Schema.parse(schema.replace("TESTS", tests)) succeeds
+      } else {
+        expect Schema.parse(schema.replace("TESTS", tests)) fails InvalidSchema {
+          reason: "can never be met" | "can never all be met at once",
+          ..,
+        }
+      }
+    }
   }
 }
