@@ -24,6 +24,7 @@
    So does one without `saved_times`.
 9. Multiplying and dividing by a factor are exact, however many digits a number has. Nothing is rounded.
 10. Memory follows what my document holds. An optional field that an object doesn't have costs none.
+11. A combination is refused as impossible only if no document could use it.
 
 ## Other rules
 - Numbers are compared exactly, by value, so 1.0 is 1. They're written in one spelling, with an

@@ -126,6 +126,10 @@ The tests are `is` and `is_not`, which take a value or a list of them, `present`
 false, and the bounds. Each condition may be met by a different item, so to test two fields of the
 same item, put the combination on the item's type.
 
+A bound has to apply to one of the types that its path leads to, so it's refused if those are all
+choices. If the field is a choice in only some of a variant's cases, the bound tests that choice's
+number or text too.
+
 A schema is refused if no document could use one of its combinations, or if a version's limits on a
 type allow no value. That check misses these cases:
 - The bounds only leave no room because the number has to be whole or has `max_places`, and the lower

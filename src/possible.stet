@@ -9,7 +9,10 @@ import ./model { Kind, Value }
 // Whether some value of this kind passes all the tests. Having no value doesn't count.
 pub fn can_pass(kind: Kind, tests: [Test]) -> Bool {
   limits = tests.filter_map(test => if test is :within(bound) { some(bound) } else { none })
-  if tests.has(:present(false)) or not limits.all(bound => bound.can_measure(kind)) { return false }
+  if tests.has(:present(false)) { return false }
+
+  // A choice may be a number or a text, so only trying each one tells whether a bound admits it.
+  if kind is not :choice(_) and not limits.all(bound => bound.can_measure(kind)) { return false }
 
   if candidates(kind, tests, limits) is some(values) {
     return values.any(value => tests.all(test => test.passes(value)))

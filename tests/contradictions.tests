@@ -239,7 +239,11 @@ test "tests on a field of any type are refused exactly if none of its values pas
 
       tests = braces([first, second])
       parts = members(json.parse(tests).tree())
-      if values.any(value => parts.all(((key, operand)) => passes(value, key, operand))) {
+
+      // The plain reading sees only JSON, so it would count an object's fields as a map's items.
+      applies = not (drawn_types[at].0.starts_with(`"object"`) and tests.contains("_items"))
+      if applies
+          and values.any(value => parts.all(((key, operand)) => passes(value, key, operand))) {
         expect Schema.parse(schema.replace("TESTS", tests)) succeeds
       } else {
         expect Schema.parse(schema.replace("TESTS", tests)) fails InvalidSchema {
