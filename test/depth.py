@@ -67,3 +67,61 @@ for count, expected in [(LIMIT - 2, "suits 1"), (LIMIT - 1, TOO_DEEP), (1_500, T
 document, file = nested(LIMIT - 1, '{"k":', "{}"), nested(LIMIT - 1, "{" + GROUPS, "{}")
 expect("write", {"n": object_of({"k": GROUPED_LINK})}, document, file)
 expect("read", {"n": object_of({"k": GROUPED_LINK})}, file, document)
+
+# Every way to nest: a type, one level of its document and of its file, what's at the bottom, and
+# how many levels that has.
+SHAPES = [
+    ({"type": "list", "items": {"type": "n"}}, "[", "[", "[]", 1),
+    ({"type": "map", "items": {"type": "n"}}, '{"k":', '{"k":', "{}", 1),
+    (object_of({"k": LINK}), '{"k":', '{"k":', "{}", 1),
+    (object_of({"k": GROUPED_LINK}), '{"k":', "{" + GROUPS, "{}", 1),
+    (variant_of({"k": LINK}), '{"t":"a","k":', '{"t":"a","k":', '{"t":"a"}', 2),
+    (variant_of({"k": GROUPED_LINK}), '{"t":"a","k":', '{"t":"a",' + GROUPS, '{"t":"a"}', 2),
+]
+
+for shape, in_document, in_file, bottom, bottom_levels in SHAPES:
+    for levels in (LIMIT, LIMIT + 1, 2 * LIMIT):
+        count = levels - bottom_levels
+        document, file = nested(count, in_document, bottom), nested(count, in_file, bottom)
+        expect("write", {"n": shape}, document, file if levels == LIMIT else TOO_DEEP)
+        expect("read", {"n": shape}, file, document if levels == LIMIT else TOO_DEEP)
+
+# A condition's path may lead to the last level.
+for steps in (LIMIT - 1, LIMIT):
+    path = "k/" * (steps - 1) + "t"
+    banned = {"feature": "f", "in": "", "when": {path: {"is": "a"}}}
+    types = {"n": {**variant_of({"k": LINK}), "combinations": [banned]}}
+    document = nested(LIMIT - 2, '{"t":"a","k":', '{"t":"a"}')
+    if steps < LIMIT:
+        expect("write", types, document, f"in version 1, /{path} must change (f)")
+    else:
+        place = f"types.n.combinations[0].when.{path[:100]}..."
+        expect("write", types, document, f"the schema's {place}: leads more than {LIMIT} levels deep")
+
+
+def chain(count, shape_of, default):
+    """Returns the types c0, c1 and so on, each of which has the next by default."""
+    types = {f"c{count}": shape_of({})}
+    for at in range(count):
+        types[f"c{at}"] = shape_of({"k": {"type": f"c{at + 1}", "default": default}})
+    return types
+
+
+# A fixed value may have as many levels as a document, and be in the way at the bottom of one.
+for shape_of, opening, bottom, bottom_levels in [
+    (object_of, '{"k":', "{}", 1),
+    (variant_of, '{"t":"a","k":', '{"t":"a"}', 2),
+]:
+    fixed = {"type": "c0", "in": "", "fixed": json.loads(bottom), "feature": "f"}
+    outer = {"n": {"type": "variant", "tag": "t", "cases": {
+        "a": {"fields": {"k": LINK}}, "b": {"fields": {"x": fixed}},
+    }}}
+    document = nested(LIMIT - 2, '{"t":"a","k":', '{"t":"b"}')
+    count = LIMIT - bottom_levels
+    obstacle = f"{'/k' * (LIMIT - 2)}/x must be {nested(count, opening, bottom)} (f)"
+    types = outer | chain(count, shape_of, json.loads(bottom))
+    expect("write", types, document, f"in version 1, {obstacle}")
+
+    reason = f"contains itself in version 1, or is over {LIMIT} levels deep"
+    types = outer | chain(count + 1, shape_of, json.loads(bottom))
+    expect("write", types, document, f"the schema's types.n.cases.b.fields.x.fixed: {reason}")
