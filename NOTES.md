@@ -25,6 +25,8 @@
 9. Multiplying and dividing by a factor are exact, however many digits a number has. Nothing is rounded.
 10. Memory follows what my document holds. An optional field that an object doesn't have costs none.
 11. A combination is refused as impossible only if no document could use it.
+12. No depth of document or file stops my program. Every build has the same limit, works up to it,
+    and refuses what's past it.
 
 ## Other rules
 - Numbers are compared exactly, by value, so 1.0 is 1. They're written in one spelling, with an
@@ -69,6 +71,5 @@
   "rules out a later one" if its field came later.
 - A feature that the schema doesn't name is named by where it is, as in `page.width max 4096`.
 - A version's name can't be blank, have "," or "..", or begin or end with "." or a space.
-- A document may be nested 1,000 levels deep, to stay within the stack, and a schema's JSON 100. A
-  condition's path can't lead deeper than a document goes. A file's groups don't count as levels.
+- A schema's JSON may be nested 100 levels deep.
 - A map's keys may be of any length, though each obstacle holds its whole place.

@@ -64,6 +64,20 @@ Each obstacle holds its whole place, so memory grows as the length of a map's ke
 under it. Ordinary keys cost little, but a 125 KB document with a 50 KB key can take 1.2 GB to examine.
 If documents come from strangers, limit the length of their keys first.
 
+## The limit on depth
+A document may be nested **250 levels** deep, in every build, and a deeper one fails with
+`InvalidDocument`. The root is at level 1, and each item, field or tag is one level below what holds
+it. A file's groups don't count. A schema is refused if a default or a fixed value has more levels than
+that, or if a condition's path leads past them.
+
+test/depth.py tries each kind of nesting, at the limit and past it, in these builds:
+- `stet build --js`, run by Node 22.
+- `stet build` and `stet build --dev`, each with a stack of 1 MiB, on x86-64 Linux.
+
+Parsing the JSON is left to you. `json.parse` reads only 100 levels, so give `json.parse_with` a
+`max_depth` of 1,000, which is room for any file with its groups. With a much higher one, `tree()` can
+itself run out of stack in JavaScript, before this package sees the document.
+
 ## The schema
 A schema has `versions`, which are names, oldest first, and the `root` type of a document. It may
 also have `types`, an object of named types, which can refer to each other and to themselves.

@@ -9,8 +9,9 @@ import ./places
 import ./problems { InvalidDocument, mistake_at }
 import ./spellings { Layout, Spellings }
 
-// Every walk over a Value recurses, so this keeps them all within the stack.
-pub const max_levels = 1_000
+// Every walk over a Value recurses, so this keeps them all within the stack. JavaScript has the
+// least, and Node 22 runs out at about 430 levels of variants in groups. test/depth.py tries it.
+pub const max_levels = 250
 
 const not_a_field = "isn't a field of the schema"
 

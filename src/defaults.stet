@@ -160,8 +160,9 @@ fn complete(model: Model, id: TypeId, edit value: Value, version: Version) {
     :object(fields) => if edit value is :object(values) {
       complete_fields(model, fields, edit values, version)
     }
-    :variant(_, cases) => if edit value is :case(at, object) {
-      complete(model, cases[at].type_id, edit object, version)
+    // A case's object is at the same level as its variant.
+    :variant(_, cases) => if edit value is :case(at, :object(values)) {
+      complete_fields(model, model.fields_of(cases[at].type_id), edit values, version)
     }
   }
 }

@@ -110,7 +110,7 @@ test "a path may be as deep as a document, with a choice of cases at each step" 
     }}}
     `
 
-  deepest = schema.replace("PATH/", "next/".repeat(998))
+  deepest = schema.replace("PATH/", "next/".repeat(248))
   expect Schema.parse(deepest.replace("VALUES", `"a"`)) succeeds
   expect Schema.parse(deepest.replace("VALUES", `["a", "b"]`)) fails InvalidSchema {
     reason: "can never be met",
@@ -118,8 +118,8 @@ test "a path may be as deep as a document, with a choice of cases at each step" 
   }
 
   expect Schema.parse(
-    schema.replace("PATH/", "next/".repeat(999)).replace("VALUES", `"a"`)
-  ) fails InvalidSchema { reason: "leads more than 1000 levels deep", .. }
+    schema.replace("PATH/", "next/".repeat(249)).replace("VALUES", `"a"`)
+  ) fails InvalidSchema { reason: "leads more than 250 levels deep", .. }
 }
 
 test "two items may be of different cases, and a field that's named like a tag may be left out" {

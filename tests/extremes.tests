@@ -161,12 +161,12 @@ test "groups don't count toward the limit on depth" {
     }}}}
     `)
 
-  (document, file) = (nested(1_000, ["next"]), nested(1_000, ["a", "b", "c", "d"]))
+  (document, file) = (nested(250, ["next"]), nested(250, ["a", "b", "c", "d"]))
   expect schema.examine(document).write("1").json() == file.json()
   expect schema.read(file, "1").json() == document.json()
-  expect schema.read(nested(1_001, ["a", "b", "c", "d"]), "1") fails InvalidDocument {
+  expect schema.read(nested(251, ["a", "b", "c", "d"]), "1") fails InvalidDocument {
     place: "",
-    reason: "is nested more than 1000 levels deep",
+    reason: "is nested more than 250 levels deep",
   }
 }
 

@@ -38,13 +38,13 @@ fn chain(levels: Int) -> Tree {
   tree
 }
 
-test "a document is examined to 1,000 levels, and a deeper one is refused" {
+test "a document is examined to 250 levels, and a deeper one is refused" {
   schema = Schema.parse(outline)
-  report = schema.examine(chain(1_000))
-  expect report.suitable == ["2"] and report.obstacles("1").size == 999
-  expect schema.read(report.write("2"), "2").json() == chain(1_000).json()
-  expect schema.examine(chain(1_001)) fails InvalidDocument {
+  report = schema.examine(chain(250))
+  expect report.suitable == ["2"] and report.obstacles("1").size == 249
+  expect schema.read(report.write("2"), "2").json() == chain(250).json()
+  expect schema.examine(chain(251)) fails InvalidDocument {
     place: "",
-    reason: "is nested more than 1000 levels deep",
+    reason: "is nested more than 250 levels deep",
   }
 }
