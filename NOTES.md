@@ -27,6 +27,8 @@
 11. A combination is refused as impossible only if no document could use it.
 12. No depth of document or file stops my program. Every build has the same limit, works up to it,
     and refuses what's past it.
+13. Any document that I get by reading a file can be examined, suits that file's version, and can be
+    written in it.
 
 ## Other rules
 - Numbers are compared exactly, by value, so 1.0 is 1. They're written in one spelling, with an
@@ -71,5 +73,6 @@
   "rules out a later one" if its field came later.
 - A feature that the schema doesn't name is named by where it is, as in `page.width max 4096`.
 - A version's name can't be blank, have "," or "..", or begin or end with "." or a space.
+- If a file's document is too deep and doesn't fit its version either, `read` refuses it as too deep.
 - A schema's JSON may be nested 100 levels deep.
 - A map's keys may be of any length, though each obstacle holds its whole place.

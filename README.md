@@ -67,8 +67,9 @@ If documents come from strangers, limit the length of their keys first.
 ## The limit on depth
 A document may be nested **250 levels** deep, in every build, and a deeper one fails with
 `InvalidDocument`. The root is at level 1, and each item, field or tag is one level below what holds
-it. A file's groups don't count. A schema is refused if a default or a fixed value has more levels than
-that, or if a condition's path leads past them.
+it. A file's groups don't count, but the defaults and fixed values that it takes do, so `read` refuses a
+file whose document would be too deep. A schema is refused if a default or a fixed value has over 250
+levels of its own, or if a condition's path leads past level 250.
 
 test/depth.py tries each kind of nesting, at the limit and past it, in these builds:
 - `stet build --js`, run by Node 22.
@@ -249,9 +250,9 @@ Between those two ends, these hold for every schema and document, in each call t
 - A version has obstacles, and `write` refuses it, exactly if it can't hold the document.
 - `write` makes a legal file that means the same document. It leaves a field out only if that version's
   default or fixed behavior is its value.
-- `read` accepts every legal file, and gives the document that it means. That document keeps all the
-  version's rules. The limit on depth isn't one of those: with its defaults filled in, a document may
-  be too deep for `examine`.
+- `read` accepts every legal file whose document is within the limit on depth, and gives that document.
+  Whatever it gives keeps all the version's rules. Its depth is checked on every call, and counting the
+  levels is only tested.
 - No number that's written is finer than its version's units, so none needs rounding.
 - No part of a document breaks a suitable version's choices, limits, combinations or fixed behavior,
   even where the file leaves it out. This rests on a check of the defaults and fixed values that

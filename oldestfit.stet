@@ -104,10 +104,10 @@ pub fn Schema.examine(self, document: Tree) -> Report fails InvalidDocument {
 
 // Returns the document that a file of this version stands for, with that version's defaults and
 // fixed behavior filled in. The file has the version's spellings, and the document has the schema's
-// names. Fails if the version can't hold that document.
+// names. Fails if that document is too deep, or if the version can't hold it.
 pub fn Schema.read(self, file: Tree, version: Str) -> Tree
     fails InvalidDocument | UnknownVersion | DoesNotFit {
-  // A legal file is never refused, and is read as what it stands for.
+  // A legal file is read as what it stands for, and is only refused if that's too deep.
   claim if @model.versions.has(version)
       and convert.decode(
         @model,
@@ -116,13 +116,14 @@ pub fn Schema.read(self, file: Tree, version: Str) -> Tree
         @model.spellings[position_of(@model, version)],
       ) returns saved {
     every meant: Value {
-      if stands_for(@model, @model.root, saved, meant, position_of(@model, version)) {
+      if stands_for(@model, @model.root, saved, meant, position_of(@model, version))
+          and meant.has_depth_within(convert.max_levels) {
         succeeds and result == convert.encode(@model, @model.root, meant)
       }
     }
   }
 
-  // Whatever the file, what's returned is a document that the version can hold.
+  // Whatever the file, what's returned is a document that the version can hold, within the limit.
   claim if succeeds
       and convert.decode(
         @model,
@@ -138,6 +139,7 @@ pub fn Schema.read(self, file: Tree, version: Str) -> Tree
       :from_file,
     ) returns meant {
       can_hold(@model, @model.root, meant, position_of(@model, version))
+        and meant.has_depth_within(convert.max_levels)
         and result == convert.encode(@model, @model.root, meant)
     }
   }
@@ -151,6 +153,8 @@ pub fn Schema.read(self, file: Tree, version: Str) -> Tree
     holds_what_it_reads(@model, @model.root, written, document, position)
   }
 
+  // What was filled in can make the document deeper than its file.
+  if not document.has_depth_within(convert.max_levels) { fail convert.too_deep() }
   ensure_fit(@model, document, position)
   convert.encode(@model, @model.root, document)
 }

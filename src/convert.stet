@@ -17,10 +17,10 @@ const not_a_field = "isn't a field of the schema"
 
 pub fn decode(model: Model, id: TypeId, tree: Tree, spellings: Spellings = Spellings {}) -> Value
     fails InvalidDocument {
-  decode_part(model, id, tree, spellings) catch TooDeep(_) {
-    fail refusal("is nested more than {max_levels} levels deep")
-  }
+  decode_part(model, id, tree, spellings) catch TooDeep(_) { fail too_deep() }
 }
+
+pub fn too_deep() -> InvalidDocument { refusal("is nested more than {max_levels} levels deep") }
 
 fn decode_part(model: Model, id: TypeId, tree: Tree, spellings: Spellings) -> Value {
   max_depth max_levels

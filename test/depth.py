@@ -121,6 +121,7 @@ for shape_of, opening, bottom, bottom_levels in [
     obstacle = f"{'/k' * (LIMIT - 2)}/x must be {nested(count, opening, bottom)} (f)"
     types = outer | chain(count, shape_of, json.loads(bottom))
     expect("write", types, document, f"in version 1, {obstacle}")
+    expect("read", types, document, TOO_DEEP)
 
     reason = f"contains itself in version 1, or is over {LIMIT} levels deep"
     types = outer | chain(count + 1, shape_of, json.loads(bottom))
