@@ -24,6 +24,15 @@ test "a refusal's message says where the mistake is" {
   expect "{mistake_at(json.parse("1").root(), "is wrong")}" == "the schema: is wrong"
 }
 
+test "a repeated key is named, with the place of its object" {
+  expect complaint(
+    `{"versions":["1"],"root":{"type":"object","fields":{"width":{"type":"text"},"width":{"type":"number"}}}}`
+  ) == `root.fields: repeats the key "width"`
+  expect field_complaint(`{"type": "map", "items": {"type": "integer"}, "default": {"a":1,"a":2}}`)
+    == `.default: repeats the key "a"`
+  expect field_complaint(`{"type": "text", "in": "1", "\u0069n": "1"}`) == `: repeats the key "in"`
+}
+
 test "a mistyped annotation is refused, and not ignored" {
   expect field_complaint(`{"type": "text", "in": "2.."}`) == "accepted"
   expect field_complaint(`{"type": "text", "in": "4.."}`) == `.in: "4" isn't one of the versions`
