@@ -1,4 +1,5 @@
 import /tests/formats { Maker }
+import /tests/plain { parts_of }
 
 fn complaint(schema: Str) -> Text {
   _ = load(schema) catch e { return "{e.place}: {e.reason}" }
@@ -324,4 +325,39 @@ test "each type in a schema is loaded once, whatever it's inside" (seed: u64) {
   // A generated variant has two cases, and each is an object and a tag.
   defined = BuiltIn.all.sum(type => source.count("\"type\":\"{type.name}\""))
   expect model.types.size == defined + 4 * source.count(`"cases":`)
+}
+
+// A tree's JSON with one key repeated, and the refusal that it should get.
+data Repeat { source: Text, complaint: Text }
+
+// Returns one for each member of each object in the tree, which is at `place`.
+fn repeats_in(tree: json.Tree, place: Str) -> List<Repeat> {
+  is_list = tree is :list(_)
+  parts = parts_of(tree)
+  keys = parts.map(part => if is_list { "" } else { "{json.quote(part.0)}:" })
+  written = List.filled_by(parts.size, at => keys[at] + parts[at].1.json())
+  var repeats = List<Repeat>()
+  for at, part in parts {
+    if not is_list {
+      repeats.push(Repeat {
+        source: "\{{written.join(",")},{written[at]}}",
+        complaint: "{place}: repeats the key {json.quote(part.0)}",
+      })
+    }
+
+    inner = if is_list { "{place}[{at}]" } else { "{place}.{part.0}".trim_prefix(".") }
+    for repeat in repeats_in(part.1, inner) {
+      inside = (written[..at] + [keys[at] + repeat.source] + written[at + 1..]).join(",")
+      repeats.push(Repeat { ..repeat, source: if is_list { "[{inside}]" } else { "\{{inside}}" } })
+    }
+  }
+
+  repeats
+}
+
+test "any key of any object in a schema is named if it's repeated, with its place" (seed: u64) {
+  var maker = Maker(seed)
+  for repeat in repeats_in(json.parse(maker.format().json()).tree(), "") {
+    expect complaint(repeat.source) == repeat.complaint
+  }
 }
