@@ -74,5 +74,6 @@
 - A feature that the schema doesn't name is named by where it is, as in `page.width max 4096`.
 - A version's name can't be blank, have "," or "..", or begin or end with "." or a space.
 - If a file's document is too deep and doesn't fit its version either, `read` refuses it as too deep.
-- A schema's JSON may be nested 100 levels deep.
+- A schema's JSON may be nested 100 levels deep, and may not repeat a key in an object. If it repeats
+  several, the refusal names the first.
 - A map's keys may be of any length, though each obstacle holds its whole place.

@@ -17,8 +17,33 @@ import ./versions { VersionSet }
 pub fn load(source: [u8]) -> Model {
   claim if succeeds { allows_what_it_implies(result) }
 
-  read_model(json.parse(source).root()) catch json.Error(e) {
+  read_model(parse(source).root()) catch json.Error(e) {
     fail InvalidSchema { place: e.path, reason: "{e.reason}" }
+  }
+}
+
+// `json.parse` refuses a repeated key too, but doesn't say which or where.
+fn parse(source: [u8]) -> json.Doc {
+  doc = json.parse_with(source, json.Options { allow_duplicates: true, keep_deeper_raw: true })
+  deny_repeated_keys(doc.root())
+  doc
+}
+
+fn deny_repeated_keys(node: Node) {
+  // allow(may-not-terminate): each call goes deeper into the JSON, which is read to 100 levels.
+  match node.value() {
+    :list(items) => for item in items { deny_repeated_keys(item) }
+    :object(members) => {
+      var seen = Set<Str>()
+      for member in members {
+        if not seen.add(member.name) {
+          fail mistake_at(node, "repeats the key {json.quote(member.name)}")
+        }
+
+        deny_repeated_keys(member.value)
+      }
+    }
+    else => {}
   }
 }
 
