@@ -1,12 +1,7 @@
 # Notes
 
 ## Open questions
-- **What if a number is finer than a version's units?** The ticket doesn't say. 0.0005 times 1000 isn't
-  whole, and rounding it would break rule 1, so that version doesn't suit. The obstacle is the one that
-  a `max_places` limit gives, with a feature such as `delay max_places 3`. A schema can't rename that.
-- **May a default or a fixed value be that fine?** Here it may, since a file leaves it out, and the
-  ticket doesn't list it among the refusals. Nor is a schema refused if a version's limits leave only
-  such numbers. The alternative is to refuse both, as a `max_places` limit would.
+None.
 
 ## Rules that must always hold
 1. My document means the same in every version that's reported as suitable.
@@ -35,6 +30,8 @@
   exponent only for a long run of zeros. One with an exponent of over 15 digits, as it's given or as
   a document would have it written, is refused. If a factor would take an exponent past that, the
   point moves instead, as in `1000e999999999999999`.
+- A schema can't rename the feature of a number that's finer than a version's units. Nor is a schema
+  refused if a version's limits leave only such numbers.
 - For spellings and units, each thing goes by its own `in`, even inside a field that the version lacks.
   So a file that spells out a fixed value uses its version's spellings and units inside it, and two
   things can't be spelled alike even in a type that the version never reaches. The exception is a case
