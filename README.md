@@ -60,6 +60,8 @@ An unknown field or choice, or a value of the wrong type, fails with `InvalidDoc
 isn't in the schema fails with `UnknownVersion`. `read` and `write` fail with `DoesNotFit` if the
 version can't hold the document.
 
+Memory follows what a document holds and the obstacles in its way. An optional field costs nothing in
+the objects that don't have it, but one that a version needs a value for is an obstacle in each of them.
 Each obstacle holds its whole place, so memory grows as the length of a map's key times the obstacles
 under it. Ordinary keys cost little, but a 125 KB document with a 50 KB key can take 1.2 GB to examine.
 If documents come from strangers, limit the length of their keys first.
@@ -275,6 +277,8 @@ These are only tested too:
 - That a mistaken schema, or a document or a file of the wrong shape, is refused, and a sound one isn't.
 - That adding spellings to a schema changes no report.
 - That `write` leaves out every field that it could.
+- That the document that `read` gives, as JSON, can be examined and written again.
+- How much memory and stack a call takes.
 - Finding which versions lack the field or the case around an obstacle. If nothing fits, that can decide
   which of the two lists a feature is in.
 
@@ -284,3 +288,6 @@ any shape, searches the files of the smaller ones, and checks every obstacle's p
 the two lists of features against a plain reading of this page. tests/respelled_shapes.tests gives
 those formats spellings, and compares their files and refusals with a plain reading, and their reports
 with those of the same formats without spellings. The last two also run on formats with units.
+
+`stet test --scripts` also runs test/depth.py and test/memory.py, which need Python and Node. They build
+probe/main.stet, a small command that makes the package's calls.
