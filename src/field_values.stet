@@ -39,7 +39,6 @@ pub spec fn FieldValues.ends_by(self, count: Size) -> Bool {
 pub fn FieldValues.ensure_ends_by(self, count: Size) {
   claim @ends_by(count)
 
-  proof is_in_order(self)
   if @entries.last() is some(last) and last.at >= count {
     panic("an object only has its type's fields")
   }
@@ -54,7 +53,6 @@ pub proof fn equal_if_alike(a: FieldValues, b: FieldValues, count: Size) {
   claim a == b
 
   is_in_order(a)
-  is_in_order(b)
   prove every entry in a.entries { b.get(entry.at) == some(entry.value) }
   prove every entry in b.entries { a.get(entry.at) == some(entry.value) }
 
