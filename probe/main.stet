@@ -1,5 +1,6 @@
-// Makes the package's calls on a schema and a JSON file, for the scripts in test/, which check what
-// only a built program shows. It prints one line, with the answer or the refusal.
+// Makes one of the package's calls for the scripts in test/, which check what only a built program
+// shows. Its input is a schema on one line, and then a document or a file. It prints the answer or
+// the refusal.
 
 import io
 import json
@@ -18,8 +19,10 @@ fn answer(call: Str, source: [u8], given: json.Tree) -> Text {
 }
 
 fn main() {
-  [call, schema_path, given_path] = Env.args() else panic("usage: probe CALL SCHEMA JSON")
-  source = io.read("{schema_path}")
-  given = json.parse_with(io.read("{given_path}"), json.Options { max_depth: 10_000 }).tree()
+  [call] = Env.args() else panic("usage: probe CALL")
+  input = io.read_stdin()
+  (source, rest) = input.cut('\n')
+  text = rest else panic("the input has two lines")
+  given = json.parse_with(text, json.Options { max_depth: 10_000 }).tree()
   Console.print(answer(call, source, given) catch e { "{e}" })
 }

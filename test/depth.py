@@ -24,10 +24,8 @@ BUILDS = [[folder / "plain"], [folder / "dev"], ["node", folder / "main.js"]]
 def answer(command, call, types, given):
     """Makes a call, with a schema whose root is the type n."""
     schema = {"versions": ["1"], "root": {"type": "n"}, "types": types}
-    (folder / "schema").write_text(json.dumps(schema))
-    (folder / "given").write_text(given)
-    arguments = [call, folder / "schema", folder / "given"]
-    run = subprocess.run(command + arguments, capture_output=True, text=True)
+    lines = f"{json.dumps(schema)}\n{given}"
+    run = subprocess.run(command + [call], input=lines, capture_output=True, text=True)
     return (run.stdout + run.stderr).strip()
 
 

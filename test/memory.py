@@ -6,6 +6,7 @@ import os
 import subprocess
 import tempfile
 from pathlib import Path
+from subprocess import PIPE
 
 DOCUMENT = "[" + ",".join(['{"p0":1}'] * 100_000) + "]"
 
@@ -17,9 +18,9 @@ def schema(count):
 
 
 def peak_memory(folder, call, count, expected):
-    (folder / "schema").write_text(schema(count))
-    command = [folder / "probe", call, folder / "schema", folder / "document"]
-    with subprocess.Popen(command, stdout=subprocess.PIPE, text=True) as probe:
+    with subprocess.Popen([folder / "probe", call], stdin=PIPE, stdout=PIPE, text=True) as probe:
+        probe.stdin.write(f"{schema(count)}\n{DOCUMENT}")
+        probe.stdin.close()
         answer = probe.stdout.read().strip()
         _, status, usage = os.wait4(probe.pid, 0)
     assert status == 0 and answer == expected, f"{call} with {count} fields gave {answer[:200]}"
@@ -29,7 +30,6 @@ def peak_memory(folder, call, count, expected):
 with tempfile.TemporaryDirectory() as name:
     folder = Path(name)
     subprocess.run(["stet", "build", "probe/main.stet", "-o", folder / "probe"], check=True)
-    (folder / "document").write_text(DOCUMENT)
     for call, expected in [("examine", "suits 1"), ("write", DOCUMENT), ("read", DOCUMENT)]:
         narrow, wide = (peak_memory(folder, call, count, expected) for count in (1, 400))
         print(f"{call}: {narrow} KB with one field, and {wide} KB with 400")
