@@ -2,10 +2,16 @@
 """Each build has the same limit on depth, works up to it, and refuses what's past it."""
 
 import json
+import os
 import re
+import shutil
 import subprocess
 import tempfile
 from pathlib import Path
+
+if not shutil.which("node"):
+    Path(os.environ["SKIP_FILE"]).write_text("Node isn't installed")
+    raise SystemExit(0)
 
 scratch = tempfile.TemporaryDirectory()
 folder = Path(scratch.name)
