@@ -244,6 +244,7 @@ pub fn encode_scalar(value: Value) -> Tree {
   }
 }
 
+// This and `encode_respelled` use `get`, since a plain index makes `stet prove` give up on `write`.
 fn encode_fields(model: Model, fields: [Field], values: FieldValues, spellings: Spellings) -> Tree {
   var members = List<(Str, Tree)>()
   for entry in values.entries {
