@@ -13,7 +13,7 @@ fn decoded(text: Str) -> Value {
   decode(model, model.root, json.parse(text).tree())
 }
 
-fn complaint(text: Str) -> Text {
+fn document_refusal(text: Str) -> Text {
   _ = decoded(text) catch e { return "{e}" }
   "accepted"
 }
@@ -25,16 +25,16 @@ test "a meaning has one value, however it's spelled" {
 
 test "numbers aren't rounded" {
   expect decoded(`{"count": 9007199254740993}`) != decoded(`{"count": 9007199254740992}`)
-  expect complaint(`{"count": 1e99999999999999999999}`)
+  expect document_refusal(`{"count": 1e99999999999999999999}`)
     == "/count has an exponent of over 15 digits"
 }
 
 test "a document of another shape is refused, with the place" {
-  expect complaint("[]") == "the document must be an object"
-  expect complaint(`{"on": null}`) == "/on must be true or false"
-  expect complaint(`{"count": 1.5}`) == "/count must be a whole number"
-  expect complaint(`{"count": "1"}`) == "/count must be a whole number"
-  expect complaint(`{"a/b": {"scale": "1"}}`) == "/a~1b/scale must be a number"
-  expect complaint(`{"a/b": {"name": 1}}`) == "/a~1b/name must be text"
-  expect complaint(`{"a/b": {"nmae": ""}}`) == "/a~1b/nmae isn't a field of the schema"
+  expect document_refusal("[]") == "the document must be an object"
+  expect document_refusal(`{"on": null}`) == "/on must be true or false"
+  expect document_refusal(`{"count": 1.5}`) == "/count must be a whole number"
+  expect document_refusal(`{"count": "1"}`) == "/count must be a whole number"
+  expect document_refusal(`{"a/b": {"scale": "1"}}`) == "/a~1b/scale must be a number"
+  expect document_refusal(`{"a/b": {"name": 1}}`) == "/a~1b/name must be text"
+  expect document_refusal(`{"a/b": {"nmae": ""}}`) == "/a~1b/nmae isn't a field of the schema"
 }

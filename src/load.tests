@@ -1,22 +1,18 @@
 import /tests/formats { Maker }
+import /tests/helpers { schema_refusal }
 import /tests/plain { parts_of }
 
-fn complaint(schema: Str) -> Text {
-  _ = load(schema) catch e { return "{e.place}: {e.reason}" }
-  "accepted"
-}
-
 // Returns what's wrong with a schema of three versions whose one field, x, is `field`.
-fn field_complaint(field: Str) -> Text {
+fn one_field_refusal(field: Str) -> Text {
   root = `{"type": "object", "fields": {"x": ` + field + "}}"
-  complaint(`{"versions": ["1", "2", "3"], "root": ` + root + "}").trim_prefix("root.fields.x")
+  schema_refusal(`{"versions": ["1", "2", "3"], "root": ` + root + "}").trim_prefix("root.fields.x")
 }
 
 test "a schema has to be JSON, with versions and a root" {
   expect load(
     each("", "[]", `{"versions": ["1"]}`, `{"root": {"type": "text"}}`)
   ) fails InvalidSchema { .. }
-  expect complaint(`{"versions": ["1"], "root": {"type": "text"}}`) == "accepted"
+  expect schema_refusal(`{"versions": ["1"], "root": {"type": "text"}}`) == "accepted"
 }
 
 test "a refusal's message says where the mistake is" {
@@ -26,74 +22,76 @@ test "a refusal's message says where the mistake is" {
 }
 
 test "a repeated key is named, with the place of its object" {
-  expect complaint(
+  expect schema_refusal(
     `{"versions":["1"],"root":{"type":"object","fields":{"width":{"type":"text"},"width":{"type":"number"}}}}`
   ) == `root.fields: repeats the key "width"`
-  expect field_complaint(`{"type": "map", "items": {"type": "integer"}, "default": {"a":1,"a":2}}`)
-    == `.default: repeats the key "a"`
-  expect field_complaint(`{"type": "text", "in": "1", "\u0069n": "1"}`) == `: repeats the key "in"`
+  expect one_field_refusal(
+    `{"type": "map", "items": {"type": "integer"}, "default": {"a":1,"a":2}}`
+  ) == `.default: repeats the key "a"`
+  expect one_field_refusal(`{"type": "text", "in": "1", "\u0069n": "1"}`)
+    == `: repeats the key "in"`
 }
 
 test "a mistyped annotation is refused, and not ignored" {
-  expect field_complaint(`{"type": "text", "in": "2.."}`) == "accepted"
-  expect field_complaint(`{"type": "text", "in": "4.."}`) == `.in: "4" isn't one of the versions`
-  expect field_complaint(`{"type": "text", "in": null}`).starts_with(".in:")
-  expect field_complaint(`{"type": "text", "since": "2"}`).starts_with(".since:")
-  expect field_complaint(`{"type": "text", "fields": {}}`).starts_with(".fields:")
-  expect field_complaint(`{"type": "string"}`) == ".type: isn't a type"
+  expect one_field_refusal(`{"type": "text", "in": "2.."}`) == "accepted"
+  expect one_field_refusal(`{"type": "text", "in": "4.."}`) == `.in: "4" isn't one of the versions`
+  expect one_field_refusal(`{"type": "text", "in": null}`).starts_with(".in:")
+  expect one_field_refusal(`{"type": "text", "since": "2"}`).starts_with(".since:")
+  expect one_field_refusal(`{"type": "text", "fields": {}}`).starts_with(".fields:")
+  expect one_field_refusal(`{"type": "string"}`) == ".type: isn't a type"
 }
 
 test "a version can't have two meanings for a field that's left out" {
-  expect field_complaint(`{"type": "integer", "default_by_version": {"..2": 1, "2..": 2}}`)
+  expect one_field_refusal(`{"type": "integer", "default_by_version": {"..2": 1, "2..": 2}}`)
     == ".default_by_version.2..: is a second value for one of its versions"
-  expect field_complaint(`{"type": "integer", "default": 1, "default_by_version": {"3": 2}}`)
+  expect one_field_refusal(`{"type": "integer", "default": 1, "default_by_version": {"3": 2}}`)
     == ".default_by_version.3: is a second value for one of its versions"
-  expect field_complaint(`{"type": "integer", "default_by_version": {"1": 1, "2": 2, "1, 3": 3}}`)
+  expect one_field_refusal(`{"type": "integer", "default_by_version": {"1": 1, "2": 2, "1, 3": 3}}`)
     == ".default_by_version.1, 3: is a second value for one of its versions"
-  expect field_complaint(`{"type": "integer", "default": 1, "optional": "2"}`)
+  expect one_field_refusal(`{"type": "integer", "default": 1, "optional": "2"}`)
     == ".default: is for a version in which leaving the field out means no value"
 }
 
 test "a default is for versions that have the field, and a fixed value is for the rest" {
-  expect field_complaint(`{"type": "integer", "in": "2..", "default_by_version": {"..2": 1}}`)
+  expect one_field_refusal(`{"type": "integer", "in": "2..", "default_by_version": {"..2": 1}}`)
     .ends_with(`lacks the field, which takes "fixed"`)
-  expect field_complaint(`{"type": "integer", "in": "2..", "fixed_by_version": {"..2": 1}}`)
+  expect one_field_refusal(`{"type": "integer", "in": "2..", "fixed_by_version": {"..2": 1}}`)
     .ends_with(`has the field, which takes "default"`)
-  expect field_complaint(`{"type": "integer", "fixed": 1}`) == ".fixed: applies to no version"
+  expect one_field_refusal(`{"type": "integer", "fixed": 1}`) == ".fixed: applies to no version"
 }
 
 test "a default has to be a whole value of the field's type" {
-  expect field_complaint(`{"type": "integer", "default": "1"}`)
+  expect one_field_refusal(`{"type": "integer", "default": "1"}`)
     == ".default: must be a whole number"
-  expect field_complaint(
+  expect one_field_refusal(
     `{"type": "object", "default": {}, "fields": {"y": {"type": "text", "optional": "1"}}}`
   ) == `.default: leaves out "y", which version 2 requires`
 }
 
 test "a default or a fixed value has to be a choice of each version that implies it" {
   codec = `{"type": "choice", "choices": ["gzip", {"value": "zstd", "in": "3"}], `
-  expect field_complaint(codec + `"default": "zstd"}`)
+  expect one_field_refusal(codec + `"default": "zstd"}`)
     == `.default: isn't allowed in version 1, where it can't be "zstd" (x "zstd")`
-  expect field_complaint(codec + `"default_by_version": {"1": "gzip", "2..": "zstd"}}`)
+  expect one_field_refusal(codec + `"default_by_version": {"1": "gzip", "2..": "zstd"}}`)
     .starts_with(".default_by_version.2..: isn't allowed in version 2,")
-  expect field_complaint(codec + `"in": "3", "fixed": "zstd"}`)
+  expect one_field_refusal(codec + `"in": "3", "fixed": "zstd"}`)
     .starts_with(".fixed: isn't allowed in version 1,")
-  expect field_complaint(codec + `"default_by_version": {"..2": "gzip", "3": "zstd"}}`)
+  expect one_field_refusal(codec + `"default_by_version": {"..2": "gzip", "3": "zstd"}}`)
     == "accepted"
 }
 
 test "a default can't disagree with its version about a field inside it" {
   object = `{"type": "object", "default": {"y": 5}, "fields": {"y": {"type": "integer", "in": "2.."`
-  expect field_complaint(object + `, "fixed": 1}}}`)
+  expect one_field_refusal(object + `, "fixed": 1}}}`)
     == ".default: isn't allowed in version 1, where /y must be 1 (x.y)"
-  expect field_complaint(object + "}}}")
+  expect one_field_refusal(object + "}}}")
     == ".default: isn't allowed in version 1, where /y can't be stored (x.y)"
-  expect field_complaint(object + `, "fixed": 5}}}`) == "accepted"
+  expect one_field_refusal(object + `, "fixed": 5}}}`) == "accepted"
 }
 
 test "a default counts inside a list or a map" {
   type = each("list", "map")
-  expect field_complaint(
+  expect one_field_refusal(
     `
       {"type": "TYPE", "items": {"type": "object", "fields": {
         "y": {"type": "integer", "default": 9, "limits": [{"in": "2", "max": 1}]}
@@ -103,7 +101,7 @@ test "a default counts inside a list or a map" {
 }
 
 test "an unused default may contain another, whichever is declared first" {
-  expect complaint(`
+  expect schema_refusal(`
     {"versions": ["1", "2"],
     "root": {"type": "object", "fields": {"a": {"type": "outer", "in": "2"}}},
     "types": {
@@ -117,7 +115,7 @@ test "an unused default may contain another, whichever is declared first" {
 }
 
 test "a default counts in a version that only has it inside a fixed value" {
-  expect field_complaint(`
+  expect one_field_refusal(`
     {"type": "object", "in": "3", "fixed": {}, "fields": {
       "y": {"type": "integer", "default": 9, "limits": [{"in": "2", "max": 1}]}
     }}
@@ -126,7 +124,7 @@ test "a default counts in a version that only has it inside a fixed value" {
 }
 
 test "a fixed value can't take a default that its version can't complete" {
-  expect field_complaint(`
+  expect one_field_refusal(`
     {"type": "object", "in": "3", "fixed": {}, "fields": {
       "y": {"type": "object", "default": {}, "fields": {"z": {"type": "text", "optional": "1, 3"}}}
     }}
@@ -135,7 +133,7 @@ test "a fixed value can't take a default that its version can't complete" {
 }
 
 test "the default that's at fault is the one that's named" {
-  expect field_complaint(`
+  expect one_field_refusal(`
     {"type": "object", "fields": {
       "a": {"type": "integer", "default": 1},
       "b": {"type": "integer", "default": 1, "limits": [{"max": 0}]}
@@ -145,15 +143,15 @@ test "the default that's at fault is the one that's named" {
 }
 
 test "a default has to keep its version's limits, cases and combinations" {
-  expect field_complaint(`{"type": "integer", "limits": [{"min": 1}], "default": 0}`)
+  expect one_field_refusal(`{"type": "integer", "limits": [{"min": 1}], "default": 0}`)
     == ".default: isn't allowed in version 1, where it must be at least 1 (x min 1)"
-  expect field_complaint(
+  expect one_field_refusal(
     `{"type": "list", "default": [1, 9], "items": {"type": "integer", "limits": [{"in": "3", "max": 5}]}}`
   ) == ".default: isn't allowed in version 3, where /1 must be at most 5 (x[] max 5)"
-  expect field_complaint(
+  expect one_field_refusal(
     `{"type": "variant", "tag": "t", "cases": {"a": {"in": "1, 3"}}, "default": {"t": "a"}}`
   ) == `.default: isn't allowed in version 2, where /t can't be "a" (x.t "a")`
-  expect field_complaint(`
+  expect one_field_refusal(`
     {"type": "object", "default": {}, "fields": {"y": {"type": "boolean", "default": true}},
     "combinations": [{"feature": "f", "in": "..2", "when": {"y": {"is": true}}}]}
     `)
@@ -161,55 +159,54 @@ test "a default has to keep its version's limits, cases and combinations" {
 }
 
 test "choices are distinct single values" {
-  expect field_complaint(`{"type": "choice", "choices": []}`)
+  expect one_field_refusal(`{"type": "choice", "choices": []}`)
     == ".choices: needs at least one choice"
-  expect field_complaint(`{"type": "choice", "choices": [1, {"value": 1.0}]}`)
+  expect one_field_refusal(`{"type": "choice", "choices": [1, {"value": 1.0}]}`)
     == ".choices[1]: repeats a choice"
-  expect field_complaint(`{"type": "choice", "choices": [{"in": "1"}]}`)
+  expect one_field_refusal(`{"type": "choice", "choices": [{"in": "1"}]}`)
     == ".choices[0].value: is needed"
-  expect field_complaint(`{"type": "choice", "choices": [[1]]}`)
+  expect one_field_refusal(`{"type": "choice", "choices": [[1]]}`)
     .starts_with(".choices[0]: must be text")
-  expect field_complaint(`{"type": "choice", "choices": ["a"], "default": "b"}`)
+  expect one_field_refusal(`{"type": "choice", "choices": ["a"], "default": "b"}`)
     == `.default: must be one of "a"`
 }
 
 test "a limit has a bound that suits its type" {
-  expect field_complaint(`{"type": "text", "limits": [{"max": 3}]}`)
+  expect one_field_refusal(`{"type": "text", "limits": [{"max": 3}]}`)
     == ".limits[0].max: doesn't apply to this type"
-  expect field_complaint(`{"type": "text", "limits": [{"in": "1"}]}`)
+  expect one_field_refusal(`{"type": "text", "limits": [{"in": "1"}]}`)
     == `.limits[0]: needs a bound, such as "max"`
-  expect field_complaint(`{"type": "text", "limits": [{"max_bytes": -1}]}`)
+  expect one_field_refusal(`{"type": "text", "limits": [{"max_bytes": -1}]}`)
     .starts_with(".limits[0].max_bytes:")
-  expect field_complaint(`{"type": "number", "limits": [{"max": "3"}]}`)
+  expect one_field_refusal(`{"type": "number", "limits": [{"max": "3"}]}`)
     == ".limits[0].max: must be a number"
-  expect field_complaint(`{"type": "number", "limits": [{"maximum": 3}]}`)
+  expect one_field_refusal(`{"type": "number", "limits": [{"maximum": 3}]}`)
     .starts_with(".limits[0].maximum:")
 }
 
 test "a version's limits have to allow some value" {
-  expect field_complaint(`{"type": "number", "limits": [{"min": 3}, {"in": "2..", "max": 1}]}`)
+  expect one_field_refusal(`{"type": "number", "limits": [{"min": 3}, {"in": "2..", "max": 1}]}`)
     == ".limits: allow no value in version 2"
-  expect field_complaint(`{"type": "integer", "limits": [{"in": "3", "above": 1, "below": 2}]}`)
+  expect one_field_refusal(`{"type": "integer", "limits": [{"in": "3", "above": 1, "below": 2}]}`)
     == ".limits: allow no value in version 3"
-  expect field_complaint(
+  expect one_field_refusal(
     `{"type": "number", "limits": [{"in": "1", "min": 3}, {"in": "2..", "max": 1}]}`
   ) == "accepted"
 }
 
-fn types_complaint(types: Str) -> Text {
-  complaint(`{"versions": ["1"], "root": {"type": "a"}, "types": {` + types + "}}")
+fn types_refusal(types: Str) -> Text {
+  schema_refusal(`{"versions": ["1"], "root": {"type": "a"}, "types": {` + types + "}}")
 }
 
 test "a named type is defined once, by a built-in type" {
-  expect types_complaint(`"a": {"type": "a"}`) == "types.a.type: must be a built-in type here"
-  expect types_complaint(`"text": {"type": "number"}`)
-    == "types.text: is the name of a built-in type"
-  expect types_complaint(`"a": {"type": "list", "items": {"type": "a", "limits": []}}`)
+  expect types_refusal(`"a": {"type": "a"}`) == "types.a.type: must be a built-in type here"
+  expect types_refusal(`"text": {"type": "number"}`) == "types.text: is the name of a built-in type"
+  expect types_refusal(`"a": {"type": "list", "items": {"type": "a", "limits": []}}`)
     .starts_with("types.a.items.limits:")
 }
 
 test "a default can't contain itself" {
-  expect types_complaint(`
+  expect types_refusal(`
     "a": {"type": "object", "fields": {
       "left": {"type": "a", "default": {}},
       "right": {"type": "a", "default": {}}
@@ -219,12 +216,12 @@ test "a default can't contain itself" {
 }
 
 test "a variant has cases, whose fields have distinct names" {
-  expect field_complaint(`{"type": "variant", "tag": "t", "cases": {}}`)
+  expect one_field_refusal(`{"type": "variant", "tag": "t", "cases": {}}`)
     == ".cases: needs at least one case"
-  expect field_complaint(
+  expect one_field_refusal(
     `{"type": "variant", "tag": "t", "cases": {"a": {"fields": {"t": {"type": "text"}}}}}`
   ) == ".cases.a.fields.t: is already the variant's tag or one of its shared fields"
-  expect field_complaint(`
+  expect one_field_refusal(`
     {"type": "variant", "tag": "t", "fields": {"s": {"type": "text"}},
     "cases": {"a": {"fields": {"s": {"type": "text"}}}}}
     `)
@@ -232,17 +229,17 @@ test "a variant has cases, whose fields have distinct names" {
 }
 
 test "a feature's name can't be empty, and a combination has to give its versions" {
-  expect field_complaint(`{"type": "text", "feature": ""}`).starts_with(".feature:")
+  expect one_field_refusal(`{"type": "text", "feature": ""}`).starts_with(".feature:")
 
   object = `{"type": "object", "fields": {"a": {"type": "text"}}, "combinations": [{"when": {"a": {"present": true}}, `
-  expect field_complaint(object + `"feature": "f", "in": "1"}]}`) == "accepted"
-  expect field_complaint(object + `"feature": "f"}]}`).starts_with(".combinations[0].in:")
-  expect field_complaint(object + `"feature": "", "in": "1"}]}`)
+  expect one_field_refusal(object + `"feature": "f", "in": "1"}]}`) == "accepted"
+  expect one_field_refusal(object + `"feature": "f"}]}`).starts_with(".combinations[0].in:")
+  expect one_field_refusal(object + `"feature": "", "in": "1"}]}`)
     .starts_with(".combinations[0].feature:")
 }
 
-fn condition_complaint(when: Str) -> Text {
-  field_complaint(
+fn condition_refusal(when: Str) -> Text {
+  one_field_refusal(
     `
       {"type": "object", "fields": {"a": {"type": "list", "items": {"type": "choice", "choices": ["on"]}}},
       "combinations": [{"feature": "f", "in": "3", "when":
@@ -253,20 +250,20 @@ fn condition_complaint(when: Str) -> Text {
 }
 
 test "a condition that's mistyped is refused, since it would never be met" {
-  expect condition_complaint(`{"a/*": {"is": "on"}}`) == "accepted"
-  expect condition_complaint(`{"b": {"present": true}}`) == ".b: isn't a path to a field or an item"
-  expect condition_complaint(`{"a/0": {"is": "on"}}`) == ".a/0: isn't a path to a field or an item"
-  expect condition_complaint(`{"a/*": {"is": ["on", "no"]}}`)
+  expect condition_refusal(`{"a/*": {"is": "on"}}`) == "accepted"
+  expect condition_refusal(`{"b": {"present": true}}`) == ".b: isn't a path to a field or an item"
+  expect condition_refusal(`{"a/0": {"is": "on"}}`) == ".a/0: isn't a path to a field or an item"
+  expect condition_refusal(`{"a/*": {"is": ["on", "no"]}}`)
     == ".a/*.is[1]: isn't a value of the type at that path"
-  expect condition_complaint(`{"a/*": {"is_not": []}}`) == ".a/*.is_not: needs at least one value"
-  expect condition_complaint(`{"a": {"min": 1}}`) == ".a.min: doesn't apply to this type"
-  expect condition_complaint(`{"a": {}}`) == `.a: needs a test, such as "is"`
-  expect condition_complaint("\{}") == ": needs at least one condition"
+  expect condition_refusal(`{"a/*": {"is_not": []}}`) == ".a/*.is_not: needs at least one value"
+  expect condition_refusal(`{"a": {"min": 1}}`) == ".a.min: doesn't apply to this type"
+  expect condition_refusal(`{"a": {}}`) == `.a: needs a test, such as "is"`
+  expect condition_refusal("\{}") == ": needs at least one condition"
 }
 
 // Returns what's wrong with a condition that has these tests, on a field of this type.
-fn tests_complaint(type: Str, tests: Str) -> Text {
-  field_complaint(
+fn tests_refusal(type: Str, tests: Str) -> Text {
+  one_field_refusal(
     `
       {"type": "object", "fields": {"a": {"type": TYPE}},
       "combinations": [{"feature": "f", "in": "3", "when": {"a": {TESTS}}}]}
@@ -307,8 +304,8 @@ test "a condition that nothing can meet is refused, and one that's just in reach
     ),
   )
 
-  expect tests_complaint(type, impossible) == ".a: can never be met"
-  expect tests_complaint(type, possible) == "accepted"
+  expect tests_refusal(type, impossible) == ".a: can never be met"
+  expect tests_refusal(type, possible) == "accepted"
 }
 
 test "variants in each other's shared fields don't multiply the types" {
@@ -328,7 +325,7 @@ test "each type in a schema is loaded once, whatever it's inside" (seed: u64) {
 }
 
 // A tree's JSON with one key repeated, and the refusal that it should get.
-data Repeat { source: Text, complaint: Text }
+data Repeat { source: Text, refusal: Text }
 
 // Returns one for each member of each object in the tree, which is at `place`.
 fn repeats_in(tree: json.Tree, place: Str) -> List<Repeat> {
@@ -341,7 +338,7 @@ fn repeats_in(tree: json.Tree, place: Str) -> List<Repeat> {
     if not is_list {
       repeats.push(Repeat {
         source: "\{{written.join(",")},{written[at]}}",
-        complaint: "{place}: repeats the key {json.quote(part.0)}",
+        refusal: "{place}: repeats the key {json.quote(part.0)}",
       })
     }
 
@@ -358,6 +355,6 @@ fn repeats_in(tree: json.Tree, place: Str) -> List<Repeat> {
 test "any key of any object in a schema is named if it's repeated, with its place" (seed: u64) {
   var maker = Maker(seed)
   for repeat in repeats_in(json.parse(maker.format().json()).tree(), "") {
-    expect complaint(repeat.source) == repeat.complaint
+    expect schema_refusal(repeat.source) == repeat.refusal
   }
 }

@@ -2,7 +2,7 @@
 
 import json
 import oldestfit { InvalidSchema, Schema }
-import ./helpers { examine, fits, schema_with }
+import ./helpers { braces, examine, fits, schema_with }
 import ./plain { members, passes }
 
 const fields = `
@@ -19,8 +19,6 @@ fn banning(chosen: [Str]) -> Schema {
   when = braces(chosen)
   schema_with(fields + `, "combinations": [{"feature": "f", "in": "", "when": ` + when + "}]")
 }
-
-fn braces(members: [Str]) -> Text { "\{{members.filter(each => each != "").join(",")}}" }
 
 const conditions: List<Str> = [
   `"pen": {"present": false}`,

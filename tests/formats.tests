@@ -3,6 +3,7 @@
 
 import json { Tree }
 import random { Rng }
+import ./helpers { parsed }
 import ./plain {
   Reader, fields_of, member, members, object_of, parts_of, passes, step, text_at, type_of_part,
   versions,
@@ -33,10 +34,6 @@ pub fn Maker.format(edit self) -> Format {
 
   root = if @rng.chance(0.8) { @object(2) } else { @type(2) }
   Format { types: @types, root }
-}
-
-fn parsed(text: Str) -> Tree {
-  json.parse(text).tree() catch e { panic("{e}") }
 }
 
 fn Maker.pick(edit self, words: Str) -> Text {

@@ -3,7 +3,7 @@
 // file and every document.
 
 import oldestfit { DoesNotFit, InvalidSchema, Schema }
-import ./helpers { examine, read_as }
+import ./helpers { braces, examine, read_as }
 
 type Digit = Int where 0 <= it <= 2
 
@@ -113,8 +113,6 @@ fn Rules.mended(self) -> Rules {
 
   rules
 }
-
-fn braces(members: [Text]) -> Text { "\{{members.join(",")}}" }
 
 fn member(name: Str, value: Int?) -> List<Text> {
   if value is some(n) { ["\"{name}\":{n}"] } else { [] }

@@ -1,5 +1,5 @@
 import oldestfit { InvalidDocument, Schema }
-import ./helpers { complaint, examine, fits, obstacles, outcome, read_as, schema_of, write }
+import ./helpers { fields_refusal, examine, fits, obstacles, outcome, read_as, schema_of, write }
 
 fn choice_of(choices: Str) -> Text { `"x": {"type": "choice", "choices": [` + choices + "]}" }
 
@@ -67,14 +67,15 @@ test "a fixed value and its obstacle have the schema's name, though a file has t
 }
 
 test "a version can't spell two of its choices alike" {
-  expect complaint(choice_of(`{"value": "a", "saved_as": {"2": 1.0}}, 1`))
+  expect fields_refusal(choice_of(`{"value": "a", "saved_as": {"2": 1.0}}, 1`))
     == "x.choices[0].saved_as: clashes with the spelling of 1 in version 2"
-  expect complaint(
+  expect fields_refusal(
     choice_of(
       `{"value": "a", "saved_as": {"..3": null}}, {"value": "b", "saved_as": {"3..": null}}`
     )
   ) == `x.choices[1].saved_as: clashes with the spelling of "a" in version 3`
-  expect complaint(choice_of(`{"value": "a", "saved_as": {"2": "1", "3": "a"}}, 1`)) == "accepted"
+  expect fields_refusal(choice_of(`{"value": "a", "saved_as": {"2": "1", "3": "a"}}, 1`))
+    == "accepted"
 }
 
 test "a choice has one spelling in a version, and only in those that have it" {
@@ -88,6 +89,6 @@ test "a choice has one spelling in a version, and only in those that have it" {
     ("null", ": is needed"),  // The JSON library words it so for any key.
   )
 
-  expect complaint(choice_of(`{"value": "c", "in": "2..", "saved_as": ` + saved_as + "}"))
+  expect fields_refusal(choice_of(`{"value": "c", "in": "2..", "saved_as": ` + saved_as + "}"))
     == "x.choices[0].saved_as{problem}"
 }

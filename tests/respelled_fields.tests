@@ -1,5 +1,5 @@
 import oldestfit { DoesNotFit, InvalidDocument, InvalidSchema, Schema }
-import ./helpers { complaint, examine, fits, obstacles, outcome, read_as, schema_of, write }
+import ./helpers { fields_refusal, examine, fits, obstacles, outcome, read_as, schema_of, write }
 
 fn notes() -> Schema {
   Schema.parse(`
@@ -77,7 +77,8 @@ test "a document has no version's spellings, and nor has a default" {
 
   field = `"x": {"type": "object", "fields": {"a": {"type": "text", "saved_as": {"1..": "b"}}}, `
   expect read_as(schema_of(field + `"default": {"a": ""}}`), "\{}", "1") == `{"x":{"a":""}}`
-  expect complaint(field + `"default": {"b": ""}}`) == "x.default: /b isn't a field of the schema"
+  expect fields_refusal(field + `"default": {"b": ""}}`)
+    == "x.default: /b isn't a field of the schema"
 }
 
 test "groups nest, and their names may be anything" {
@@ -148,7 +149,7 @@ test "a version can't spell two of its fields alike, or a field and a group" {
   )
 
   fields = `"a": {"type": "text", "saved_as": A}, "b": {"type": "text", "saved_as": B}`
-  expect complaint(fields.replace("A", a).replace("B", b)) == problem
+  expect fields_refusal(fields.replace("A", a).replace("B", b)) == problem
 }
 
 test "a field has one spelling in a version that has it, of one to four texts" {
@@ -161,10 +162,10 @@ test "a field has one spelling in a version that has it, of one to four texts" {
     (`"saved_as": {"1": ["a", 7]}`, "1[1]: must be a string"),
   )
 
-  expect complaint(`"x": {"type": "text", ` + annotations + "}") == "x.saved_as.{problem}"
+  expect fields_refusal(`"x": {"type": "text", ` + annotations + "}") == "x.saved_as.{problem}"
 }
 
 test "an item has no name to respell" {
-  expect complaint(`"x": {"type": "list", "items": {"type": "text", "saved_as": {"1": "a"}}}`)
+  expect fields_refusal(`"x": {"type": "list", "items": {"type": "text", "saved_as": {"1": "a"}}}`)
     .starts_with("x.items.saved_as:")
 }

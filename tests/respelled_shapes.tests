@@ -5,6 +5,7 @@ import json { Tree }
 import oldestfit { DoesNotFit, InvalidDocument, InvalidSchema, Report, Schema }
 import random { Rng }
 import ./formats { Format, Maker }
+import ./helpers { parsed }
 import ./plain { Reader, member, members, object_of, text_at, versions }
 import ./plain_spellings { WrongShape, has_clash, spelled, unspelled }
 
@@ -28,10 +29,6 @@ fn Respeller.annotate(edit self, edit thing: Tree, key: Str, names: Str) {
   }
 
   _ = thing.put(key, object_of(sets.map((name, set) => (set.join(","), parsed(name)))))
-}
-
-fn parsed(text: Str) -> Tree {
-  json.parse(text).tree() catch e { panic("{e}") }
 }
 
 // Calls `change` on each item or member of the list or the object that's under `key`.

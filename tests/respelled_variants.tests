@@ -1,5 +1,5 @@
 import oldestfit { Schema }
-import ./helpers { complaint, obstacles, outcome, read_as, schema_of, write }
+import ./helpers { fields_refusal, obstacles, outcome, read_as, schema_of, write }
 
 fn outputs() -> Schema {
   Schema.parse(`
@@ -76,9 +76,9 @@ test "a case that a version lacks is read by the schema's names, unless they're 
 
 test "a version can't spell two of its cases alike" {
   cases = `"cases": {"a": {"saved_as": {"2": "b"}}, "b": {"in": "SET"}}`
-  expect complaint(variant_of(cases.replace("SET", "2..")))
+  expect fields_refusal(variant_of(cases.replace("SET", "2..")))
     == `v.cases.a.saved_as: clashes with the spelling of "b" in version 2`
-  expect complaint(variant_of(cases.replace("SET", "3.."))) == "accepted"
+  expect fields_refusal(variant_of(cases.replace("SET", "3.."))) == "accepted"
 }
 
 test "the tag and the shared fields count with a case's own, in the versions that have the case" {
@@ -98,7 +98,7 @@ test "the tag and the shared fields count with a case's own, in the versions tha
     .replace("SHARED", shared)
     .replace("OWN", own)
 
-  expect complaint(variant.replace("SET", "2.."))
+  expect fields_refusal(variant.replace("SET", "2.."))
     == "v.{place}: clashes with the spelling of \"{other}\" in version 2"
 
   file = if tag == "\{}" { `{"v": {"t": "a"}}` } else { `{"v": {"o": "a"}}` }
@@ -115,8 +115,8 @@ test "a tag or a case has one spelling in a version that has it, which is a text
     (`{"1": "a"}`, `1: is for version 1, which "in" leaves out`),
   )
 
-  expect complaint(variant_of(`"in": "2..", "cases": {"a": {}}, "tag_saved_as": ` + saved_as))
+  expect fields_refusal(variant_of(`"in": "2..", "cases": {"a": {}}, "tag_saved_as": ` + saved_as))
     == "v.tag_saved_as.{problem}"
-  expect complaint(variant_of(`"cases": {"a": {"in": "2..", "saved_as": ` + saved_as + "}}"))
+  expect fields_refusal(variant_of(`"cases": {"a": {"in": "2..", "saved_as": ` + saved_as + "}}"))
     == "v.cases.a.saved_as.{problem}"
 }

@@ -1,5 +1,5 @@
 import oldestfit { DoesNotFit, InvalidDocument, InvalidSchema, Schema }
-import ./helpers { complaint, examine, fits, obstacles, outcome, read_as, schema_of, write }
+import ./helpers { fields_refusal, examine, fits, obstacles, outcome, read_as, schema_of, write }
 
 fn mixer() -> Schema {
   Schema.parse(`
@@ -94,7 +94,7 @@ test "each factor multiplies by itself" (saved: Int) {
 
 test "a factor is a power of ten from 10 to 1000000000, by value" {
   for factor in "1 60 0.1 10000000000 0 -10 11 1e99999999999999999999 \"1000\" true [10]".words() {
-    expect complaint(number_with("\{\"1\": {factor}}"))
+    expect fields_refusal(number_with("\{\"1\": {factor}}"))
       == "n.saved_times.1: must be 10, 100, and so on up to 1000000000"
   }
 
@@ -114,7 +114,7 @@ test "a number has one factor in a version, and only in those that have it" {
     ("null", ": is needed"),
   )
 
-  expect complaint(number_with(saved_times)) == "n.saved_times{problem}"
+  expect fields_refusal(number_with(saved_times)) == "n.saved_times{problem}"
 }
 
 test "an empty saved_times changes nothing" {
@@ -194,7 +194,7 @@ test "so is such a number inside a default or a fixed value, but only while all 
 }
 
 test "a default still has to keep its version's limits" {
-  expect complaint(
+  expect fields_refusal(
     `"n": {"type": "number", "default": 0.25, "saved_times": {"1": 10}, "limits": [{"in": "1", "max_places": 1}]}`
   )
     == "n.default: isn't allowed in version 1, where it must have at most 1 decimal place (n max_places 1)"
