@@ -100,26 +100,6 @@ test "a variant that's there has its tag" {
     `) fails InvalidSchema { reason: "can never be met", .. }
 }
 
-test "a path may be as deep as a document, with a choice of cases at each step" {
-  schema = `
-    {"versions": ["1"], "root": {"type": "link"}, "types": {"link": {
-      "type": "variant", "tag": "t", "fields": {"next": {"type": "link"}}, "cases": {"a": {}, "b": {}},
-      "combinations": [{"feature": "f", "in": "", "when": {"PATH/t": {"is_not": VALUES}}}]
-    }}}
-    `
-
-  deepest = schema.replace("PATH/", "next/".repeat(248))
-  expect Schema.parse(deepest.replace("VALUES", `"a"`)) succeeds
-  expect Schema.parse(deepest.replace("VALUES", `["a", "b"]`)) fails InvalidSchema {
-    reason: "can never be met",
-    ..,
-  }
-
-  expect Schema.parse(
-    schema.replace("PATH/", "next/".repeat(249)).replace("VALUES", `"a"`)
-  ) fails InvalidSchema { reason: "leads more than 250 levels deep", .. }
-}
-
 test "two items may be of different cases, and a field that's named like a tag may be left out" {
   expect schema_with(`
     "fields": {"kind": {"type": "text"}, "pens": {"type": "list", "items": {

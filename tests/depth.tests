@@ -1,30 +1,83 @@
-// A file's document can be deeper than the file, by the defaults and fixed values that it takes.
+// The limits on depth, of a document and of a schema. test/depth.py tries the first in each build.
 
 import json { Tree }
 import oldestfit { DoesNotFit, InvalidDocument, InvalidSchema, Schema }
 import ./formats { Format, Maker }
+import ./helpers { parsed }
 import ./plain { Reader, object_of, parts_of, versions }
 
 const limit = 250
-const too_deep = "is nested more than 250 levels deep"
+const too_deep = "is nested more than {limit} levels deep"
 
-// Returns the tree inside this many objects, each of which is `k` in the one around it.
-fn buried(count: Int, take bottom: Tree) -> Tree {
+// Returns `bottom` inside this many objects. Each is a copy of `around`, with the next at `path`.
+fn buried(count: Int, take bottom: Tree, path: [Str] = ["k"], around: Str = `{}`) -> Tree {
   var tree = take bottom
-  for _ in 0..count { tree = json.from_members([("k", take tree)]) }
+  empty = parsed(around)
+  for _ in 0..count {
+    var outer = copy empty
+    _ = outer.put_at(path, take tree)
+    tree = outer
+  }
+
   tree
 }
 
+// Returns a schema of one version, whose root has this type. The type's name is n.
+fn recursive(type: Str) -> Schema {
+  Schema.parse(`{"versions": ["1"], "root": {"type": "n"}, "types": {"n": ` + type + "}}")
+}
+
+test "a document is examined down to the limit, and a deeper one is refused" {
+  schema = Schema.parse(`
+    {"versions": ["1", "2", "3"], "root": {"type": "topic"}, "types": {
+      "topic": {"type": "object", "fields": {
+        "color": {"type": "color", "default": "black"},
+        "below": {"type": "list", "items": {"type": "topic"}, "default": []},
+        "k": {"type": "topic", "optional": true}
+      }},
+      "color": {"type": "choice", "choices": ["black", {"value": "red", "in": "2"}]}
+    }}
+    `)
+
+  // The last topic has two levels, since its values are below it.
+  topic = `{"color": "red", "below": []}`
+  deepest = buried(limit - 2, parsed(topic), around: topic)
+  report = schema.examine(deepest)
+  expect report.suitable == ["2"] and report.obstacles("1").size == limit - 1
+  expect schema.read(report.write("2"), "2").json() == deepest.json()
+  expect schema.examine(buried(1, deepest, around: topic)) fails InvalidDocument {
+    place: "",
+    reason: too_deep,
+  }
+}
+
+test "groups don't count toward the limit on depth" {
+  schema = recursive(`
+    {"type": "object", "fields": {
+      "k": {"type": "n", "optional": true, "saved_as": {"1": ["a", "b", "c", "d"]}}
+    }}
+    `)
+
+  groups: List<Str> = ["a", "b", "c", "d"]
+  (document, file) = (buried(limit - 1, parsed(`{}`)), buried(limit - 1, parsed(`{}`), groups))
+  expect schema.examine(document).write("1").json() == file.json()
+  expect schema.read(file, "1").json() == document.json()
+  expect schema.read(buried(1, file, groups), "1") fails InvalidDocument {
+    place: "",
+    reason: too_deep,
+  }
+}
+
 test "a file is refused if a default or a fixed value would be too deep" {
-  schema = Schema.parse(
+  schema = recursive(
     `
-      {"versions": ["1"], "root": {"type": "n"}, "types": {"n": {"type": "object", "fields": {
+      {"type": "object", "fields": {
         "k": {"type": "n", "optional": true}, "w": {"type": "integer", IMPLIED}
-      }}}}
+      }}
       `.replace("IMPLIED", each(`"default": 1`, `"in": "", "fixed": 1`))
   )
 
-  empty = json.from_members([])
+  empty = parsed(`{}`)
   expect schema.examine(schema.read(buried(limit - 2, empty), "1")).suitable == ["1"]
   expect schema.read(buried(limit - 1, empty), "1") fails InvalidDocument {
     place: "",
@@ -40,7 +93,7 @@ fn levels_in(tree: Tree) -> Int {
 fn at_any_depth(take format: Format) -> Format {
   var it = take format.root, types = take format.types
   _ = it.put("optional", :bool(true))
-  fields = object_of([("it", it), ("k", json.parse(`{"type": "chain", "optional": true}`).tree())])
+  fields = object_of([("it", it), ("k", parsed(`{"type": "chain", "optional": true}`))])
   _ = types.put("chain", object_of([("type", :text("object")), ("fields", fields)]))
   Format { types, root: object_of([("type", :text("chain"))]) }
 }
@@ -91,8 +144,34 @@ test "a tree of any depth is refused" {
     `{"type": "choice", "choices": [1]}`,
   )
 
-  schema = Schema.parse(`{"versions": ["1"], "root": {"type": "n"}, "types": {"n": ` + type + "}}")
+  schema = recursive(type)
   tree = buried(100_000, :null)
   expect schema.examine(tree) fails InvalidDocument { .. }
   expect schema.read(tree, "1") fails InvalidDocument { .. }
+}
+
+test "a condition's path may be as deep as a document, with a choice of cases at each step" {
+  schema = `
+    {"versions": ["1"], "root": {"type": "link"}, "types": {"link": {
+      "type": "variant", "tag": "t", "fields": {"next": {"type": "link"}}, "cases": {"a": {}, "b": {}},
+      "combinations": [{"feature": "f", "in": "", "when": {"PATH/t": {"is_not": VALUES}}}]
+    }}}
+    `
+
+  deepest = schema.replace("PATH/", "next/".repeat(limit - 2))
+  expect Schema.parse(deepest.replace("VALUES", `"a"`)) succeeds
+  expect Schema.parse(deepest.replace("VALUES", `["a", "b"]`)) fails InvalidSchema {
+    reason: "can never be met",
+    ..,
+  }
+
+  too_long = "leads more than {limit} levels deep"
+  expect Schema.parse(
+    schema.replace("PATH/", "next/".repeat(limit - 1)).replace("VALUES", `"a"`)
+  ) fails InvalidSchema { reason: too_long, .. }
+}
+
+test "a schema that's nested too deeply is refused" {
+  root = `{"type": "list", "items": `.repeat(5_000) + `{"type": "text"}` + "}".repeat(5_000)
+  expect Schema.parse(`{"versions": ["1"], "root": ` + root + "}") fails InvalidSchema { .. }
 }

@@ -55,11 +55,6 @@ test "any number is read back as it was given" (digits: Int, fraction: u16, expo
     and read_back.compare(number) == 0
 }
 
-test "a schema that's nested too deeply is refused" {
-  root = `{"type": "list", "items": `.repeat(5_000) + `{"type": "text"}` + "}".repeat(5_000)
-  expect Schema.parse(`{"versions": ["1"], "root": ` + root + "}") fails InvalidSchema { .. }
-}
-
 const drawing_schema: [u8] = embed "../demo/drawing.schema.json"
 
 // Replaces the value that's `skip` values into the tree.
@@ -140,34 +135,6 @@ test "nor does a long list of respelled choices, in either direction" {
   file = `{"xs":[` + "20000,".repeat(50_000) + "1]}"
   expect examine(schema, document).write("1").json() == file
   expect read_as(schema, file, "1") == document
-}
-
-// Returns this many objects, each at `path` in the one before.
-fn nested(levels: Int, path: [Str]) -> json.Tree {
-  var tree = json.from_members([])
-  for _ in 1..levels {
-    var outer = json.from_members([])
-    _ = outer.put_at(path, tree)
-    tree = outer
-  }
-
-  tree
-}
-
-test "groups don't count toward the limit on depth" {
-  schema = Schema.parse(`
-    {"versions": ["1"], "root": {"type": "link"}, "types": {"link": {"type": "object", "fields": {
-      "next": {"type": "link", "optional": true, "saved_as": {"1": ["a", "b", "c", "d"]}}
-    }}}}
-    `)
-
-  (document, file) = (nested(250, ["next"]), nested(250, ["a", "b", "c", "d"]))
-  expect schema.examine(document).write("1").json() == file.json()
-  expect schema.read(file, "1").json() == document.json()
-  expect schema.read(nested(251, ["a", "b", "c", "d"]), "1") fails InvalidDocument {
-    place: "",
-    reason: "is nested more than 250 levels deep",
-  }
 }
 
 test "a factor never gives a file an exponent that's too long to read" {
