@@ -124,3 +124,41 @@ test "a key or a bound is refused on each type that would ignore it" {
   accepted = types.filter(((type, keys, _)) => is_accepted(field_of(type, "{keys}, {extra}")))
   expect accepted.map(type => type.0).join(" ") == takers
 }
+
+const drawing_schema: [u8] = embed "../demo/drawing.schema.json"
+
+// Replaces the value that's `skip` values into the tree.
+fn replace_value(edit tree: Tree, edit skip: Int, value: Tree) {
+  skip -= 1
+  if skip == -1 {
+    tree = value
+    return
+  }
+
+  match edit tree {
+    :list(items) => for edit item in items { replace_value(edit item, edit skip, value) }
+    :object(members) =>
+      members.edit_each((_, edit item) => replace_value(edit item, edit skip, value))
+    else => {}
+  }
+}
+
+test "a damaged schema is refused, or else saves what it reports as fitting" (
+  at: u8,
+  value: json.Sample,
+) {
+  var source = json.parse(drawing_schema).tree(), skip = Int(at) % 100
+  replace_value(edit source, edit skip, value.tree())
+  schema = Schema.parse(source.json()) catch InvalidSchema(_) { return }
+  document = json.parse(
+    `{"width":9,"gamma":2.2,"compression":"lzw","shapes":[{"kind":"box","opacity":0.5}]}`
+  ).tree()
+  report = schema.examine(document) catch InvalidDocument(_) { return }
+  for version in schema.versions() {
+    expect report.obstacles(version).is_empty() == report.suitable.has(version)
+  }
+
+  for version in report.suitable {
+    expect schema.read(report.write(version), version) == document
+  }
+}

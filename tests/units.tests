@@ -206,3 +206,26 @@ test "limits may leave a version only its default" {
   )
   expect fits(schema, `{"n":0.05}`) == "1 2 3 4" and fits(schema, `{"n":0.06}`) == "2 3 4"
 }
+
+test "a factor never gives a file an exponent that's too long to read" {
+  schema = schema_of(`"n": {"type": "number", "saved_times": {"1": 1000}}`)
+  (number, saved) = each(
+    ("1e999999999999996", "1e999999999999999"),
+    ("1e999999999999997", "10e999999999999999"),
+    ("1e999999999999999", "1000e999999999999999"),
+    ("-1234e999999999999999", "-1234000e999999999999999"),
+  )
+
+  (document, file) = ("\{\"n\":{number}}", "\{\"n\":{saved}}")
+  expect write(schema, document, "1") == file and read_as(schema, file, "1") == document
+}
+
+test "nor does it give a document one" {
+  schema = schema_of(`"n": {"type": "number", "saved_times": {"1": 1000}}`)
+  file =
+    each(`{"n":10000e999999999999999}`, `{"n":1e1000000000000000}`, `{"n":1e99999999999999999999}`)
+  expect read_as(schema, file, "1") fails InvalidDocument {
+    place: "/n",
+    reason: "has an exponent of over 15 digits",
+  }
+}
