@@ -92,7 +92,7 @@ test "a condition that no one type at its path can meet is refused" {
   expect banning([condition]) fails InvalidSchema { reason: "can never be met", .. }
 }
 
-test "a variant that's there has its tag" {
+test "a condition that a variant lacks its own tag is refused" {
   expect schema_with(`
     "fields": {"pen": {"type": "variant", "tag": "kind", "cases": {"dot": {}}, "combinations": [
       {"feature": "f", "in": "", "when": {"kind": {"present": false}}}
@@ -141,7 +141,7 @@ test "a bound that's accepted tests a choice's number" {
   }
 }
 
-test "or its text" {
+test "a bound that's accepted tests a choice's text" {
   schema = sizes(`"text"`, `["auto", "large"]`, `"max_bytes": 4`)
   expect fits(schema, `{"kind":"preset","size":"auto"}`) == "2"
   expect fits(schema, `{"kind":"preset","size":"large"}`) == "1 2"

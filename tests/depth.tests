@@ -131,7 +131,7 @@ test "in any format, a file is read just if its document can be examined and sav
   _ = read_near_the_limit(seed)
 }
 
-test "so it is in 100 fixed ones, where a document is often deeper than its file" {
+test "in 100 fixed formats, a file is read just if its document, which is often deeper, can be saved" {
   set_time_limit(120s)
   expect List.filled_by(100, seed => read_near_the_limit(u64(seed))).sum() >= 10
 }

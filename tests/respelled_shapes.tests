@@ -155,9 +155,13 @@ test "spellings change only a format's files, and as a plain reading says" (seed
   _ = compare_format(seed)
 }
 
-test "so it is for a format with units" (seed: u64) { _ = compare_format(seed, has_units: true) }
+test "spellings change only the files of a format with units, and as a plain reading says" (
+  seed: u64,
+) {
+  _ = compare_format(seed, has_units: true)
+}
 
-test "so it is for 300 fixed formats, which between them often have each outcome" {
+test "spellings change only the files of 300 fixed formats, which often have each outcome" {
   set_time_limit(120s)
   var counts = Map<Text, Int>()
   for seed in 0..300 {

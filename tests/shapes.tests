@@ -135,16 +135,18 @@ test "a format of any shape gives a plain reading's answers" (seed: u64) {
   _ = compare_format(seed)
 }
 
-test "so do 300 fixed ones, which between them fit every set of versions" {
+test "300 fixed formats give a plain reading's answers, and between them fit every set of versions" {
   set_time_limit(120s)
   var outcomes = Set<Text>()
   for seed in 0..300 { outcomes.extend(compare_format(u64(seed))) }
   expect outcomes.has("refused") and outcomes.size == 1 + 16
 }
 
-test "so does a format with units" (seed: u64) { _ = compare_format(seed, has_units: true) }
+test "a format with units gives a plain reading's answers" (seed: u64) {
+  _ = compare_format(seed, has_units: true)
+}
 
-test "and so do 300 fixed ones with units" {
+test "300 fixed formats with units give a plain reading's answers, and fit every set of versions" {
   set_time_limit(120s)
   var outcomes = Set<Text>()
   for seed in 0..300 { outcomes.extend(compare_format(u64(seed), has_units: true)) }

@@ -35,7 +35,7 @@ test "a long list of codes is examined in time, with as many choices as there ar
 }
 
 // A search of any of these lists for each item would run out of steps.
-test "nor does any other list of values in a schema slow each item down" {
+test "a long list of choices, or of values in a condition, doesn't slow each item down" {
   list = "[" + listed(20_000, at => "{at}") + "]"
   (items, tests, suitable) = each(
     (`"choice", "choices": LIST`, `"is": 0`, "4"),
@@ -56,7 +56,7 @@ test "nor does any other list of values in a schema slow each item down" {
   expect fits(schema, `{"xs": [` + "19999,".repeat(100_000) + "0]}") == suitable
 }
 
-test "nor does a long list of respelled choices, in either direction" {
+test "a long list of respelled choices doesn't slow down writing or reading each item" {
   choices = listed(20_000, at => "\{\"value\": {at}, \"saved_as\": \{\"..2\": {at + 1}}}")
   schema =
     schema_of(`"xs": {"type": "list", "items": {"type": "choice", "choices": [` + choices + "]}}")

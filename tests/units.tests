@@ -46,7 +46,7 @@ test "limits and obstacles are in the document's units" {
     == "in version 1, /delay must be at most 60 (long delays)"
 }
 
-test "so are fixed values and conditions" {
+test "fixed values and conditions are in the document's units" {
   schema = Schema.parse(`
     {"versions": ["1", "2", "3"],
       "types": {"seconds": {"type": "number", "saved_times": {"..2": 1000}}},
@@ -73,7 +73,7 @@ test "a file's number has to be whole, by value, and is refused where the versio
   expect outcome(mixer(), `{"levels":[1,1e-1]}`, "3") == "/levels/1 must be a whole number"
 }
 
-test "no digit is lost" {
+test "no digit is lost in multiplying or dividing by a factor" {
   (level, saved) = each(
     ("9007199254740993.01", "900719925474099301"),
     ("-" + "7".repeat(50_000) + ".01", "-" + "7".repeat(50_000) + "01"),
@@ -84,7 +84,7 @@ test "no digit is lost" {
   expect write(mixer(), document, "1") == file and read_as(mixer(), file, "1") == document
 }
 
-test "each factor multiplies by itself" (saved: Int) {
+test "each of the nine factors moves the point by its number of zeros" (saved: Int) {
   zeros = each(1..=9)
   schema = schema_of(number_with("\{\"1\": 1{"0".repeat(zeros)}}"))
   file = "\{\"n\":{saved}}"
@@ -150,7 +150,7 @@ test "a version doesn't suit if its units would round a number" {
   expect write(mixer(), document, "3") == `{"delay":0.0005,"levels":[1000,125]}`
 }
 
-test "that may rule out a later version, however small the remainder" {
+test "a number that's finer than a later version's units rules it out, however small the remainder" {
   level = each("0.0001", "-1e-999999999999999", "1." + "0".repeat(50_000) + "1")
   report = examine(mixer(), "\{\"delay\":1,\"levels\":[{level}]}")
   expect report.suitable == ["2"] and report.ruling_out_later == ["levels[] max_places 3"]
@@ -177,7 +177,7 @@ test "a default that's finer than the units is still left out" {
   expect outcome(schema, `{"n":1.25}`, "1") == "/n must be a whole number"
 }
 
-test "so is such a number inside a default or a fixed value, but only while all of that is left out" {
+test "a number inside a default or a fixed value may be finer than the units, while all of it is left out" {
   schema = Schema.parse(`
     {"versions": ["1", "2", "3"],
       "types": {"tenths": {"type": "number", "saved_times": {"..2": 10}}},
@@ -193,14 +193,14 @@ test "so is such a number inside a default or a fixed value, but only while all 
     == ["/xs/0 must have at most 1 decimal place (tenths max_places 1)"]
 }
 
-test "a default still has to keep its version's limits" {
+test "a default that's finer than the units still has to keep its version's limits" {
   expect fields_refusal(
     `"n": {"type": "number", "default": 0.25, "saved_times": {"1": 10}, "limits": [{"in": "1", "max_places": 1}]}`
   )
     == "n.default: isn't allowed in version 1, where it must have at most 1 decimal place (n max_places 1)"
 }
 
-test "limits may leave a version only its default" {
+test "limits and units together may leave a version only its default" {
   schema = schema_of(
     `"n": {"type": "number", "default": 0.05, "saved_times": {"1": 10}, "limits": [{"above": 0, "below": 0.1}]}`
   )
@@ -220,7 +220,7 @@ test "a factor never gives a file an exponent that's too long to read" {
   expect write(schema, document, "1") == file and read_as(schema, file, "1") == document
 }
 
-test "nor does it give a document one" {
+test "a file's number in units is refused if it or its document's has too long an exponent" {
   schema = schema_of(`"n": {"type": "number", "saved_times": {"1": 1000}}`)
   file =
     each(`{"n":10000e999999999999999}`, `{"n":1e1000000000000000}`, `{"n":1e99999999999999999999}`)
