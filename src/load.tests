@@ -1,5 +1,5 @@
 import /tests/formats { Maker }
-import /tests/helpers { schema_refusal }
+import /tests/helpers { fields_refusal, schema_refusal }
 import /tests/plain { parts_of }
 
 // Returns what's wrong with a schema of three versions whose one field, x, is `field`.
@@ -32,6 +32,13 @@ test "a repeated key is named, with the place of its object" {
     == `: repeats the key "in"`
 }
 
+test "of two repeated keys, the one that's repeated first in the text is named" {
+  expect schema_refusal(`{"versions":["1"],"root":{"type":"text","type":"text"},"versions":["1"]}`)
+    == `root: repeats the key "type"`
+  expect schema_refusal(`{"versions":["1"],"versions":["1"],"root":{"type":"text","type":"text"}}`)
+    == `: repeats the key "versions"`
+}
+
 test "a mistyped annotation is refused, and not ignored" {
   expect one_field_refusal(`{"type": "text", "in": "2.."}`) == "accepted"
   expect one_field_refusal(`{"type": "text", "in": "4.."}`) == `.in: "4" isn't one of the versions`
@@ -39,6 +46,31 @@ test "a mistyped annotation is refused, and not ignored" {
   expect one_field_refusal(`{"type": "text", "since": "2"}`).starts_with(".since:")
   expect one_field_refusal(`{"type": "text", "fields": {}}`).starts_with(".fields:")
   expect one_field_refusal(`{"type": "string"}`) == ".type: isn't a type"
+}
+
+test "of two mistakes in an annotation's sets of versions, the one that's checked first is named" {
+  (annotations, refusal) = each(
+    (`"saved_as": {"": "a", "9": "b"}`, ".saved_as.: applies to no version"),
+    (`"saved_as": {"1": 0, "..2": "b"}`, ".saved_as...2: is a second spelling for version 1"),
+    (
+      `"in": "2..", "saved_times": {"2": 10, "..2": 10}`,
+      `.saved_times...2: is for version 1, which "in" leaves out`,
+    ),
+    (
+      `"default_by_version": {"": 1, "9": 2}`,
+      `.default_by_version.9: "9" isn't one of the versions`,
+    ),
+    (`"default_by_version": {"1": 1, "..2": 2}, "fixed": 1`, ".fixed: applies to no version"),
+  )
+
+  expect one_field_refusal(`{"type": "number", ` + annotations + "}") == refusal
+}
+
+test "of a mistake in units and one in a spelling, the earlier type's is named" {
+  units = `"n": {"type": "number", "saved_times": {"1": 2}}`
+  spelling = `"c": {"type": "choice", "choices": [{"value": 1, "saved_as": {"1": []}}]}`
+  expect fields_refusal("{units}, {spelling}").starts_with("n.saved_times.1:")
+  expect fields_refusal("{spelling}, {units}").starts_with("c.choices[0].saved_as.1:")
 }
 
 test "a version can't have two meanings for a field that's left out" {
@@ -87,6 +119,17 @@ test "a default can't disagree with its version about a field inside it" {
   expect one_field_refusal(object + "}}}")
     == ".default: isn't allowed in version 1, where /y can't be stored (x.y)"
   expect one_field_refusal(object + `, "fixed": 5}}}`) == "accepted"
+}
+
+test "a default inside a list has to suit a version that keeps the list empty" {
+  expect schema_refusal(`
+    {"versions": ["1", "2"], "root": {"type": "object", "fields": {"l": {
+      "type": "list", "limits": [{"in": "1", "max_items": 0}], "items": {"type": "object", "fields": {
+        "c": {"type": "choice", "choices": ["a", {"value": "b", "in": "2"}], "default": "b"}
+      }}
+    }}}}
+    `)
+    == `root.fields.l.items.fields.c.default: isn't allowed in version 1, where it can't be "b" (l[].c "b")`
 }
 
 test "a default counts inside a list or a map" {
@@ -184,6 +227,14 @@ test "a limit has a bound that suits its type" {
     .starts_with(".limits[0].maximum:")
 }
 
+test "a count has no point and no exponent" {
+  schema = `{"versions": ["1", "2"], "root": {"type": "text", "limits": [{"max_bytes": COUNT}]}}`
+  refusal = "root.limits[0].max_bytes: must be a whole number, 0 or more, without"
+  expect schema_refusal(schema.replace("COUNT", "8")) == "accepted"
+  expect schema_refusal(schema.replace("COUNT", "8.0")) == "{refusal} a point"
+  expect schema_refusal(schema.replace("COUNT", "1e3")) == "{refusal} an exponent"
+}
+
 test "a version's limits have to allow some value" {
   expect one_field_refusal(`{"type": "number", "limits": [{"min": 3}, {"in": "2..", "max": 1}]}`)
     == ".limits: allow no value in version 2"
@@ -236,6 +287,15 @@ test "a feature's name can't be empty, and a combination has to give its version
   expect one_field_refusal(object + `"feature": "f"}]}`).starts_with(".combinations[0].in:")
   expect one_field_refusal(object + `"feature": "", "in": "1"}]}`)
     .starts_with(".combinations[0].feature:")
+}
+
+test "a combination has to name its feature" {
+  expect schema_refusal(`
+    {"versions": ["1", "2"], "root": {"type": "object",
+      "fields": {"gap": {"type": "integer", "default": 0}},
+      "combinations": [{"in": "", "when": {"gap": {"below": 10, "is_not": 0}}}]}}
+    `)
+    == "root.combinations[0].feature: is needed"
 }
 
 fn condition_refusal(when: Str) -> Text {

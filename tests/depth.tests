@@ -3,7 +3,7 @@
 import json { Tree }
 import oldestfit { DoesNotFit, InvalidDocument, InvalidSchema, Schema }
 import ./formats { Format, Maker }
-import ./helpers { parsed }
+import ./helpers { fits, parsed }
 import ./plain { Reader, object_of, parts_of, versions }
 
 const limit = 250
@@ -83,6 +83,22 @@ test "a file is refused if a default or a fixed value would be too deep" {
     place: "",
     reason: too_deep,
   }
+}
+
+test "a file whose document is too deep and doesn't fit is refused as too deep" {
+  schema = recursive(`
+    {"type": "object", "fields": {
+      "k": {"type": "n", "optional": true}, "w": {"type": "integer", "default": 1, "limits": [{"max": 5}]}
+    }}
+    `)
+
+  deepest = buried(1, buried(limit - 3, parsed(`{}`)), around: `{"w":9}`)
+  expect (schema.read(deepest, "1").json() catch DoesNotFit(e) { "{e}" })
+    == "in version 1, /w must be at most 5 (n.w max 5)"
+
+  deeper = buried(1, buried(limit - 2, parsed(`{}`)), around: `{"w":9}`)
+  expect (schema.read(deeper, "1").json() catch InvalidDocument(e) { "{e}" })
+    == "the document {too_deep}"
 }
 
 fn levels_in(tree: Tree) -> Int {
@@ -171,7 +187,16 @@ test "a condition's path may be as deep as a document, with a choice of cases at
   ) fails InvalidSchema { reason: too_long, .. }
 }
 
-test "a schema that's nested too deeply is refused" {
-  root = `{"type": "list", "items": `.repeat(5_000) + `{"type": "text"}` + "}".repeat(5_000)
-  expect Schema.parse(`{"versions": ["1"], "root": ` + root + "}") fails InvalidSchema { .. }
+// Returns a schema whose root is this many lists around a text.
+fn lists(count: Int) -> Text {
+  root = `{"type":"list","items":`.repeat(count) + `{"type":"text"}` + "}".repeat(count)
+  `{"versions": ["1", "2"], "root": ` + root + "}"
+}
+
+test "a schema may be nested 100 levels deep, and a deeper one is refused" {
+  expect fits(Schema.parse(lists(98)), "[]") == "1 2"
+  expect Schema.parse(lists(each(99, 5_000))) fails InvalidSchema {
+    reason: "is nested too deeply: the limit is 100 levels",
+    ..,
+  }
 }

@@ -1,7 +1,7 @@
 // Numbers are kept exactly, however they're spelled and however large they are.
 
 import json
-import oldestfit { InvalidDocument }
+import oldestfit { InvalidDocument, Schema }
 import ./helpers { examine, read_as, schema_of, write }
 
 test "a 64-bit integer is written in full, with no point or exponent" {
@@ -13,6 +13,18 @@ test "a 64-bit integer is written in full, with no point or exponent" {
 
   expect write(schema_of(`"n": {"type": "integer"}`), `{"n": ` + given + "}", "1")
     == `{"n":` + written + "}"
+}
+
+test "a whole number is written with an exponent only if it ends in a long run of zeros" {
+  (given, written) = each(
+    ("1e20", "100000000000000000000"),
+    ("12e20", "1200000000000000000000"),
+    ("1000000000000000000000", "1e21"),
+    ("1234567890123456789012345", "1234567890123456789012345"),
+  )
+
+  schema = Schema.parse(`{"versions": ["1", "2"], "root": {"type": "integer"}}`)
+  expect write(schema, given, each("1", "2")) == written
 }
 
 test "a number is refused if the file that it's written in couldn't be read" {

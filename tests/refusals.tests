@@ -3,7 +3,7 @@
 
 import json { Tree }
 import oldestfit { InvalidDocument, InvalidSchema, Schema }
-import ./helpers { examine, schema_of }
+import ./helpers { examine, read_as, schema_of }
 import ./plain { parts_of, with_parts }
 
 // This has every part of the notation.
@@ -161,4 +161,23 @@ test "a damaged schema is refused, or else saves what it reports as fitting" (
   for version in report.suitable {
     expect schema.read(report.write(version), version) == document
   }
+}
+
+test "of two mistakes, the first in the JSON is named, but a map goes by its sorted keys" {
+  schema = Schema.parse(`
+    {"versions": ["1", "2"], "root": {"type": "object", "fields": {
+      "a": {"type": "integer", "optional": true},
+      "b": {"type": "integer", "optional": true, "saved_as": {"1": ["g", "b"]}},
+      "m": {"type": "map", "items": {"type": "integer"}, "optional": true}
+    }}}
+    `)
+
+  expect examine(schema, `{"b":"x","a":"x"}`) fails InvalidDocument { place: "/b", .. }
+  expect read_as(schema, `{"g":{"b":"x"},"a":"x"}`, "1") fails InvalidDocument { place: "/g/b", .. }
+  expect read_as(schema, `{"z":1,"a":"x"}`, each("1", "2")) fails InvalidDocument {
+    place: "/z",
+    ..,
+  }
+
+  expect examine(schema, `{"m":{"z":"x","k":"x"}}`) fails InvalidDocument { place: "/m/k", .. }
 }
