@@ -2,9 +2,9 @@
 
 import decimal { Unbounded }
 import json { Node }
-import ./convert
 import ./meaning { is_within }
 import ./model { Kind, Value }
+import ./numbers
 import ./problems { mistake_at }
 
 pub type Measure = number | places | chars | bytes | items
@@ -46,7 +46,7 @@ internal fn Bound.admits(self, value: Value) -> Bool {
 
   order = match (@kind.measure, value, @amount) {
     (:number, :number(number), :number(edge)) => number.compare(edge)
-    (:places, :number(number), :count(edge)) => compare(number.size().1, edge)
+    (:places, :number(number), :count(edge)) => compare(numbers.decimal_places(number), edge)
     (:chars, :text(text), :count(edge)) => compare(text.char_count(), edge)
     (:bytes, :text(text), :count(edge)) => compare(text.size, edge)
     (:items, :list(items) | :map(_, items), :count(edge)) => compare(items.size, edge)
@@ -94,5 +94,5 @@ pub fn read_bounds(node: Node, other_keys: [Str]) -> List<Bound> {
 fn read_amount(node: Node, measure: Measure) -> Amount {
   if measure != :number { return :count(node.int(min: 0)) }
   :number(number) = node.tree() else fail mistake_at(node, "must be a number")
-  :number(convert.exact_number(number) catch e { fail mistake_at(node, e.reason) })
+  :number(numbers.from_json(number) catch e { fail mistake_at(node, e.reason) })
 }

@@ -5,8 +5,9 @@ import decimal { Unbounded }
 import json { Tree }
 import ./field_values { Entry, FieldValues }
 import ./model { Case, Choice, Field, Model, TypeId, Value }
+import ./numbers
 import ./places
-import ./problems { InvalidDocument, mistake_at }
+import ./problems { InvalidDocument, mistake_at, refusal }
 import ./spellings { Layout, Spellings }
 
 // Every walk over a Value recurses, so this keeps them all within the stack. JavaScript has the
@@ -28,7 +29,7 @@ fn decode_part(model: Model, id: TypeId, tree: Tree, spellings: Spellings) -> Va
   match (model.types[id].kind, tree) {
     (:boolean, :bool(flag)) => :bool(flag)
     (:boolean, _) => fail refusal("must be true or false")
-    (:integer, :number(number)) => :number(whole(exact_number(number)))
+    (:integer, :number(number)) => :number(whole(numbers.from_json(number)))
     (:integer, _) => fail refusal("must be a whole number")
     (:number, :number(number)) => :number(decode_number(id, number, spellings))
     (:number, _) => fail refusal("must be a number")
@@ -46,9 +47,9 @@ fn decode_part(model: Model, id: TypeId, tree: Tree, spellings: Spellings) -> Va
 }
 
 fn decode_number(id: TypeId, number: json.Number, spellings: Spellings) -> Unbounded {
-  units = spellings.units.get(id) else return exact_number(number)
-  meant = units.from_file(whole(as_given(number)))
-  ensure_writable(meant)
+  units = spellings.units.get(id) else return numbers.from_json(number)
+  meant = units.from_file(whole(numbers.as_given(number)))
+  numbers.ensure_writable(meant)
   meant
 }
 
@@ -80,7 +81,7 @@ fn decode_scalar(tree: Tree) -> Value? {
   match tree {
     :null => Value.null
     :bool(flag) => Value.bool(flag)
-    :number(number) => Value.number(exact_number(number))
+    :number(number) => Value.number(numbers.from_json(number))
     :text(text) => Value.text(text)
     :list(_) | :object(_) => none
   }
@@ -212,7 +213,7 @@ fn decode_fields(
 pub fn encode(model: Model, id: TypeId, value: Value, spellings: Spellings = Spellings {}) -> Tree {
   match (model.types[id].kind, value) {
     (:number, :number(number)) if spellings.units.get(id) is some(units) =>
-      :number(json_number(units.to_file(number)))
+      :number(numbers.to_json(units.to_file(number)))
     (:choice(_), _) => encode_scalar(spellings.spelling_of(id, value))
     (:list(item_id), :list(items)) =>
       :list(items.map(item => encode(model, item_id, item, spellings)))
@@ -238,7 +239,7 @@ pub fn encode_scalar(value: Value) -> Tree {
   match value {
     :null => :null
     :bool(flag) => :bool(flag)
-    :number(number) => :number(json_number(number.text()))
+    :number(number) => :number(numbers.to_json(number.text()))
     :text(text) => :text(text)
     else => panic("a value has the shape of the type that decoded it")
   }
@@ -288,39 +289,10 @@ fn grouped(take entries: List<([Text], Tree)>) -> Tree {
   json.from_members(members)
 }
 
-pub fn exact_number(number: json.Number) -> Unbounded {
-  exact = as_given(number)
-  ensure_writable(exact)
-  exact
-}
-
-fn as_given(number: json.Number) -> Unbounded {
-  // Unbounded caps an enormous exponent, which would make different numbers equal. `compare`
-  // returns none well before that.
-  ensure_short_exponent(number)
-  Unbounded.read(number.source) else panic("every JSON number is a decimal")
-}
-
-// Writing a number can move its point, and what's written has to be readable too. Only a number
-// near the limit is worth spelling out to see.
-fn ensure_writable(number: Unbounded) {
-  (before, after) = number.size()
-  if max(before, after) > 100_000_000_000_000 { ensure_short_exponent(json_number(number.text())) }
-}
-
-fn ensure_short_exponent(number: json.Number) {
-  if number.compare(number) is none { fail refusal("has an exponent of over 15 digits") }
-}
-
-fn json_number(text: Str) -> json.Number { json.Number.of(text) else panic("a decimal is JSON") }
-
 fn whole(take number: Unbounded) -> Unbounded {
-  if number.size().1 > 0 { fail refusal("must be a whole number") }
+  if not numbers.is_whole(number) { fail refusal("must be a whole number") }
   number
 }
-
-// A refusal starts with an empty place, and gains a step at each level that it passes up through.
-fn refusal(reason: Str) -> InvalidDocument { InvalidDocument { place: "", reason } }
 
 fn not_among(choices: [Value]) -> InvalidDocument {
   refusal("must be one of {choices.map(choice => encode_scalar(choice).json()).join(", ")}")

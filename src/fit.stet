@@ -6,6 +6,7 @@ import ./convert
 import ./field_values { FieldValues }
 import ./meaning { can_hold_as, is_implied, is_used, is_whole_in_units, is_within }
 import ./model { Case, Choice, Combination, Field, Limit, Model, TypeId, Value }
+import ./numbers
 import ./obstacle { Obstacle, Reason, obstacle_at }
 import ./places
 import ./versions { Version, VersionSet }
@@ -96,7 +97,7 @@ fn Search.check_units(edit self, model: Model, id: TypeId, value: Value, version
   )
 
   units = model.spellings[version].units.get(id) else return
-  if value is :number(number) and number.size().1 > units.zeros {
+  if value is :number(number) and numbers.decimal_places(number) > units.zeros {
     @report(units.feature, :limit(Bound { kind: :max_places, amount: :count(units.zeros) }))
   }
 }

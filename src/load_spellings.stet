@@ -4,6 +4,7 @@
 import json { Node }
 import ./convert
 import ./model { Case, Choice, Model, TypeId, Value }
+import ./numbers
 import ./problems { InvalidDocument, InvalidSchema, mistake_at }
 import ./spellings { Layout, Renames, SamePath, SameSpelling, Spellings }
 import ./units { Units }
@@ -45,7 +46,7 @@ fn add_units(edit all: List<Spellings>, model: Model, id: TypeId, number: Node, 
 
 fn read_factor(node: Node) -> Int? {
   :number(number) = node.tree() else return none
-  units.zeros_in(convert.exact_number(number) catch InvalidDocument(_) { return none })
+  units.zeros_in(numbers.from_json(number) catch InvalidDocument(_) { return none })
 }
 
 // A variant's cases are respelled as choices are, and its tag as the first field of each case.

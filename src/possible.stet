@@ -5,6 +5,7 @@ import decimal { Unbounded }
 import ./bounds { Bound, BoundKind }
 import ./conditions { Test }
 import ./model { Kind, Value }
+import ./numbers { from_parts, is_whole, parts_of }
 
 // Whether some value of this kind passes all the tests. Having no value doesn't count.
 pub fn can_pass(kind: Kind, tests: [Test]) -> Bool {
@@ -39,13 +40,13 @@ fn candidates(kind: Kind, tests: [Test], limits: [Bound]) -> List<Value>? {
   if kind is not :integer | :number { return none }
   places = if kind is :integer { 0 } else { most(limits, :max_places) }
   excluded = tests.sum(test => if test is :none_of(values) { values.size } else { 0 })
-  numbers = try lowest_numbers(limits, places, excluded + 2)
-  numbers.map(number => Value.number(number)).filter(value => is_scalar_of(kind, value))
+  lowest = try lowest_numbers(limits, places, excluded + 2)
+  lowest.map(number => Value.number(number)).filter(value => is_scalar_of(kind, value))
 }
 
 fn is_scalar_of(kind: Kind, value: Value) -> Bool {
   match (kind, value) {
-    (:integer, :number(number)) => number.size().1 == 0
+    (:integer, :number(number)) => is_whole(number)
     (:number, :number(_)) | (:text, :text(_)) => true
     else => false
   }
@@ -59,7 +60,7 @@ fn lowest_numbers(limits: [Bound], places: Int, count: Int) -> List<Unbounded>? 
   if low.compare(high) >= 0 { return [low] }
 
   first = try scaled(low, places)
-  List.filled_by(count, at => Unbounded.read("{first + at}e-{places}") else panic("it's a decimal"))
+  List.filled_by(count, at => from_parts("{first + at}", -places))
 }
 
 // Returns the numbers in the bounds of these kinds, lowest first.
@@ -78,16 +79,16 @@ const max_digits = 18
 
 // Moves the point this many places to the right, and drops what's still after it.
 fn scaled(number: Unbounded, places: Int) -> Int? {
-  text = number.text()
-  (digits, exponent) = text.trim_prefix("-").cut('e')
-  point = digits.cut('.').0.size + ((exponent else "0").to_int() else panic("it's a decimal"))
+  (signed, exponent) = parts_of(number)
+  digits = signed.trim_prefix("-")
+  point = digits.cut('.').0.size + exponent
   if places > max_digits - point { return none }
 
   size = point + places
   if size <= 0 { return 0 }
   magnitude =
     digits.replace(".", "").first_bytes(size).pad_end(size, '0').to_int() else panic("it's short")
-  if text.starts_with("-") { -magnitude } else { magnitude }
+  if number.is_negative { -magnitude } else { magnitude }
 }
 
 // Whether some text or collection has a size that's within the bounds.

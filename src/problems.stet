@@ -28,6 +28,9 @@ pub InvalidDocument is Shown {
   fn text(self) -> Text { "{places.shown(@place)} {@reason}" }
 }
 
+// A refusal starts with an empty place, and gains a step at each level that it passes up through.
+pub fn refusal(reason: Str) -> InvalidDocument { InvalidDocument { place: "", reason } }
+
 // A name that isn't in the schema's list of versions.
 pub data UnknownVersion { name: Text }
 
