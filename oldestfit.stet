@@ -5,7 +5,9 @@ pub module
 
 import json { Tree }
 import ./src/bounds
-import ./src/convert
+import ./src/decoding { decode }
+import ./src/depth
+import ./src/encoding { encode }
 import ./src/features { Blockers }
 import ./src/files
 import ./src/fit
@@ -48,10 +50,9 @@ pub fn Schema.versions(self) -> [Text] { @model.versions }
 // that it leaves out has no value, and doesn't take any version's default. For a saved file,
 // call `read` first.
 pub fn Schema.examine(self, document: Tree) -> Report fails InvalidDocument {
-  claim if convert.decode(@model, @model.root, document) returns _ { succeeds }
+  claim if decode(@model, @model.root, document) returns _ { succeeds }
   claim if succeeds {
-    identical(result.model, @model)
-      and result.document == convert.decode(@model, @model.root, document)
+    identical(result.model, @model) and result.document == decode(@model, @model.root, document)
   }
 
   claim if succeeds {
@@ -71,7 +72,7 @@ pub fn Schema.examine(self, document: Tree) -> Report fails InvalidDocument {
       and result.ruling_out_later.all_distinct(name => name)
   }
 
-  value = convert.decode(@model, @model.root, document)
+  value = decode(@model, @model.root, document)
   var suitable = List<Text>(), oldest: Version? = none, blockers = Blockers()
   for version, name in @model.versions {
     invariant blockers.count == version
@@ -109,7 +110,7 @@ pub fn Schema.read(self, file: Tree, version: Str) -> Tree
     fails InvalidDocument | UnknownVersion | DoesNotFit {
   // A legal file is read as what it stands for, and is only refused if that's too deep.
   claim if @model.versions.has(version)
-      and convert.decode(
+      and decode(
         @model,
         @model.root,
         file,
@@ -117,15 +118,15 @@ pub fn Schema.read(self, file: Tree, version: Str) -> Tree
       ) returns saved {
     every meant: Value {
       if stands_for(@model, @model.root, saved, meant, position_of(@model, version))
-          and meant.has_depth_within(convert.max_levels) {
-        succeeds and result == convert.encode(@model, @model.root, meant)
+          and depth.is_within_limit(meant) {
+        succeeds and result == encode(@model, @model.root, meant)
       }
     }
   }
 
   // Whatever the file, what's returned is a document that the version can hold, within the limit.
   claim if succeeds
-      and convert.decode(
+      and decode(
         @model,
         @model.root,
         file,
@@ -139,13 +140,13 @@ pub fn Schema.read(self, file: Tree, version: Str) -> Tree
       :from_file,
     ) returns meant {
       can_hold(@model, @model.root, meant, position_of(@model, version))
-        and meant.has_depth_within(convert.max_levels)
-        and result == convert.encode(@model, @model.root, meant)
+        and depth.is_within_limit(meant)
+        and result == encode(@model, @model.root, meant)
     }
   }
 
   position = position_of(@model, version)
-  written = convert.decode(@model, @model.root, file, @model.spellings[position])
+  written = decode(@model, @model.root, file, @model.spellings[position])
   document = files.translate(@model, @model.root, written, position, :from_file)
   prove if stands_for(@model, @model.root, written, document, position) {
     can_hold(@model, @model.root, document, position)
@@ -154,9 +155,9 @@ pub fn Schema.read(self, file: Tree, version: Str) -> Tree
   }
 
   // What was filled in can make the document deeper than its file.
-  if not document.has_depth_within(convert.max_levels) { fail convert.too_deep() }
+  if not depth.is_within_limit(document) { fail depth.too_deep() }
   ensure_fit(@model, document, position)
-  convert.encode(@model, @model.root, document)
+  encode(@model, @model.root, document)
 }
 
 // How one document stands with each version.
@@ -209,12 +210,8 @@ pub fn Report.write(self, version: Str) -> Tree fails UnknownVersion | DoesNotFi
   claim if succeeds {
     any saved: Value {
       stands_for(@model, @model.root, saved, @document, position_of(@model, version))
-        and result == convert.encode(
-          @model,
-          @model.root,
-          saved,
-          @model.spellings[position_of(@model, version)],
-        )
+        and result
+          == encode(@model, @model.root, saved, @model.spellings[position_of(@model, version)])
     }
   }
 
@@ -227,7 +224,7 @@ pub fn Report.write(self, version: Str) -> Tree fails UnknownVersion | DoesNotFi
   ensure_fit(@model, @document, position)
   proof nothing_escapes(@model, @model.root, @document, position, :written)
   file = files.translate(@model, @model.root, @document, position, :to_file)
-  convert.encode(@model, @model.root, file, @model.spellings[position])
+  encode(@model, @model.root, file, @model.spellings[position])
 }
 
 fn ensure_fit(model: Model, document: Value, version: Version) {

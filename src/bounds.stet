@@ -2,10 +2,10 @@
 
 import decimal { Unbounded }
 import json { Node }
+import ./load_scalars { read_number }
 import ./meaning { is_within }
 import ./model { Kind, Value }
 import ./numbers
-import ./problems { mistake_at }
 
 pub type Measure = number | places | chars | bytes | items
 
@@ -92,7 +92,5 @@ pub fn read_bounds(node: Node, other_keys: [Str]) -> List<Bound> {
 }
 
 fn read_amount(node: Node, measure: Measure) -> Amount {
-  if measure != :number { return :count(node.int(min: 0)) }
-  :number(number) = node.tree() else fail mistake_at(node, "must be a number")
-  :number(numbers.from_json(number) catch e { fail mistake_at(node, e.reason) })
+  if measure == :number { :number(read_number(node)) } else { :count(node.int(min: 0)) }
 }

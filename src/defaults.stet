@@ -8,7 +8,8 @@
 // default.
 
 import json { Tree }
-import ./convert
+import ./decoding { decode }
+import ./depth { max_levels }
 import ./field_values { Entry, FieldValues }
 import ./fit
 import ./meaning { allows_what_it_implies }
@@ -22,7 +23,7 @@ pub data Declared { owner: TypeId, field: Size, versions: VersionSet, tree: Tree
 // Fills in each field's `implied` from its declarations.
 pub fn apply(edit model: Model, declarations: [Declared]) {
   for declared in declarations {
-    value = convert.decode(model, field_of(model, declared).type_id, declared.tree) catch e {
+    value = decode(model, field_of(model, declared).type_id, declared.tree) catch e {
       fail InvalidSchema { place: declared.place, reason: "{e.place} {e.reason}".trim_start() }
     }
 
@@ -140,7 +141,7 @@ fn completed(model: Model, declared: Declared, version: Version) -> Value {
     name = model.versions[version]
     reason = match e {
       LeftOut(inner) => "leaves out {json.quote(inner.name)}, which version {name} requires"
-      TooDeep(_) => "contains itself in version {name}, or is over {convert.max_levels} levels deep"
+      TooDeep(_) => "contains itself in version {name}, or is over {max_levels} levels deep"
     }
 
     fail InvalidSchema { place: declared.place, reason }
@@ -150,7 +151,7 @@ fn completed(model: Model, declared: Declared, version: Version) -> Value {
 }
 
 fn complete(model: Model, id: TypeId, edit value: Value, version: Version) {
-  max_depth convert.max_levels
+  max_depth max_levels
 
   match model.types[id].kind {
     :boolean | :integer | :number | :text | :choice(_) => {}

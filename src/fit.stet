@@ -2,7 +2,7 @@
 
 import ./bounds { Bound }
 import ./conditions
-import ./convert
+import ./encoding { encode, encode_scalar }
 import ./field_values { FieldValues }
 import ./meaning { can_hold_as, is_implied, is_used, is_whole_in_units, is_within }
 import ./model { Case, Choice, Combination, Field, Limit, Model, TypeId, Value }
@@ -109,7 +109,7 @@ fn Search.check_choice(edit self, choices: Map<Value, Choice>, value: Value, ver
   )
 
   if choices.get(value) is some(choice) and not choice.allowed_in.has(version) {
-    @report(choice.feature, :unknown_choice(convert.encode_scalar(value)))
+    @report(choice.feature, :unknown_choice(encode_scalar(value)))
   }
 }
 
@@ -253,7 +253,7 @@ fn versions_without(model: Model, field: Field, value: Value) -> VersionSet {
 
 fn why_not_stored(model: Model, field: Field, version: Version) -> Reason {
   fixed = field.implied_value(version) else return :unknown_field
-  :fixed(convert.encode(model, field.type_id, fixed))
+  :fixed(encode(model, field.type_id, fixed))
 }
 
 spec fn can_hold_field(

@@ -3,9 +3,10 @@
 import json { Node }
 import ./bounds
 import ./conditions { Test }
-import ./convert
 import ./defaults { Declared }
+import ./encoding { encode_scalar }
 import ./load_conditions { read_conditions }
+import ./load_scalars { read_scalar }
 import ./load_spellings { read_spellings }
 import ./meaning { allows_what_it_implies }
 import ./model { Case, Choice, Combination, Field, Kind, Limit, Model, Type, TypeId, Value }
@@ -218,7 +219,7 @@ fn Loader.read_choices(self, entries: Node, label: Str) -> Map<Value, Choice> {
       node.deny_unknown_names(["value", "in", "feature", "saved_as"])
     }
 
-    value = convert.read_scalar(if is_annotated { node.at("value") } else { node })
+    value = read_scalar(if is_annotated { node.at("value") } else { node })
     if choices.has(value) { fail mistake_at(node, "repeats a choice") }
     choices[value] = @annotate_choice(value, node, label)
   }
@@ -228,7 +229,7 @@ fn Loader.read_choices(self, entries: Node, label: Str) -> Map<Value, Choice> {
 }
 
 fn Loader.annotate_choice(self, value: Value, node: Node, label: Str) -> Choice {
-  feature = read_feature(node, "{label} {convert.encode_scalar(value).json()}".trim_start())
+  feature = read_feature(node, "{label} {encode_scalar(value).json()}".trim_start())
   Choice { feature, allowed_in: versions.read_in(@versions, node) }
 }
 

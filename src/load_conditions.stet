@@ -4,7 +4,9 @@
 import json { Node }
 import ./bounds { Bound }
 import ./conditions { Condition, Step, Test, find_absent }
-import ./convert
+import ./decoding { decode }
+import ./depth { max_levels }
+import ./load_scalars { read_scalar }
 import ./model { Model, TypeId, Value }
 import ./places
 import ./possible { can_pass }
@@ -15,8 +17,8 @@ pub fn read_conditions(model: Model, owner: TypeId, when: Node) -> List<Conditio
   for member in when.entries() {
     path = member.name.split('/')
       .map(part => if part == "*" { Step.each_item } else { :field("/{part}") })
-    if path.size >= convert.max_levels {
-      fail mistake_at(member.value, "leads more than {convert.max_levels} levels deep")
+    if path.size >= max_levels {
+      fail mistake_at(member.value, "leads more than {max_levels} levels deep")
     }
 
     targets = types_at(model, owner, path)
@@ -153,7 +155,7 @@ fn read_values(model: Model, targets: [TypeId], node: Node) -> Set<Value> {
 
   var values = Set<Value>()
   for entry in entries {
-    values.add(convert.read_scalar(entry))
+    values.add(read_scalar(entry))
     tree = entry.tree()
     if not targets.any(id => is_of_type(model, id, tree)) {
       fail mistake_at(entry, "isn't a value of the type at that path")
@@ -164,6 +166,6 @@ fn read_values(model: Model, targets: [TypeId], node: Node) -> Set<Value> {
 }
 
 fn is_of_type(model: Model, id: TypeId, tree: json.Tree) -> Bool {
-  _ = convert.decode(model, id, tree) catch InvalidDocument(_) { return false }
+  _ = decode(model, id, tree) catch InvalidDocument(_) { return false }
   true
 }

@@ -2,7 +2,8 @@
 // file ambiguous.
 
 import json { Node }
-import ./convert
+import ./encoding { encode_scalar }
+import ./load_scalars { read_scalar }
 import ./model { Case, Choice, Model, TypeId, Value }
 import ./numbers
 import ./problems { InvalidDocument, InvalidSchema, mistake_at }
@@ -15,14 +16,8 @@ pub fn read_spellings(model: Model, definitions: [(TypeId, Node, Text)]) -> List
   var all = List.filled(model.versions.size, Spellings {})
   for (id, node, label) in definitions {
     match model.types[id].kind {
-      :choice(choices) => add_choices(
-        edit all,
-        model,
-        id,
-        choices,
-        node.at("choices").items().list(),
-        convert.read_scalar,
-      )
+      :choice(choices) =>
+        add_choices(edit all, model, id, choices, node.at("choices").items().list(), read_scalar)
       :object(_) => add_fields(edit all, model, id, saved_as_in(node), none)
       :variant(_, cases) => add_variant(edit all, model, id, cases, node)
       :number => add_units(edit all, model, id, node, label)
@@ -101,7 +96,7 @@ fn add_choices(
   for version, respelled in by_version {
     all[version].choices[id] = Renames(choices, version, respelled) catch SameSpelling(e) {
       at = choices.position(e.choice) else panic("only a choice is respelled")
-      fail clash(model, version, nodes[at].at("saved_as"), convert.encode_scalar(e.other).json())
+      fail clash(model, version, nodes[at].at("saved_as"), encode_scalar(e.other).json())
     }
   }
 }

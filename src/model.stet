@@ -20,16 +20,6 @@ pub type Value =
   | object(FieldValues)
   | case(Size, Value)  // Which of a variant's cases it is, and that case's object.
 
-// Whether it's nested at most this many levels deep. A case's object is at its variant's level.
-pub fn Value.has_depth_within(self, levels: Int) -> Bool {
-  levels > 0 and match self {
-    :absent | :null | :bool(_) | :number(_) | :text(_) => true
-    :list(items) | :map(_, items) => items.all(item => item.has_depth_within(levels - 1))
-    :object(values) => values.entries.all(entry => entry.value.has_depth_within(levels - 1))
-    :case(_, object) => object.has_depth_within(levels)
-  }
-}
-
 // A position in a Model's types.
 pub type TypeId = Size
 

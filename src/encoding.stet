@@ -1,0 +1,87 @@
+// Turns a Value into JSON. The JSON is a document's, unless it comes with the spellings of some
+// version's files.
+
+import json { Tree }
+import ./field_values { FieldValues }
+import ./model { Field, Model, TypeId, Value }
+import ./numbers
+import ./spellings { Layout, Spellings }
+
+pub fn encode(model: Model, id: TypeId, value: Value, spellings: Spellings = Spellings {}) -> Tree {
+  match (model.types[id].kind, value) {
+    (:number, :number(number)) if spellings.units.get(id) is some(units) =>
+      :number(numbers.to_json(units.to_file(number)))
+    (:choice(_), _) => encode_scalar(spellings.spelling_of(id, value))
+    (:list(item_id), :list(items)) =>
+      :list(items.map(item => encode(model, item_id, item, spellings)))
+    (:map(item_id), :map(keys, items)) => {
+      json.from_members(
+        List.filled_by(
+          keys.size,
+          at => (keys[at][..], encode(model, item_id, items[at], spellings)),
+        )
+      )
+    }
+    (:object(fields), :object(values)) => if spellings.fields.get(id) is some(layout) {
+      encode_respelled(model, fields, layout, values, spellings)
+    } else {
+      encode_fields(model, fields, values, spellings)
+    }
+    (:variant(_, cases), :case(at, object)) => encode(model, cases[at].type_id, object, spellings)
+    else => encode_scalar(value)
+  }
+}
+
+pub fn encode_scalar(value: Value) -> Tree {
+  match value {
+    :null => :null
+    :bool(flag) => :bool(flag)
+    :number(number) => :number(numbers.to_json(number.text()))
+    :text(text) => :text(text)
+    else => panic("a value has the shape of the type that decoded it")
+  }
+}
+
+// This and `encode_respelled` use `get`, since a plain index makes `stet prove` give up on `write`.
+fn encode_fields(model: Model, fields: [Field], values: FieldValues, spellings: Spellings) -> Tree {
+  var members = List<(Str, Tree)>()
+  for entry in values.entries {
+    field = fields.get(entry.at) else panic("an object only has its type's fields")
+    members.push((field.name, encode(model, field.type_id, entry.value, spellings)))
+  }
+
+  json.from_members(members)
+}
+
+fn encode_respelled(
+  model: Model,
+  fields: [Field],
+  layout: Layout,
+  values: FieldValues,
+  spellings: Spellings,
+) -> Tree {
+  var entries = List<([Text], Tree)>()
+  for entry in values.entries {
+    field = fields.get(entry.at) else panic("an object only has its type's fields")
+    entries.push((layout.paths[entry.at], encode(model, field.type_id, entry.value, spellings)))
+  }
+
+  grouped(entries)
+}
+
+// Returns an object with each value at its path. A group stands where its first value would.
+fn grouped(take entries: List<([Text], Tree)>) -> Tree {
+  var by_name = Map<Str, List<([Text], Tree)>>()
+  for (path, value) in take entries { by_name.get_or_insert(path[0], []).push((path[1..], value)) }
+
+  var members = List<(Str, Tree)>()
+  for (name, inside) in take by_name.into_list() {
+    var rest = take inside
+
+    // allow(may-not-terminate): each call takes a name off every path.
+    member = if rest[0].0.is_empty() { rest.remove(0).1 } else { grouped(rest) }
+    members.push((name, member))
+  }
+
+  json.from_members(members)
+}
