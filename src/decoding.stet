@@ -10,9 +10,7 @@ import ./model { Case, Choice, Field, Model, TypeId, Value }
 import ./numbers
 import ./places
 import ./problems { InvalidDocument, refusal }
-import ./spellings { Layout, Spellings }
-
-const not_a_field = "isn't a field of the schema"
+import ./spellings { Layout, Member, Spellings }
 
 pub fn decode(model: Model, id: TypeId, tree: Tree, spellings: Spellings = Spellings {}) -> Value
     fails InvalidDocument {
@@ -130,39 +128,40 @@ fn decode_case(
 }
 
 fn decode_object(model: Model, id: TypeId, members: json.Fields, spellings: Spellings) -> Value {
-  fields = model.fields_of(id)
-  var entries = List<Entry>()
+  var path = List<Text>(), entries = List<Entry>()
   entries.reserve(members.names.size)
-  if spellings.fields.get(id) is some(layout) {
-    var path = List<Text>()
-    decode_group(model, fields, layout, members, spellings, edit path, edit entries)
-  } else {
-    decode_fields(model, fields, members, spellings, edit entries)
-  }
-
+  layout: read Layout? = spellings.fields.get(id)  // Without `read`, this would be a copy.
+  decode_members(model, model.fields_of(id), layout, members, spellings, edit path, edit entries)
   entries.sort_by(entry => entry.at)
   :object(FieldValues(entries))
 }
 
-// Adds the values of the fields in a respelled object, or in the group at `path` inside it. A group
-// is read without a call of `decode_part`, so it doesn't count as a level.
-fn decode_group(
+// Adds the values of an object's fields, or of those in the group at `path` inside it. A group is
+// read without a call of `decode_part`, so it doesn't count as a level. Only an object with a
+// layout has groups, so for speed `path` stays empty in any other.
+fn decode_members(
   model: Model,
   fields: [Field],
-  layout: Layout,
+  layout: read Layout?,
   members: json.Fields,
   spellings: Spellings,
   edit path: List<Text>,
   edit entries: List<Entry>,
 ) {
   for position, name in members.names {
-    path.push(name)
+    member = if layout is some(respelled) {
+      path.push(name)
+      respelled.member_at(path)
+    } else {
+      fields.find_where(field => field.name == name).map(at => Member.field(at))
+    }
+
     {
-      match (layout.member_at(path), members.values[position]) {
+      match (member, members.values[position]) {
         (some(:field(at)), tree) =>
           entries.push(Entry { at, value: decode_part(model, fields[at].type_id, tree, spellings) })
         (some(:group(_)), :object(inner)) =>
-          decode_group(model, fields, layout, inner, spellings, edit path, edit entries)
+          decode_members(model, fields, layout, inner, spellings, edit path, edit entries)
         (some(:group(_)), _) => fail refusal("must be an object")
         (none, _) => fail not_a_member(fields, path)
       }
@@ -175,26 +174,10 @@ fn decode_group(
 }
 
 fn not_a_member(fields: [Field], path: [Text]) -> InvalidDocument {
-  is_respelled = path is [name] and fields.any(field => field.name == name)
-  refusal(if is_respelled { "is spelled differently in this version" } else { not_a_field })
-}
-
-fn decode_fields(
-  model: Model,
-  fields: [Field],
-  members: json.Fields,
-  spellings: Spellings,
-  edit entries: List<Entry>,
-) {
-  for position, name in members.names {
-    at = fields.find_where(field => field.name == name)
-      else fail inside(places.step_to(name), refusal(not_a_field))
-    tree = members.values[position]
-    value = decode_part(model, fields[at].type_id, tree, spellings) catch InvalidDocument(e) {
-      fail inside(fields[at].step, e)
-    }
-
-    entries.push(Entry { at, value })
+  if path is [name] and fields.any(field => field.name == name) {
+    refusal("is spelled differently in this version")
+  } else {
+    refusal("isn't a field of the schema")
   }
 }
 

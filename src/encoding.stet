@@ -2,10 +2,10 @@
 // version's files.
 
 import json { Tree }
-import ./field_values { FieldValues }
+import ./field_values { Entry, FieldValues }
 import ./model { Field, Model, TypeId, Value }
 import ./numbers
-import ./spellings { Layout, Spellings }
+import ./spellings { Spellings }
 
 pub fn encode(model: Model, id: TypeId, value: Value, spellings: Spellings = Spellings {}) -> Tree {
   match (model.types[id].kind, value) {
@@ -22,11 +22,7 @@ pub fn encode(model: Model, id: TypeId, value: Value, spellings: Spellings = Spe
         )
       )
     }
-    (:object(fields), :object(values)) => if spellings.fields.get(id) is some(layout) {
-      encode_respelled(model, fields, layout, values, spellings)
-    } else {
-      encode_fields(model, fields, values, spellings)
-    }
+    (:object(fields), :object(values)) => encode_object(model, id, fields, values, spellings)
     (:variant(_, cases), :case(at, object)) => encode(model, cases[at].type_id, object, spellings)
     else => encode_scalar(value)
   }
@@ -42,31 +38,30 @@ pub fn encode_scalar(value: Value) -> Tree {
   }
 }
 
-// This and `encode_respelled` use `get`, since a plain index makes `stet prove` give up on `write`.
-fn encode_fields(model: Model, fields: [Field], values: FieldValues, spellings: Spellings) -> Tree {
-  var members = List<(Str, Tree)>()
-  for entry in values.entries {
-    field = fields.get(entry.at) else panic("an object only has its type's fields")
-    members.push((field.name, encode(model, field.type_id, entry.value, spellings)))
-  }
-
-  json.from_members(members)
-}
-
-fn encode_respelled(
+fn encode_object(
   model: Model,
+  id: TypeId,
   fields: [Field],
-  layout: Layout,
   values: FieldValues,
   spellings: Spellings,
 ) -> Tree {
-  var entries = List<([Text], Tree)>()
-  for entry in values.entries {
-    field = fields.get(entry.at) else panic("an object only has its type's fields")
-    entries.push((layout.paths[entry.at], encode(model, field.type_id, entry.value, spellings)))
-  }
+  layout = spellings.fields.get(id) else return json.from_members(
+    values.entries.map(entry => encode_field(model, fields, entry, spellings))
+  )
 
-  grouped(entries)
+  grouped(
+    values.entries.map(
+      entry => (layout.paths[entry.at][..], encode_field(model, fields, entry, spellings).1)
+    )
+  )
+}
+
+fn encode_field(model: Model, fields: [Field], entry: Entry, spellings: Spellings) -> (Str, Tree) {
+  from fields
+
+  // A plain index here makes `stet prove` give up on `write`.
+  field = fields.get(entry.at) else panic("an object only has its type's fields")
+  (field.name, encode(model, field.type_id, entry.value, spellings))
 }
 
 // Returns an object with each value at its path. A group stands where its first value would.
