@@ -2,6 +2,7 @@
 
 import json { Node }
 import ./bounds
+import ./by_version { Given, Taken }
 import ./conditions { Test }
 import ./defaults { Declared }
 import ./encoding { encode_scalar }
@@ -354,19 +355,15 @@ fn Loader.read_field(
   stored_in = versions.read_in(@versions, node)
   optional_in = @read_optional(node.at("optional"))
 
-  var taken = List<VersionSet>()
-  for (value, set) in @read_defaults(node, stored_in, optional_in) + @read_fixed(node, stored_in) {
-    if taken.any(other => other.overlaps(set)) {
-      fail mistake_at(value, "is a second value for one of its versions")
-    }
-
-    taken.push(set)
+  var taken = Taken(:value, @versions, VersionSet.all(@versions))
+  for given in @read_defaults(node, stored_in, optional_in) + @read_fixed(node, stored_in) {
+    taken.add(given)
     @declared.push(Declared {
       owner,
       field: position,
-      versions: set,
-      tree: value.tree(),
-      place: path_of(value),
+      versions: given.versions,
+      tree: given.value.tree(),
+      place: path_of(given.value),
     })
   }
 
@@ -392,30 +389,30 @@ fn Loader.read_defaults(
   field: Node,
   stored_in: VersionSet,
   optional_in: VersionSet,
-) -> List<(Node, VersionSet)> {
+) -> List<Given> {
   from field
 
-  values = @read_by_version(field, "default", stored_in)
-  for (value, set) in values {
-    if set.overlaps(stored_in.opposite()) {
-      fail mistake_at(value, `is for a version that lacks the field, which takes "fixed"`)
+  values = @read_implied(field, "default", stored_in)
+  for given in values {
+    if given.versions.overlaps(stored_in.opposite()) {
+      fail mistake_at(given.value, `is for a version that lacks the field, which takes "fixed"`)
     }
 
-    if set.overlaps(optional_in) {
-      fail mistake_at(value, "is for a version in which leaving the field out means no value")
+    if given.versions.overlaps(optional_in) {
+      fail mistake_at(given.value, "is for a version in which leaving the field out means no value")
     }
   }
 
   values
 }
 
-fn Loader.read_fixed(self, field: Node, stored_in: VersionSet) -> List<(Node, VersionSet)> {
+fn Loader.read_fixed(self, field: Node, stored_in: VersionSet) -> List<Given> {
   from field
 
-  values = @read_by_version(field, "fixed", stored_in.opposite())
-  for (value, set) in values {
-    if set.overlaps(stored_in) {
-      fail mistake_at(value, `is for a version that has the field, which takes "default"`)
+  values = @read_implied(field, "fixed", stored_in.opposite())
+  for given in values {
+    if given.versions.overlaps(stored_in) {
+      fail mistake_at(given.value, `is for a version that has the field, which takes "default"`)
     }
   }
 
@@ -424,26 +421,16 @@ fn Loader.read_fixed(self, field: Node, stored_in: VersionSet) -> List<(Node, Ve
 
 // Returns the field's values under `key`, which is for the versions in `usual`, and under
 // `key`_by_version, which names its own.
-fn Loader.read_by_version(
-  self,
-  field: Node,
-  key: Str,
-  usual: VersionSet,
-) -> List<(Node, VersionSet)> {
+fn Loader.read_implied(self, field: Node, key: Str, usual: VersionSet) -> List<Given> {
   from field
 
-  var values = List<(Node, VersionSet)>()
-  if field.get(key) is some(value) { values.push((value, usual)) }
-  if field.get("{key}_by_version") is some(by_version) {
-    for member in by_version.entries() {
-      values.push((member.value, versions.parse_set(@versions, member.name, member.value)))
-    }
+  var values = List<Given>()
+  if field.get(key) is some(value) { values.push(Given { value, versions: usual }) }
+  if field.get("{key}_by_version") is some(annotation) {
+    for member in annotation.entries() { values.push(Given.read(@versions, member)) }
   }
 
-  for (value, set) in values {
-    if set.list().is_empty() { fail mistake_at(value, "applies to no version") }
-  }
-
+  for given in values { given.ensure_applies() }
   values
 }
 

@@ -2,6 +2,7 @@
 // file ambiguous.
 
 import json { Node }
+import ./by_version
 import ./encoding { encode_scalar }
 import ./load_scalars { read_scalar }
 import ./model { Case, Choice, Model, TypeId, Value }
@@ -9,7 +10,7 @@ import ./numbers
 import ./problems { InvalidDocument, InvalidSchema, mistake_at }
 import ./spellings { Layout, Renames, SamePath, SameSpelling, Spellings }
 import ./units { Units }
-import ./versions { Version, VersionSet }
+import ./versions { Version }
 
 // Returns each version's spellings, given the JSON that defines each type, and its label.
 pub fn read_spellings(model: Model, definitions: [(TypeId, Node, Text)]) -> List<Spellings> {
@@ -31,11 +32,11 @@ pub fn read_spellings(model: Model, definitions: [(TypeId, Node, Text)]) -> List
 fn add_units(edit all: List<Spellings>, model: Model, id: TypeId, number: Node, label: Str) {
   saved_times = number.get("saved_times") else return
   present_in = versions.read_in(model.versions, number)
-  for (entry, set) in read_sets(model, saved_times, present_in, "factor") {
-    zeros =
-      read_factor(entry) else fail mistake_at(entry, "must be 10, 100, and so on up to 1000000000")
+  for given in by_version.read_all(:factor, model.versions, saved_times, present_in) {
+    zeros = read_factor(given.value)
+      else fail mistake_at(given.value, "must be 10, 100, and so on up to 1000000000")
     feature = "{label} max_places {zeros}".trim_start()
-    for version in set.list() { all[version].units[id] = Units { zeros, feature } }
+    for version in given.versions.list() { all[version].units[id] = Units { zeros, feature } }
   }
 }
 
@@ -50,7 +51,9 @@ fn add_variant(edit all: List<Spellings>, model: Model, id: TypeId, cases: [Case
   if tag_saved_as is some(saved_as) {
     // Unlike another field, the tag can't be in a group, and its `in` is the variant's.
     present_in = versions.read_in(model.versions, variant)
-    for (entry, _) in read_sets(model, saved_as, present_in) { _ = read_name(entry) }
+    for given in by_version.read_all(:spelling, model.versions, saved_as, present_in) {
+      _ = read_name(given.value)
+    }
   }
 
   nodes = variant.at("cases").entries().map(member => member.value)
@@ -82,18 +85,23 @@ fn add_choices(
   nodes: [Node],
   read_spelling: fn(Node) -> Value fails InvalidSchema | json.Error,
 ) {
-  var by_version = Map<Version, Map<Value, Value>>()
+  var respelled_in = Map<Version, Map<Value, Value>>()
   for at, node in nodes {
     saved_as = node.get("saved_as") else continue
-    for (entry, set) in read_sets(model, saved_as, choices.value_at(at).allowed_in) {
-      spelling = read_spelling(entry)
-      for version in set.list() {
-        by_version.get_or_insert(version, Map())[choices.key_at(at)] = spelling
+    for given in by_version.read_all(
+      :spelling,
+      model.versions,
+      saved_as,
+      choices.value_at(at).allowed_in,
+    ) {
+      spelling = read_spelling(given.value)
+      for version in given.versions.list() {
+        respelled_in.get_or_insert(version, Map())[choices.key_at(at)] = spelling
       }
     }
   }
 
-  for version, respelled in by_version {
+  for version, respelled in respelled_in {
     all[version].choices[id] = Renames(choices, version, respelled) catch SameSpelling(e) {
       at = choices.position(e.choice) else panic("only a choice is respelled")
       fail clash(model, version, nodes[at].at("saved_as"), encode_scalar(e.other).json())
@@ -110,16 +118,16 @@ fn add_fields(
   case: read Case?,
 ) {
   fields = model.fields_of(id)
-  var by_version = Map<Version, Map<Size, List<Text>>>()
+  var respelled_in = Map<Version, Map<Size, List<Text>>>()
   for at, annotation in annotations {
     saved_as = annotation else continue
-    for (entry, set) in read_sets(model, saved_as, fields[at].stored_in) {
-      path = read_path(entry)
-      for version in set.list() { by_version.get_or_insert(version, Map())[at] = path }
+    for given in by_version.read_all(:spelling, model.versions, saved_as, fields[at].stored_in) {
+      path = read_path(given.value)
+      for version in given.versions.list() { respelled_in.get_or_insert(version, Map())[at] = path }
     }
   }
 
-  for version, respelled in by_version {
+  for version, respelled in respelled_in {
     // A version that lacks a case lacks the case's own fields too.
     end = if case is some(it) and not it.allowed_in.has(version) {
       it.own_start
@@ -161,38 +169,6 @@ fn read_path(node: Node) -> List<Text> {
   }
 
   names
-}
-
-// Returns each spelling or factor in an annotation, with its versions. `present_in` is the thing's
-// own `in`.
-fn read_sets(
-  model: Model,
-  annotation: Node,
-  present_in: VersionSet,
-  noun: Str = "spelling",
-) -> List<(Node, VersionSet)> {
-  from annotation
-
-  var found = List<(Node, VersionSet)>(), taken = VersionSet.empty()
-  for member in annotation.entries() {
-    set = versions.parse_set(model.versions, member.name, member.value)
-    if set.list().is_empty() { fail mistake_at(member.value, "applies to no version") }
-    for version in set.list() {
-      name = model.versions[version]
-      if taken.has(version) {
-        fail mistake_at(member.value, "is a second {noun} for version {name}")
-      }
-
-      if not present_in.has(version) {
-        fail mistake_at(member.value, "is for version {name}, which \"in\" leaves out")
-      }
-    }
-
-    taken.add_all(set)
-    found.push((member.value, set))
-  }
-
-  found
 }
 
 fn clash(model: Model, version: Version, saved_as: Node, other: Str) -> InvalidSchema {
