@@ -110,12 +110,7 @@ pub fn Schema.read(self, file: Tree, version: Str) -> Tree
     fails InvalidDocument | UnknownVersion | DoesNotFit {
   // A legal file is read as what it stands for, and is only refused if that's too deep.
   claim if @model.versions.has(version)
-      and decode(
-        @model,
-        @model.root,
-        file,
-        @model.spellings[position_of(@model, version)],
-      ) returns saved {
+      and decode(@model, @model.root, file, position_of(@model, version)) returns saved {
     every meant: Value {
       if stands_for(@model, @model.root, saved, meant, position_of(@model, version))
           and depth.is_within_limit(meant) {
@@ -126,12 +121,7 @@ pub fn Schema.read(self, file: Tree, version: Str) -> Tree
 
   // Whatever the file, what's returned is a document that the version can hold, within the limit.
   claim if succeeds
-      and decode(
-        @model,
-        @model.root,
-        file,
-        @model.spellings[position_of(@model, version)],
-      ) returns saved {
+      and decode(@model, @model.root, file, position_of(@model, version)) returns saved {
     if files.translate(
       @model,
       @model.root,
@@ -146,7 +136,7 @@ pub fn Schema.read(self, file: Tree, version: Str) -> Tree
   }
 
   position = position_of(@model, version)
-  written = decode(@model, @model.root, file, @model.spellings[position])
+  written = decode(@model, @model.root, file, position)
   document = files.translate(@model, @model.root, written, position, :from_file)
   prove if stands_for(@model, @model.root, written, document, position) {
     can_hold(@model, @model.root, document, position)
@@ -210,8 +200,7 @@ pub fn Report.write(self, version: Str) -> Tree fails UnknownVersion | DoesNotFi
   claim if succeeds {
     any saved: Value {
       stands_for(@model, @model.root, saved, @document, position_of(@model, version))
-        and result
-          == encode(@model, @model.root, saved, @model.spellings[position_of(@model, version)])
+        and result == encode(@model, @model.root, saved, position_of(@model, version))
     }
   }
 
@@ -224,7 +213,7 @@ pub fn Report.write(self, version: Str) -> Tree fails UnknownVersion | DoesNotFi
   ensure_fit(@model, @document, position)
   proof nothing_escapes(@model, @model.root, @document, position, :written)
   file = files.translate(@model, @model.root, @document, position, :to_file)
-  encode(@model, @model.root, file, @model.spellings[position])
+  encode(@model, @model.root, file, position)
 }
 
 fn ensure_fit(model: Model, document: Value, version: Version) {

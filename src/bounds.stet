@@ -71,6 +71,11 @@ internal fn Bound.demand(self) -> Text {
   "have {@kind.words} {@amount} {@kind.unit}{if @amount == :count(1) { "" } else { "s" }}"
 }
 
+// Returns the name of the bound's feature on the type with this label, if the schema gives none.
+internal fn Bound.feature_at(self, label: Str) -> Text {
+  "{label} {@kind.name} {@amount}".trim_start()
+}
+
 internal fn Bound.can_measure(self, kind: Kind) -> Bool {
   match @kind.measure {
     :number | :places => kind is :integer | :number

@@ -1,5 +1,6 @@
 // Turns JSON into a Value. Only the shape is checked here, and not whether a version fits.
-// The JSON is a document's, unless it comes with the spellings of some version's files.
+// The JSON is a document's, unless it comes with a version. Then it's a file, in that version's
+// spellings and units.
 
 import decimal { Unbounded }
 import json { Tree }
@@ -11,13 +12,14 @@ import ./numbers
 import ./places
 import ./problems { InvalidDocument, refusal }
 import ./spellings { Layout, Member, Spellings }
+import ./versions { Version }
 
-pub fn decode(model: Model, id: TypeId, tree: Tree, spellings: Spellings = Spellings {}) -> Value
+pub fn decode(model: Model, id: TypeId, tree: Tree, version: Version? = none) -> Value
     fails InvalidDocument {
-  decode_part(model, id, tree, spellings) catch TooDeep(_) { fail too_deep() }
+  decode_part(model, id, tree, version) catch TooDeep(_) { fail too_deep() }
 }
 
-fn decode_part(model: Model, id: TypeId, tree: Tree, spellings: Spellings) -> Value {
+fn decode_part(model: Model, id: TypeId, tree: Tree, version: Version?) -> Value {
   max_depth max_levels
 
   match (model.types[id].kind, tree) {
@@ -25,23 +27,23 @@ fn decode_part(model: Model, id: TypeId, tree: Tree, spellings: Spellings) -> Va
     (:boolean, _) => fail refusal("must be true or false")
     (:integer, :number(number)) => :number(whole(numbers.from_json(number)))
     (:integer, _) => fail refusal("must be a whole number")
-    (:number, :number(number)) => :number(decode_number(id, number, spellings))
+    (:number, :number(number)) => :number(decode_number(model, id, number, version))
     (:number, _) => fail refusal("must be a number")
     (:text, :text(text)) => :text(text)
     (:text, _) => fail refusal("must be text")
-    (:choice(choices), _) => decode_choice(id, choices, tree, spellings)
-    (:list(item_id), :list(trees)) => decode_list(model, item_id, trees, spellings)
+    (:choice(choices), _) => decode_choice(id, choices, tree, model.spellings_in(version))
+    (:list(item_id), :list(trees)) => decode_list(model, item_id, trees, version)
     (:list(_), _) => fail refusal("must be a list")
-    (:map(item_id), :object(members)) => decode_map(model, item_id, members, spellings)
-    (:object(_), :object(members)) => decode_object(model, id, members, spellings)
+    (:map(item_id), :object(members)) => decode_map(model, item_id, members, version)
+    (:object(_), :object(members)) => decode_object(model, id, members, version)
     (:variant(tag, cases), :object(members)) =>
-      decode_case(model, id, tag, cases, tree, members, spellings)
+      decode_case(model, id, tag, cases, tree, members, version)
     (:map(_) | :object(_) | :variant(_, _), _) => fail refusal("must be an object")
   }
 }
 
-fn decode_number(id: TypeId, number: json.Number, spellings: Spellings) -> Unbounded {
-  units = spellings.units.get(id) else return numbers.from_json(number)
+fn decode_number(model: Model, id: TypeId, number: json.Number, version: Version?) -> Unbounded {
+  units = model.units_in(version, id) else return numbers.from_json(number)
   meant = units.from_file(whole(numbers.as_given(number)))
   numbers.ensure_writable(meant)
   meant
@@ -73,10 +75,10 @@ pub fn decode_scalar(tree: Tree) -> Value? {
   }
 }
 
-fn decode_list(model: Model, item_id: TypeId, trees: [Tree], spellings: Spellings) -> Value {
+fn decode_list(model: Model, item_id: TypeId, trees: [Tree], version: Version?) -> Value {
   var items = List<Value>()
   for at, tree in trees {
-    items.push(decode_part(model, item_id, tree, spellings) catch InvalidDocument(e) {
+    items.push(decode_part(model, item_id, tree, version) catch InvalidDocument(e) {
       fail inside("/{at}", e)
     })
   }
@@ -84,12 +86,12 @@ fn decode_list(model: Model, item_id: TypeId, trees: [Tree], spellings: Spelling
   :list(items)
 }
 
-fn decode_map(model: Model, item_id: TypeId, members: json.Fields, spellings: Spellings) -> Value {
+fn decode_map(model: Model, item_id: TypeId, members: json.Fields, version: Version?) -> Value {
   var keys = List<Text>(), items = List<Value>()
   for at in List.filled_by(members.names.size, at => at).sorted_by(at => members.names[at][..]) {
     key = members.names[at]
     keys.push(key)
-    items.push(decode_part(model, item_id, members.values[at], spellings) catch InvalidDocument(e) {
+    items.push(decode_part(model, item_id, members.values[at], version) catch InvalidDocument(e) {
       fail inside(places.step_to(key), e)
     })
   }
@@ -104,8 +106,10 @@ fn decode_case(
   cases: [Case],
   tree: Tree,
   members: json.Fields,
-  spellings: Spellings,
+  version: Version?,
 ) -> Value {
+  spellings = model.spellings_in(version)
+
   // The tag is the first field of every case, and is never in a group.
   saved_tag: Str = if spellings.fields.get(cases[0].type_id) is some(layout) {
     layout.paths[0][0]
@@ -124,14 +128,16 @@ fn decode_case(
     fail inside(places.step_to(saved_tag), not_among(names))
   }
 
-  :case(at, decode_object(model, cases[at].type_id, members, spellings))
+  :case(at, decode_object(model, cases[at].type_id, members, version))
 }
 
-fn decode_object(model: Model, id: TypeId, members: json.Fields, spellings: Spellings) -> Value {
+fn decode_object(model: Model, id: TypeId, members: json.Fields, version: Version?) -> Value {
   var path = List<Text>(), entries = List<Entry>()
   entries.reserve(members.names.size)
-  layout: read Layout? = spellings.fields.get(id)  // Without `read`, this would be a copy.
-  decode_members(model, model.fields_of(id), layout, members, spellings, edit path, edit entries)
+
+  // Without `read`, this would be a copy.
+  layout: read Layout? = model.spellings_in(version).fields.get(id)
+  decode_members(model, model.fields_of(id), layout, members, version, edit path, edit entries)
   entries.sort_by(entry => entry.at)
   :object(FieldValues(entries))
 }
@@ -144,7 +150,7 @@ fn decode_members(
   fields: [Field],
   layout: read Layout?,
   members: json.Fields,
-  spellings: Spellings,
+  version: Version?,
   edit path: List<Text>,
   edit entries: List<Entry>,
 ) {
@@ -159,9 +165,9 @@ fn decode_members(
     {
       match (member, members.values[position]) {
         (some(:field(at)), tree) =>
-          entries.push(Entry { at, value: decode_part(model, fields[at].type_id, tree, spellings) })
+          entries.push(Entry { at, value: decode_part(model, fields[at].type_id, tree, version) })
         (some(:group(_)), :object(inner)) =>
-          decode_members(model, fields, layout, inner, spellings, edit path, edit entries)
+          decode_members(model, fields, layout, inner, version, edit path, edit entries)
         (some(:group(_)), _) => fail refusal("must be an object")
         (none, _) => fail not_a_member(fields, path)
       }

@@ -1,29 +1,26 @@
-// Turns a Value into JSON. The JSON is a document's, unless it comes with the spellings of some
-// version's files.
+// Turns a Value into JSON. That's a document, unless a version is given. Then it's a file, in that
+// version's spellings and units.
 
 import json { Tree }
 import ./field_values { Entry, FieldValues }
 import ./model { Field, Model, TypeId, Value }
 import ./numbers
-import ./spellings { Spellings }
+import ./versions { Version }
 
-pub fn encode(model: Model, id: TypeId, value: Value, spellings: Spellings = Spellings {}) -> Tree {
+pub fn encode(model: Model, id: TypeId, value: Value, version: Version? = none) -> Tree {
   match (model.types[id].kind, value) {
-    (:number, :number(number)) if spellings.units.get(id) is some(units) =>
+    (:number, :number(number)) if model.units_in(version, id) is some(units) =>
       :number(numbers.to_json(units.to_file(number)))
-    (:choice(_), _) => encode_scalar(spellings.spelling_of(id, value))
+    (:choice(_), _) => encode_scalar(model.spellings_in(version).spelling_of(id, value))
     (:list(item_id), :list(items)) =>
-      :list(items.map(item => encode(model, item_id, item, spellings)))
+      :list(items.map(item => encode(model, item_id, item, version)))
     (:map(item_id), :map(keys, items)) => {
       json.from_members(
-        List.filled_by(
-          keys.size,
-          at => (keys[at][..], encode(model, item_id, items[at], spellings)),
-        )
+        List.filled_by(keys.size, at => (keys[at][..], encode(model, item_id, items[at], version)))
       )
     }
-    (:object(fields), :object(values)) => encode_object(model, id, fields, values, spellings)
-    (:variant(_, cases), :case(at, object)) => encode(model, cases[at].type_id, object, spellings)
+    (:object(fields), :object(values)) => encode_object(model, id, fields, values, version)
+    (:variant(_, cases), :case(at, object)) => encode(model, cases[at].type_id, object, version)
     else => encode_scalar(value)
   }
 }
@@ -43,25 +40,25 @@ fn encode_object(
   id: TypeId,
   fields: [Field],
   values: FieldValues,
-  spellings: Spellings,
+  version: Version?,
 ) -> Tree {
-  layout = spellings.fields.get(id) else return json.from_members(
-    values.entries.map(entry => encode_field(model, fields, entry, spellings))
+  layout = model.spellings_in(version).fields.get(id) else return json.from_members(
+    values.entries.map(entry => encode_field(model, fields, entry, version))
   )
 
   grouped(
     values.entries.map(
-      entry => (layout.paths[entry.at][..], encode_field(model, fields, entry, spellings).1)
+      entry => (layout.paths[entry.at][..], encode_field(model, fields, entry, version).1)
     )
   )
 }
 
-fn encode_field(model: Model, fields: [Field], entry: Entry, spellings: Spellings) -> (Str, Tree) {
+fn encode_field(model: Model, fields: [Field], entry: Entry, version: Version?) -> (Str, Tree) {
   from fields
 
   // A plain index here makes `stet prove` give up on `write`.
   field = fields.get(entry.at) else panic("an object only has its type's fields")
-  (field.name, encode(model, field.type_id, entry.value, spellings))
+  (field.name, encode(model, field.type_id, entry.value, version))
 }
 
 // Returns an object with each value at its path. A group stands where its first value would.

@@ -1,6 +1,5 @@
 // Decides whether one version can hold a document, by looking for everything that's in the way.
 
-import ./bounds { Bound }
 import ./conditions
 import ./encoding { encode, encode_scalar }
 import ./field_values { FieldValues }
@@ -96,9 +95,9 @@ fn Search.check_units(edit self, model: Model, id: TypeId, value: Value, version
     if value is :number(number) { is_whole_in_units(model, id, number, version) },
   )
 
-  units = model.spellings[version].units.get(id) else return
+  units = model.units_in(version, id) else return
   if value is :number(number) and numbers.decimal_places(number) > units.zeros {
-    @report(units.feature, :limit(Bound { kind: :max_places, amount: :count(units.zeros) }))
+    @report(units.feature, :limit(units.bound()))
   }
 }
 

@@ -8,12 +8,14 @@ import ./defaults { Declared }
 import ./encoding { encode_scalar }
 import ./load_conditions { read_conditions }
 import ./load_scalars { read_scalar }
-import ./load_spellings { read_spellings }
+import ./load_spellings { add_spellings }
+import ./load_units { read_units }
 import ./meaning { allows_what_it_implies }
 import ./model { Case, Choice, Combination, Field, Kind, Limit, Model, Type, TypeId, Value }
 import ./places
 import ./possible { can_pass }
 import ./problems { InvalidSchema, mistake_at, path_of }
+import ./spellings { Spellings }
 import ./versions { VersionSet }
 
 pub fn load(source: [u8]) -> Model {
@@ -59,7 +61,8 @@ type Loader {
   declared: List<Declared> = [],
   // The JSON of each type's combinations, which can't be read until every type is known.
   combinations: List<(TypeId, Node)> = [],
-  definitions: List<(TypeId, Node, Text)> = [],  // Each type's JSON and label, for its spellings.
+  // Each type's JSON and label, for its units and its spellings.
+  definitions: List<(TypeId, Node, Text)> = [],
 }
 
 fn read_model(schema: Node) -> Model {
@@ -68,7 +71,19 @@ fn read_model(schema: Node) -> Model {
   if schema.get("types") is some(types) { loader.add_named_types(types) }
   root = loader.add_type(schema.at("root"), "", [])
   var model = Model { versions: loader.versions, types: loader.types, root }
-  model.spellings = read_spellings(model, loader.definitions)
+
+  // Units and spellings share a pass, so that a mistake in the earlier type is the one that's
+  // named.
+  var spellings = List.filled(model.versions.size, Spellings {})
+  for (id, node, label) in loader.definitions {
+    if model.types[id].kind is :number {
+      model.types[id].units = read_units(model.versions, node, label)
+    }
+
+    add_spellings(edit spellings, model, id, node)
+  }
+
+  model.spellings = spellings
   defaults.apply(edit model, loader.declared)
   for (id, node) in loader.combinations {
     combinations = loader.read_combinations(model, id, node)
@@ -182,7 +197,7 @@ fn Loader.read_limits(self, owner: Node, kind: Kind, label: Str) -> List<Limit> 
         fail mistake_at(node.at(bound.kind.name), "doesn't apply to this type")
       }
 
-      feature = read_feature(node, "{label} {bound.kind.name} {bound.amount}".trim_start())
+      feature = read_feature(node, bound.feature_at(label))
       limits.push(Limit { bound, feature, applies_in: versions.read_in(@versions, node) })
     }
   }

@@ -1,52 +1,33 @@
-// Reads a schema's `saved_as` and `saved_times` annotations, and refuses those that would make a
-// file ambiguous.
+// Reads a schema's `saved_as` annotations, and refuses those that would make a file ambiguous.
 
 import json { Node }
 import ./by_version
 import ./encoding { encode_scalar }
 import ./load_scalars { read_scalar }
 import ./model { Case, Choice, Model, TypeId, Value }
-import ./numbers
-import ./problems { InvalidDocument, InvalidSchema, mistake_at }
+import ./problems { InvalidSchema, mistake_at }
 import ./spellings { Layout, Renames, SamePath, SameSpelling, Spellings }
-import ./units { Units }
 import ./versions { Version }
 
-// Returns each version's spellings, given the JSON that defines each type, and its label.
-pub fn read_spellings(model: Model, definitions: [(TypeId, Node, Text)]) -> List<Spellings> {
-  var all = List.filled(model.versions.size, Spellings {})
-  for (id, node, label) in definitions {
-    match model.types[id].kind {
-      :choice(choices) =>
-        add_choices(edit all, model, id, choices, node.at("choices").items().list(), read_scalar)
-      :object(_) => add_fields(edit all, model, id, saved_as_in(node), none)
-      :variant(_, cases) => add_variant(edit all, model, id, cases, node)
-      :number => add_units(edit all, model, id, node, label)
-      :boolean | :integer | :text | :list(_) | :map(_) => {}
-    }
+// Adds one type's spellings to those of each version, given the JSON that defines the type.
+pub fn add_spellings(edit all: List<Spellings>, model: Model, id: TypeId, node: Node) {
+  match model.types[id].kind {
+    :choice(choices) =>
+      respell_choices(edit all, model, id, choices, node.at("choices").items().list(), read_scalar)
+    :object(_) => respell_fields(edit all, model, id, saved_as_in(node), none)
+    :variant(_, cases) => respell_variant(edit all, model, id, cases, node)
+    :boolean | :integer | :number | :text | :list(_) | :map(_) => {}
   }
-
-  all
-}
-
-fn add_units(edit all: List<Spellings>, model: Model, id: TypeId, number: Node, label: Str) {
-  saved_times = number.get("saved_times") else return
-  present_in = versions.read_in(model.versions, number)
-  for given in by_version.read_all(:factor, model.versions, saved_times, present_in) {
-    zeros = read_factor(given.value)
-      else fail mistake_at(given.value, "must be 10, 100, and so on up to 1000000000")
-    feature = "{label} max_places {zeros}".trim_start()
-    for version in given.versions.list() { all[version].units[id] = Units { zeros, feature } }
-  }
-}
-
-fn read_factor(node: Node) -> Int? {
-  :number(number) = node.tree() else return none
-  units.zeros_in(numbers.from_json(number) catch InvalidDocument(_) { return none })
 }
 
 // A variant's cases are respelled as choices are, and its tag as the first field of each case.
-fn add_variant(edit all: List<Spellings>, model: Model, id: TypeId, cases: [Case], variant: Node) {
+fn respell_variant(
+  edit all: List<Spellings>,
+  model: Model,
+  id: TypeId,
+  cases: [Case],
+  variant: Node,
+) {
   tag_saved_as = variant.get("tag_saved_as")
   if tag_saved_as is some(saved_as) {
     // Unlike another field, the tag can't be in a group, and its `in` is the variant's.
@@ -61,14 +42,14 @@ fn add_variant(edit all: List<Spellings>, model: Model, id: TypeId, cases: [Case
     cases,
     case => (Value.text(case.name), Choice { feature: case.feature, allowed_in: case.allowed_in }),
   )
-  add_choices(edit all, model, id, names, nodes, read_name)
+  respell_choices(edit all, model, id, names, nodes, read_name)
 
   shared = [tag_saved_as] + saved_as_in(variant)
   for at, case in cases {
     tag_id = model.fields_of(case.type_id)[0].type_id
     :choice(only_name) = model.types[tag_id].kind else panic("a tag is a choice")
-    add_choices(edit all, model, tag_id, only_name, [nodes[at]], read_name)
-    add_fields(edit all, model, case.type_id, (copy shared) + saved_as_in(nodes[at]), case)
+    respell_choices(edit all, model, tag_id, only_name, [nodes[at]], read_name)
+    respell_fields(edit all, model, case.type_id, (copy shared) + saved_as_in(nodes[at]), case)
   }
 }
 
@@ -77,7 +58,7 @@ fn read_name(node: Node) -> Value {
 }
 
 // Takes the JSON of each of the choices.
-fn add_choices(
+fn respell_choices(
   edit all: List<Spellings>,
   model: Model,
   id: TypeId,
@@ -110,7 +91,7 @@ fn add_choices(
 }
 
 // Takes the `saved_as` of each of the object's fields, and the case that it belongs to, if any.
-fn add_fields(
+fn respell_fields(
   edit all: List<Spellings>,
   model: Model,
   id: TypeId,

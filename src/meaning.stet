@@ -93,7 +93,7 @@ pub spec fn is_whole_in_units(
   number: Unbounded,
   version: Version,
 ) -> Bool {
-  if version < model.spellings.size and model.spellings[version].units.get(id) is some(units) {
+  if id < model.types.size and model.types[id].units.get(version) is some(units) {
     number.size().1 <= units.zeros
   }
 }

@@ -5,6 +5,7 @@ import ./bounds { Bound }
 import ./conditions { Condition }
 import ./field_values { FieldValues }
 import ./spellings { Spellings }
+import ./units { Units }
 import ./versions { Version, VersionSet }
 
 // A document, or a part of one. Each meaning has just one Value, so `==` ignores how numbers were
@@ -27,8 +28,7 @@ pub data Model {
   versions: List<Text>,
   types: List<Type>,
   root: TypeId,
-  // One for each version. Apart from their units, they only matter where a file is converted to or
-  // from JSON.
+  // One for each version. They only matter where a file is converted to or from JSON.
   spellings: List<Spellings> = [],
 }
 
@@ -37,7 +37,24 @@ pub fn Model.fields_of(self, id: TypeId) -> [Field] {
   fields
 }
 
-pub data Type { kind: Kind, limits: List<Limit> = [], combinations: List<Combination> = [] }
+const no_spellings = Spellings {}
+
+// Returns the spellings of this version's files. A document has no version, and no spellings.
+pub fn Model.spellings_in(self, version: Version?) -> read Spellings {
+  if version is some(at) { @spellings[at] } else { no_spellings }
+}
+
+// Returns the units that this version's files keep a number in, unless they're the document's.
+pub fn Model.units_in(self, version: Version?, id: TypeId) -> read Units? {
+  @types[id].units.get(try version)
+}
+
+pub data Type {
+  kind: Kind,
+  limits: List<Limit> = [],
+  combinations: List<Combination> = [],
+  units: Map<Version, Units> = Map(),  // Only a number has any.
+}
 
 pub type Kind =
   | boolean

@@ -1,17 +1,11 @@
-// How one version's files spell what a document calls by the schema's names, and the units that
-// they keep numbers in.
+// How one version's files spell what a document calls by the schema's names.
 
 import ./model { Choice, TypeId, Value }
-import ./units { Units }
 import ./versions { Version }
 
 // Only the types that the version spells differently are listed, so `Spellings {}` is a document's.
 // A variant is listed under `choices`, with its cases' names as texts.
-pub data Spellings {
-  choices: Map<TypeId, Renames> = Map(),
-  fields: Map<TypeId, Layout> = Map(),
-  units: Map<TypeId, Units> = Map(),
-}
+pub data Spellings { choices: Map<TypeId, Renames> = Map(), fields: Map<TypeId, Layout> = Map() }
 
 pub fn Spellings.spelling_of(self, id: TypeId, choice: Value) -> read Value {
   if @choices.get(id) is some(renames) { renames.spelling_of(choice) } else { choice }
