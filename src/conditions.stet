@@ -39,7 +39,7 @@ pub fn find_places(
   step = path.first() else return if tests.all(test => test.passes(value)) { [""] } else { [] }
   rest = path[1..]
   match (step, model.types[id].kind, value) {
-    (_, :variant(_, cases), :case(at, object)) =>
+    (_, :variant(cases), :case(at, object)) =>
       find_places(model, cases[at].type_id, object, path, tests)
     (:field(name), :object(fields), :object(values)) => {
       at = fields.find_where(field => field.step == name) else return find_absent(path, tests)

@@ -36,9 +36,8 @@ fn decode_part(model: Model, id: TypeId, tree: Tree, version: Version?) -> Value
     (:list(_), _) => fail refusal("must be a list")
     (:map(item_id), :object(members)) => decode_map(model, item_id, members, version)
     (:object(_), :object(members)) => decode_object(model, id, members, version)
-    (:variant(tag, cases), :object(members)) =>
-      decode_case(model, id, tag, cases, tree, members, version)
-    (:map(_) | :object(_) | :variant(_, _), _) => fail refusal("must be an object")
+    (:variant(cases), :object(members)) => decode_case(model, id, cases, tree, members, version)
+    (:map(_) | :object(_) | :variant(_), _) => fail refusal("must be an object")
   }
 }
 
@@ -102,22 +101,14 @@ fn decode_map(model: Model, item_id: TypeId, members: json.Fields, version: Vers
 fn decode_case(
   model: Model,
   id: TypeId,
-  tag: Str,
   cases: [Case],
   tree: Tree,
   members: json.Fields,
   version: Version?,
 ) -> Value {
   spellings = model.spellings_in(version)
-
-  // The tag is the first field of every case, and is never in a group.
-  saved_tag: Str = if spellings.fields.get(cases[0].type_id) is some(layout) {
-    layout.paths[0][0]
-  } else {
-    tag
-  }
-
-  name = if tree.at(saved_tag).as_text() is some(given) {
+  tag = model.tag_name_in(version, cases)
+  name = if tree.at(tag).as_text() is some(given) {
     spellings.meaning_of(id, :text(given))
   } else {
     none
@@ -125,7 +116,7 @@ fn decode_case(
 
   at = cases.find_where(case => name is some(:text(meant)) and case.name == meant) else {
     names = spellings.spell_all(id, cases.map(case => Value.text(case.name)))
-    fail inside(places.step_to(saved_tag), not_among(names))
+    fail inside(places.step_to(tag), not_among(names))
   }
 
   :case(at, decode_object(model, cases[at].type_id, members, version))

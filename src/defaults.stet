@@ -94,8 +94,8 @@ fn inner_types(model: Model, id: TypeId, version: Version) -> List<TypeId> {
     :list(item_id) | :map(item_id) => [item_id]
     :object(fields) =>
       fields.filter(field => field.stored_in.has(version)).map(field => field.type_id)
-    :variant(_, cases) =>
-      cases.filter(case => case.allowed_in.has(version)).map(case => case.type_id)
+    :variant(cases) =>
+      cases.filter(case => case.choice.allowed_in.has(version)).map(case => case.type_id)
   }
 }
 
@@ -162,7 +162,7 @@ fn complete(model: Model, id: TypeId, edit value: Value, version: Version) {
       complete_fields(model, fields, edit values, version)
     }
     // A case's object is at the same level as its variant.
-    :variant(_, cases) => if edit value is :case(at, :object(values)) {
+    :variant(cases) => if edit value is :case(at, :object(values)) {
       complete_fields(model, model.fields_of(cases[at].type_id), edit values, version)
     }
   }

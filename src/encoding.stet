@@ -20,7 +20,7 @@ pub fn encode(model: Model, id: TypeId, value: Value, version: Version? = none) 
       )
     }
     (:object(fields), :object(values)) => encode_object(model, id, fields, values, version)
-    (:variant(_, cases), :case(at, object)) => encode(model, cases[at].type_id, object, version)
+    (:variant(cases), :case(at, object)) => encode(model, cases[at].type_id, object, version)
     else => encode_scalar(value)
   }
 }

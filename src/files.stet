@@ -36,7 +36,7 @@ pub fn translate(
 
       :object(translated)
     }
-    (:variant(_, cases), :case(at, object)) =>
+    (:variant(cases), :case(at, object)) =>
       :case(at, translate(model, cases[at].type_id, object, version, way))
     else => value
   }

@@ -62,7 +62,7 @@ fn Search.visit(edit self, model: Model, id: TypeId, value: Value, version: Vers
       values.ensure_ends_by(fields.size)
       @visit_fields(model, fields, values, version)
     }
-    (:variant(_, cases), :case(at, object)) => @visit_case(model, cases[at], object, version)
+    (:variant(cases), :case(at, object)) => @visit_case(model, cases[at], object, version)
     else => {}
   }
 
@@ -168,16 +168,19 @@ fn Search.visit_map(
 fn Search.visit_case(edit self, model: Model, case: Case, object: Value, version: Version) {
   claim @reported_unless(
     old self,
-    case.allowed_in.has(version) and can_hold_as(model, case.type_id, object, version, @form),
+    case.choice.allowed_in.has(version)
+      and can_hold_as(model, case.type_id, object, version, @form),
   )
 
-  if not case.allowed_in.has(version) {
-    tag = model.fields_of(case.type_id)[0]
-    @found.push(obstacle_at("{@place}{tag.step}", case.feature, :unknown_choice(:text(case.name))))
+  if not case.choice.allowed_in.has(version) {
+    tag = model.tag_of(case.type_id)
+    @found.push(
+      obstacle_at("{@place}{tag.step}", case.choice.feature, :unknown_choice(:text(case.name)))
+    )
   }
 
   start = @found.size
-  if case.allowed_in.has(version) {
+  if case.choice.allowed_in.has(version) {
     @visit(model, case.type_id, object, version)
   } else {
     // A version has no rules for a case that it lacks, except in the fields that all cases share.
@@ -186,7 +189,7 @@ fn Search.visit_case(edit self, model: Model, case: Case, object: Value, version
     @visit_fields(model, shared, values, version)
   }
 
-  if @found.size > start { @hide(start, case.allowed_in.opposite()) }
+  if @found.size > start { @hide(start, case.choice.allowed_in.opposite()) }
 }
 
 fn Search.visit_fields(

@@ -160,7 +160,7 @@ fn Loader.define_type(edit self, id: TypeId, node: Node, label: Str, other_keys:
       @add_fields(edit fields, id, node.at("fields"), type_ids, label)
       :object(fields)
     }
-    :variant => :variant(node.at("tag").text(), @read_cases(node, label))
+    :variant => :variant(@read_cases(node, label))
   }
 
   @types[id] = Type { limits: @read_limits(node, kind, label), kind }
@@ -252,6 +252,8 @@ fn Loader.annotate_choice(self, value: Value, node: Node, label: Str) -> Choice 
 fn Loader.read_cases(edit self, variant: Node, label: Str) -> List<Case> {
   from variant
 
+  tag = variant.at("tag").text()
+
   // The cases share these types. With a copy for each, variants inside them would multiply.
   shared_ids = if variant.get("fields") is some(shared) {
     @add_field_types(shared, label)
@@ -261,7 +263,7 @@ fn Loader.read_cases(edit self, variant: Node, label: Str) -> List<Case> {
 
   var cases = List<Case>()
   for member in variant.at("cases").entries() {
-    cases.push(@read_case(variant, member, shared_ids, label))
+    cases.push(@read_case(variant, tag, member, shared_ids, label))
   }
 
   if cases.is_empty() {
@@ -274,6 +276,7 @@ fn Loader.read_cases(edit self, variant: Node, label: Str) -> List<Case> {
 fn Loader.read_case(
   edit self,
   variant: Node,
+  tag: Str,
   case: json.Member,
   shared_ids: [TypeId],
   label: Str,
@@ -282,7 +285,6 @@ fn Loader.read_case(
 
   case.value.deny_unknown_names(["in", "feature", "saved_as", "fields", "combinations"])
   id = @reserve_type()
-  tag = variant.at("tag").text()
   choice = @annotate_choice(:text(case.name), case.value, qualified(label, tag))
   var fields: List<Field> = [@tag_field(tag, case.name, choice.feature)]
   if variant.get("fields") is some(shared) {
@@ -296,15 +298,9 @@ fn Loader.read_case(
     @add_fields(edit fields, id, own, own_ids, own_label)
   }
 
-  @types[id] = Type { kind: :object(fields) }
+  @types[id] = Type { kind: :object(fields), is_case: true }
   if case.value.get("combinations") is some(list) { @combinations.push((id, list)) }
-  Case {
-    name: case.name,
-    feature: choice.feature,
-    allowed_in: choice.allowed_in,
-    type_id: id,
-    own_start,
-  }
+  Case { name: case.name, choice, type_id: id, own_start }
 }
 
 // It's the case that a version may lack, so the tag is never in the way itself.

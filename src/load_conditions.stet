@@ -8,7 +8,6 @@ import ./decoding { decode }
 import ./depth { max_levels }
 import ./load_scalars { read_scalar }
 import ./model { Model, TypeId, Value }
-import ./places
 import ./possible { can_pass }
 import ./problems { InvalidDocument, mistake_at }
 
@@ -56,7 +55,7 @@ fn next_types(model: Model, ids: [TypeId], step: Step) -> List<TypeId> {
 }
 
 fn alternatives(model: Model, id: TypeId) -> List<TypeId> {
-  if model.types[id].kind is :variant(_, cases) { cases.map(case => case.type_id) } else { [id] }
+  if model.types[id].kind is :variant(cases) { cases.map(case => case.type_id) } else { [id] }
 }
 
 fn types_after(model: Model, id: TypeId, step: Step) -> List<TypeId> {
@@ -121,11 +120,7 @@ fn group_by_step(all: [Remainder]) -> List<(Step, List<Remainder>)> {
 
 // A case's tag is the one field that a document can't leave out.
 fn is_tag(model: Model, owner: TypeId, step: Step) -> Bool {
-  model.types.any(type => {
-    type.kind is :variant(tag, cases)
-      and cases.any(case => case.type_id == owner)
-      and step == :field(places.step_to(tag))
-  })
+  model.types[owner].is_case and step is :field(name) and name == model.tag_of(owner).step
 }
 
 fn read_tests(model: Model, targets: [TypeId], node: Node) -> List<Test> {

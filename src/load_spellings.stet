@@ -15,7 +15,7 @@ pub fn add_spellings(edit all: List<Spellings>, model: Model, id: TypeId, node: 
     :choice(choices) =>
       respell_choices(edit all, model, id, choices, node.at("choices").items().list(), read_scalar)
     :object(_) => respell_fields(edit all, model, id, saved_as_in(node), none)
-    :variant(_, cases) => respell_variant(edit all, model, id, cases, node)
+    :variant(cases) => respell_variant(edit all, model, id, cases, node)
     :boolean | :integer | :number | :text | :list(_) | :map(_) => {}
   }
 }
@@ -38,15 +38,12 @@ fn respell_variant(
   }
 
   nodes = variant.at("cases").entries().map(member => member.value)
-  names = Map.of(
-    cases,
-    case => (Value.text(case.name), Choice { feature: case.feature, allowed_in: case.allowed_in }),
-  )
+  names = Map.of(cases, case => (Value.text(case.name), case.choice))
   respell_choices(edit all, model, id, names, nodes, read_name)
 
   shared = [tag_saved_as] + saved_as_in(variant)
   for at, case in cases {
-    tag_id = model.fields_of(case.type_id)[0].type_id
+    tag_id = model.tag_of(case.type_id).type_id
     :choice(only_name) = model.types[tag_id].kind else panic("a tag is a choice")
     respell_choices(edit all, model, tag_id, only_name, [nodes[at]], read_name)
     respell_fields(edit all, model, case.type_id, (copy shared) + saved_as_in(nodes[at]), case)
@@ -110,7 +107,7 @@ fn respell_fields(
 
   for version, respelled in respelled_in {
     // A version that lacks a case lacks the case's own fields too.
-    end = if case is some(it) and not it.allowed_in.has(version) {
+    end = if case is some(it) and not it.choice.allowed_in.has(version) {
       it.own_start
     } else {
       fields.size
@@ -124,7 +121,7 @@ fn respell_fields(
 
     all[version].fields[id] = Layout(paths, is_present) catch SamePath(e) {
       // The tag and the shared fields only count in the cases that the version has.
-      if case is some(it) and not it.allowed_in.has(version) { continue }
+      if case is some(it) and not it.choice.allowed_in.has(version) { continue }
       (at, other) = if respelled.has(e.later) { (e.later, e.earlier) } else { (e.earlier, e.later) }
       saved_as = annotations[at] else panic("the schema's own names never clash")
       fail clash(model, version, saved_as, json.quote(fields[other].name))

@@ -39,7 +39,7 @@ pub spec fn can_hold_as(
           is_implied(field, :absent, version)
         }
       }
-    (:variant(_, cases), :case(at, object)) =>
+    (:variant(cases), :case(at, object)) =>
       at < cases.size and can_hold_as(model, cases[at].type_id, object, version, form)
     (:number, :number(number)) => form == :left_out or is_whole_in_units(model, id, number, version)
     else => true
@@ -77,7 +77,7 @@ pub spec fn stands_for(
           is_implied(field, values.get(at) else :absent, version)
         }
       }
-    (:variant(_, cases), :case(written_at, written)) => document is :case(at, object)
+    (:variant(cases), :case(written_at, written)) => document is :case(at, object)
       and at == written_at
       and at < cases.size
       and stands_for(model, cases[at].type_id, written, object, version)
@@ -138,7 +138,7 @@ pub spec fn is_allowed_throughout(
             is_allowed_throughout(model, field.type_id, inner, version)
           }
       }
-    (:variant(_, cases), :case(at, object)) =>
+    (:variant(cases), :case(at, object)) =>
       at < cases.size and is_allowed_throughout(model, cases[at].type_id, object, version)
     else => true
   }
@@ -154,8 +154,8 @@ pub spec fn keeps_rules(model: Model, id: TypeId, value: Value, version: Version
     and (if type.kind is :choice(choices) and choices.get(value) is some(choice) {
       choice.allowed_in.has(version)
     })
-    and (if type.kind is :variant(_, cases) and value is :case(at, _) {
-      at < cases.size and cases[at].allowed_in.has(version)
+    and (if type.kind is :variant(cases) and value is :case(at, _) {
+      at < cases.size and cases[at].choice.allowed_in.has(version)
     })
     and every combination in type.combinations {
       if is_used(model, id, combination, value) { combination.allowed_in.has(version) }
@@ -205,7 +205,7 @@ pub spec fn meets(model: Model, id: TypeId, value: Value, path: [Step], tests: [
 
   if id >= model.types.size { return false }
   match (path[0], model.types[id].kind, value) {
-    (_, :variant(_, cases), :case(at, object)) =>
+    (_, :variant(cases), :case(at, object)) =>
       at < cases.size and meets(model, cases[at].type_id, object, path, tests)
     (:field(name), :object(fields), :object(values)) => {
       at = fields.find_where(field => field.step == name) else return absence_meets(path, tests)
@@ -342,7 +342,7 @@ pub proof fn holds_what_it_reads(
         }
       }
     }
-    (:variant(_, cases), :case(at, written), :case(_, object)) => {
+    (:variant(cases), :case(at, written), :case(_, object)) => {
       holds_what_it_reads(model, cases[at].type_id, written, object, version)
     }
     else => {}
@@ -372,7 +372,7 @@ pub proof fn nothing_escapes(model: Model, id: TypeId, value: Value, version: Ve
         }
       }
     }
-    (:variant(_, cases), :case(at, object)) => {
+    (:variant(cases), :case(at, object)) => {
       nothing_escapes(model, cases[at].type_id, object, version, form)
     }
     else => {}

@@ -54,6 +54,7 @@ pub data Type {
   limits: List<Limit> = [],
   combinations: List<Combination> = [],
   units: Map<Version, Units> = Map(),  // Only a number has any.
+  is_case: Bool = false,               // Whether it's the object of one of a variant's cases.
 }
 
 pub type Kind =
@@ -65,16 +66,27 @@ pub type Kind =
   | list(TypeId)
   | map(TypeId)
   | object(List<Field>)
-  | variant(tag: Text, cases: List<Case>)
+  | variant(List<Case>)
 
 // A case's type is an object. It has the tag, which is a choice of just the case's name, then the
 // fields that all the variant's cases share, and then its own.
 pub data Case {
   name: Text,
-  feature: Text,
-  allowed_in: VersionSet,
+  choice: Choice,
   type_id: TypeId,
   own_start: Size,  // Where its own fields start.
+}
+
+const tag_position = 0
+
+// Returns the tag among the fields of a case's object.
+pub fn Model.tag_of(self, case_id: TypeId) -> read Field { @fields_of(case_id)[tag_position] }
+
+// Returns the tag's name in this version's files. It's the same in every case, and has no group.
+pub fn Model.tag_name_in(self, version: Version?, cases: [Case]) -> Str {
+  id = cases[0].type_id
+  layout = @spellings_in(version).fields.get(id) else return @tag_of(id).name
+  layout.paths[tag_position][0]
 }
 
 pub data Limit { bound: Bound, feature: Text, applies_in: VersionSet }
