@@ -15,7 +15,7 @@ pub fn Given.read(names: [Text], member: json.Member) -> Given {
 }
 
 pub fn Given.ensure_applies(self) {
-  if @versions.list().is_empty() { fail mistake_at(@value, "applies to no version") }
+  if @versions.is_empty() { fail mistake_at(@value, "applies to no version") }
 }
 
 // What each version has at most one of. A `value` is a default or a fixed value.

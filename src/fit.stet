@@ -189,7 +189,9 @@ fn Search.visit_case(edit self, model: Model, case: Case, object: Value, version
     @visit_fields(model, shared, values, version)
   }
 
-  if @found.size > start { @hide(start, case.choice.allowed_in.opposite()) }
+  if @found.size > start {
+    @hide(start, case.choice.allowed_in.opposite(model.versions))
+  }
 }
 
 fn Search.visit_fields(

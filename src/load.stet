@@ -405,7 +405,7 @@ fn Loader.read_defaults(
 
   values = @read_implied(field, "default", stored_in)
   for given in values {
-    if given.versions.overlaps(stored_in.opposite()) {
+    if given.versions.overlaps(stored_in.opposite(@versions)) {
       fail mistake_at(given.value, `is for a version that lacks the field, which takes "fixed"`)
     }
 
@@ -420,7 +420,7 @@ fn Loader.read_defaults(
 fn Loader.read_fixed(self, field: Node, stored_in: VersionSet) -> List<Given> {
   from field
 
-  values = @read_implied(field, "fixed", stored_in.opposite())
+  values = @read_implied(field, "fixed", stored_in.opposite(@versions))
   for given in values {
     if given.versions.overlaps(stored_in) {
       fail mistake_at(given.value, `is for a version that has the field, which takes "default"`)
@@ -447,7 +447,7 @@ fn Loader.read_implied(self, field: Node, key: Str, usual: VersionSet) -> List<G
 
 fn Loader.read_optional(self, node: Node) -> VersionSet {
   match node.value() {
-    :missing | :bool(false) => VersionSet.all(@versions).opposite()
+    :missing | :bool(false) => VersionSet.empty()
     :bool(true) => VersionSet.all(@versions)
     :text(set) => versions.parse_set(@versions, set, node)
     else => fail mistake_at(node, "must be true, false or a set of versions")

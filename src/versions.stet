@@ -6,13 +6,21 @@ import ./problems { mistake_at }
 // A position in the schema's list of versions, where the oldest is 0.
 pub type Version = Size
 
-pub type VersionSet { members: List<Bool> }
+// The list ends at the newest member, so each set has just one form.
+pub type VersionSet { members: List<Bool> } where members.last() != some(false)
+
+fn VersionSet.of(take members: List<Bool>) -> VersionSet {
+  members.truncate(members.find_last_where(is_member => is_member).map(last => last + 1) else 0)
+  VersionSet { members }
+}
 
 pub fn VersionSet.all(names: [Text]) -> VersionSet {
   VersionSet { members: List.filled(names.size, true) }
 }
 
 pub fn VersionSet.empty() -> VersionSet { VersionSet { members: [] } }
+
+pub fn VersionSet.is_empty(self) -> Bool { @members.is_empty() }
 
 pub fn VersionSet.has(self, version: Version) -> Bool {
   version < @members.size and @members[version]
@@ -56,8 +64,9 @@ pub fn VersionSet.list(self) -> List<Version> {
   list
 }
 
-pub fn VersionSet.opposite(self) -> VersionSet {
-  VersionSet { members: @members.map(is_member => not is_member) }
+// Returns the rest of the versions that have these names.
+pub fn VersionSet.opposite(self, names: [Text]) -> VersionSet {
+  VersionSet.of(List.filled_by(names.size, version => not @has(version)))
 }
 
 pub fn VersionSet.overlaps(self, other: VersionSet) -> Bool {
@@ -100,9 +109,9 @@ pub fn read_in(names: [Text], node: json.Node) -> VersionSet {
 // Reads a set such as "..1.1, 2.0, 3.0..". A range includes both its ends, and a blank text is the
 // empty set. A mistake is reported at `node`.
 pub fn parse_set(names: [Text], text: Str, node: json.Node) -> VersionSet {
-  var members = List.filled(names.size, false)
-  if text.is_blank() { return VersionSet { members } }
+  if text.is_blank() { return VersionSet.empty() }
 
+  var members = List.filled(names.size, false)
   for part in text.split(',') {
     (first, last) = parse_range(names, part.trim(), node)
     if first > last {
@@ -112,7 +121,7 @@ pub fn parse_set(names: [Text], text: Str, node: json.Node) -> VersionSet {
     for version in first..=last { members[version] = true }
   }
 
-  VersionSet { members }
+  VersionSet.of(members)
 }
 
 fn parse_range(names: [Text], text: Str, node: json.Node) -> (Int, Int) {

@@ -2,8 +2,10 @@ import ./problems { InvalidSchema }
 
 const known: List<Text> = ["0.9", "1.0", "1.10", "1.2", "2 beta"]
 
+fn set_of(text: Str) -> VersionSet { parse_set(known, text, json.from_text(text).root()) }
+
 fn members(text: Str) -> Text {
-  set = parse_set(known, text, json.from_text(text).root())
+  set = set_of(text)
   var found = List<Text>()
   for version, name in known {
     if set.has(version) { found.push(name) }
@@ -24,6 +26,15 @@ test "a range has both its ends, and follows the schema's order" {
 test "a set may have gaps, or be empty" {
   expect members("2 beta, ..0.9 , 1.10") == "0.9|1.10|2 beta"
   expect members("") == ""
+}
+
+test "a set of versions has one form, however it was made" {
+  expect set_of("") == VersionSet.empty() and set_of("..").opposite(known) == VersionSet.empty()
+  expect VersionSet.empty().opposite(known) == VersionSet.all(known)
+
+  var added = VersionSet.empty()
+  added.add(1)
+  expect added == set_of("1.0") and added == set_of("0.9, 1.10..").opposite(known)
 }
 
 test "a mistyped set is refused" {
