@@ -14,13 +14,14 @@ pub type Step = field(Text) | each_item
 pub type Test = present(Bool) | one_of(Set<Value>) | none_of(Set<Value>) | within(Bound)
 
 // Only `present` can pass where there's no value.
-pub fn Test.passes(self, value: Value) -> Bool {
-  claim result == satisfies(value, self)
+pub fn Test.passes(self, found: read Value?) -> Bool {
+  claim result == satisfies(found, self)
 
+  value = found else return self is :present(false)
   match self {
-    :present(is_wanted) => (value is not :absent) == is_wanted
+    :present(is_wanted) => is_wanted
     :one_of(values) => values.has(value)
-    :none_of(values) => value is not :absent and not values.has(value)
+    :none_of(values) => not values.has(value)
     :within(bound) => bound.admits(value)
   }
 }
@@ -70,6 +71,6 @@ fn step_to_item(collection: Value, at: Size) -> Text {
 pub fn find_absent(path: [Step], tests: [Test]) -> List<Text> {
   claim (result.size > 0) == absence_meets(path, tests)
 
-  if path.has(:each_item) or not tests.all(test => test.passes(:absent)) { return [] }
+  if path.has(:each_item) or not tests.all(test => test.passes(none)) { return [] }
   [path.filter_map(step => if step is :field(name) { some(name) } else { none }).join("")]
 }

@@ -13,7 +13,7 @@ import ./depth { max_levels }
 import ./field_values { Entry, FieldValues }
 import ./fit
 import ./meaning { allows_what_it_implies }
-import ./model { Field, Model, TypeId, Value }
+import ./model { Field, Implied, Model, TypeId, Value }
 import ./problems { InvalidDocument, InvalidSchema }
 import ./versions { Version, VersionSet }
 
@@ -27,7 +27,7 @@ pub fn apply(edit model: Model, declarations: [Declared]) {
       fail InvalidSchema { place: declared.place, reason: "{e.place} {e.reason}".trim_start() }
     }
 
-    for version in declared.versions.list() { imply(edit model, declared, version, value) }
+    for version in declared.versions.list() { imply(edit model, declared, version, :value(value)) }
   }
 
   usable = List.filled_by(model.versions.size, version => types_in_use(model, version))
@@ -40,12 +40,12 @@ pub fn apply(edit model: Model, declarations: [Declared]) {
         continue
       }
 
-      imply(edit model, declared, version, value)
+      imply(edit model, declared, version, :value(value))
     }
   }
 
   // These are dropped last, so that a value that takes one is refused for the same reason.
-  for (at, version) in incomplete { imply(edit model, declarations[at], version, none) }
+  for (at, version) in incomplete { imply(edit model, declarations[at], version, :required) }
 }
 
 // Drops each value that its version doesn't allow, and that none of its files can leave out.
@@ -64,7 +64,7 @@ pub fn drop_unusable(edit model: Model, declarations: [Declared]) {
           continue
         }
 
-        imply(edit model, declared, version, none)
+        imply(edit model, declared, version, :required)
         has_dropped = true
       }
     }
@@ -127,16 +127,16 @@ fn field_of(model: Model, declared: Declared) -> read Field {
   model.fields_of(declared.owner)[declared.field]
 }
 
-fn imply(edit model: Model, declared: Declared, version: Version, take value: Value?) {
+fn imply(edit model: Model, declared: Declared, version: Version, take implied: Implied) {
   :object(fields) = edit model.types[declared.owner].kind else panic("only an object has fields")
-  fields[declared.field].implied[version] = value
+  fields[declared.field].implied[version] = implied
 }
 
 data LeftOut { name: Text }
 
 fn completed(model: Model, declared: Declared, version: Version) -> Value {
   field = field_of(model, declared)
-  var value = copy field.implied[version] else panic("every declared value has been read")
+  var value = copy field.implied_value(version) else panic("every declared value has been read")
   complete(model, field.type_id, edit value, version) catch e {
     name = model.versions[version]
     reason = match e {
@@ -172,9 +172,11 @@ fn complete_fields(model: Model, fields: [Field], edit values: FieldValues, vers
   var entries = replace(edit values, FieldValues([])).entries, next = 0
   for at, field in fields {
     if entries.get(next)?.at != at {
-      value = field.implied[version] else fail LeftOut { name: field.name }
-      if value is :absent { continue }
-      entries.insert(next, Entry { at, value })
+      match field.implied[version] {
+        :required => fail LeftOut { name: field.name }
+        :no_value => continue
+        :value(value) => entries.insert(next, Entry { at, value })
+      }
     }
 
     complete(model, field.type_id, edit entries[next].value, version)

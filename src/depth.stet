@@ -14,7 +14,7 @@ pub fn is_within_limit(document: Value) -> Bool { has_depth_within(document, max
 // A case's object is at its variant's level.
 fn has_depth_within(value: Value, levels: Int) -> Bool {
   levels > 0 and match value {
-    :absent | :null | :bool(_) | :number(_) | :text(_) => true
+    :null | :bool(_) | :number(_) | :text(_) => true
     :list(items) | :map(_, items) => items.all(item => has_depth_within(item, levels - 1))
     :object(values) => values.entries.all(entry => has_depth_within(entry.value, levels - 1))
     :case(_, object) => has_depth_within(object, levels)

@@ -8,7 +8,6 @@ pub data Entry { at: Size, value: Value }
 // The entries are in their type's order, so each meaning has just one form.
 pub type FieldValues { pub readonly entries: List<Entry> }
   where every i in 1..entries.size { entries[i - 1].at < entries[i].at }
-    and every entry in entries { entry.value is not :absent }
 
 pub fn FieldValues.new(take entries: List<Entry>) -> FieldValues { FieldValues { entries } }
 

@@ -16,7 +16,6 @@ pub fn translate(
   way: Direction,
 ) -> Value {
   claim is_translation(model, id, value, result, version, way)
-  claim (result is :absent) == (value is :absent)
 
   match (model.types[id].kind, value) {
     (:list(item_id), :list(items)) => :list(translate_items(model, item_id, items, version, way))
@@ -66,14 +65,7 @@ fn translate_fields(
 ) -> FieldValues {
   claim result.ends_by(fields.size)
   claim every at, field in fields {
-    is_field_translation(
-      model,
-      field,
-      values.get(at) else :absent,
-      result.get(at) else :absent,
-      version,
-      way,
-    )
+    is_field_translation(model, field, values.get(at), result.get(at), version, way)
   }
 
   var translated = List<Entry>()
@@ -83,7 +75,7 @@ fn translate_fields(
         and is_field_translation(
           model,
           fields[entry.at],
-          values.get(entry.at) else :absent,
+          values.get(entry.at),
           entry.value,
           version,
           way,
@@ -92,14 +84,7 @@ fn translate_fields(
 
     invariant every done in 0..at {
       (any entry in translated { entry.at == done })
-        or is_field_translation(
-          model,
-          fields[done],
-          values.get(done) else :absent,
-          :absent,
-          version,
-          way,
-        )
+        or is_field_translation(model, fields[done], values.get(done), none, version, way)
     }
 
     if values.find(at) is some(found) {
@@ -137,18 +122,20 @@ spec fn is_translation(
 spec fn is_field_translation(
   model: Model,
   field: Field,
-  given: Value,
-  made: Value,
+  given: Value?,
+  made: Value?,
   version: Version,
   way: Direction,
 ) -> Bool {
-  if way == :to_file and is_implied(field, given, version) { return made is :absent }
-  if way == :from_file and given is :absent {
-    return every meant: Value {
+  if way == :to_file and is_implied(field, given, version) { return made is none }
+  if given is some(value) {
+    made is some(translated)
+      and is_translation(model, field.type_id, value, translated, version, way)
+  } else if way == :from_file {
+    every meant: Value? {
       if is_implied(field, meant, version) { made == meant }
     }
+  } else {
+    made is none
   }
-
-  is_translation(model, field.type_id, given, made, version, way)
-    and (made is :absent) == (given is :absent)
 }

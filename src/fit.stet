@@ -202,7 +202,7 @@ fn Search.visit_fields(
   version: Version,
 ) {
   claim @reported_unless(old self, every at, field in fields {
-    can_hold_field(model, field, values.get(at) else :absent, version, @form)
+    can_hold_field(model, field, values.get(at), version, @form)
   })
 
   start = @place.size
@@ -219,7 +219,7 @@ fn Search.visit_fields(
 }
 
 fn Search.check_left_out(edit self, model: Model, field: Field, version: Version) {
-  if field.implies(version, :absent) { return }
+  if field.implies_no_value(version) { return }
   is_stored = field.stored_in.has(version)
   @report(
     field.feature,
@@ -228,7 +228,6 @@ fn Search.check_left_out(edit self, model: Model, field: Field, version: Version
 }
 
 fn Search.visit_field(edit self, model: Model, field: Field, value: Value, version: Version) {
-  proved require value is not :absent
   claim @reported_unless(old self, can_hold_field(model, field, value, version, @form))
 
   // The field can be left out, so it doesn't matter whether the version could spell its value.
@@ -263,12 +262,12 @@ fn why_not_stored(model: Model, field: Field, version: Version) -> Reason {
 spec fn can_hold_field(
   model: Model,
   field: Field,
-  value: Value,
+  found: Value?,
   version: Version,
   form: Form,
 ) -> Bool {
-  is_implied(field, value, version)
+  is_implied(field, found, version)
     or (field.stored_in.has(version)
-      and value is not :absent
+      and found is some(value)
       and can_hold_as(model, field.type_id, value, version, form))
 }

@@ -11,7 +11,9 @@ import ./load_scalars { read_scalar }
 import ./load_spellings { add_spellings }
 import ./load_units { read_units }
 import ./meaning { allows_what_it_implies }
-import ./model { Case, Choice, Combination, Field, Kind, Limit, Model, Type, TypeId, Value }
+import ./model {
+  Case, Choice, Combination, Field, Implied, Kind, Limit, Model, Type, TypeId, Value,
+}
 import ./places
 import ./possible { can_pass }
 import ./problems { InvalidSchema, mistake_at, path_of }
@@ -313,7 +315,7 @@ fn Loader.tag_field(edit self, tag: Str, case_name: Str, feature: Str) -> Field 
     feature,
     type_id: @types.size - 1,
     stored_in: VersionSet.all(@versions),
-    implied: List.filled(@versions.size, none),
+    implied: List.filled(@versions.size, Implied.required),
   }
 }
 
@@ -381,7 +383,7 @@ fn Loader.read_field(
   // `defaults.apply` adds the declared values to these.
   implied = List.filled_by(@versions.size, version => {
     is_required = stored_in.has(version) and not optional_in.has(version)
-    if is_required { none } else { some(Value.absent) }
+    if is_required { Implied.required } else { :no_value }
   })
 
   name = member.name

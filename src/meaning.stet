@@ -36,7 +36,7 @@ pub spec fn can_hold_as(
             or (field.stored_in.has(version)
               and can_hold_as(model, field.type_id, inner, version, form))
         } else {
-          is_implied(field, :absent, version)
+          is_implied(field, none, version)
         }
       }
     (:variant(cases), :case(at, object)) =>
@@ -74,7 +74,7 @@ pub spec fn stands_for(
             and values.get(at) is some(meant)
             and stands_for(model, field.type_id, inner, meant, version)
         } else {
-          is_implied(field, values.get(at) else :absent, version)
+          is_implied(field, values.get(at), version)
         }
       }
     (:variant(cases), :case(written_at, written)) => document is :case(at, object)
@@ -98,9 +98,14 @@ pub spec fn is_whole_in_units(
   }
 }
 
-// Whether the version's default or fixed behavior for the field is this value.
-pub spec fn is_implied(field: Field, value: Value, version: Version) -> Bool {
-  version < field.implied.size and field.implied[version] == some(value)
+// Whether leaving the field out means this in the version. That's its default or its fixed
+// behavior, or none for no value.
+pub spec fn is_implied(field: Field, meant: Value?, version: Version) -> Bool {
+  version < field.implied.size and match field.implied[version] {
+    :required => false
+    :no_value => meant is none
+    :value(value) => meant == some(value)
+  }
 }
 
 // Whether each version can hold every default and fixed value that it has, by leaving it out.
@@ -109,7 +114,7 @@ pub spec fn allows_what_it_implies(model: Model) -> Bool {
     if type.kind is :object(fields) {
       every field in fields {
         every version, implied in field.implied {
-          if implied is some(value) and value is not :absent {
+          if implied is :value(value) {
             can_hold_as(model, field.type_id, value, version, :left_out)
           }
         }
@@ -133,7 +138,7 @@ pub spec fn is_allowed_throughout(
     }
     (:object(fields), :object(values)) => values.ends_by(fields.size)
       and every at, field in fields {
-        (field.stored_in.has(version) or is_implied(field, values.get(at) else :absent, version))
+        (field.stored_in.has(version) or is_implied(field, values.get(at), version))
           and if values.get(at) is some(inner) {
             is_allowed_throughout(model, field.type_id, inner, version)
           }
@@ -181,13 +186,13 @@ pub spec fn is_within(value: Value, bound: Bound) -> Bool {
   }
 }
 
-pub spec fn satisfies(value: Value, test: Test) -> Bool {
+pub spec fn satisfies(found: Value?, test: Test) -> Bool {
   match test {
-    :present(true) => value is not :absent
-    :present(false) => value is :absent
-    :one_of(values) => values.has(value)
-    :none_of(values) => value is not :absent and not values.has(value)
-    :within(bound) => is_within(value, bound)
+    :present(true) => found is not none
+    :present(false) => found is none
+    :one_of(values) => found is some(value) and values.has(value)
+    :none_of(values) => found is some(value) and not values.has(value)
+    :within(bound) => found is some(value) and is_within(value, bound)
   }
 }
 
@@ -223,7 +228,7 @@ pub spec fn meets(model: Model, id: TypeId, value: Value, path: [Step], tests: [
 }
 
 pub spec fn absence_meets(path: [Step], tests: [Test]) -> Bool {
-  (every step in path { step is :field(_) }) and every test in tests { satisfies(:absent, test) }
+  (every step in path { step is :field(_) }) and every test in tests { satisfies(none, test) }
 }
 
 // Of the first `count` versions, the names of those that can hold the document.

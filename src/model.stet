@@ -9,9 +9,9 @@ import ./units { Units }
 import ./versions { Version, VersionSet }
 
 // A document, or a part of one. Each meaning has just one Value, so `==` ignores how numbers were
-// spelled and the order that members came in.
+// spelled and the order that members came in. A field that has no value has no entry in its object,
+// and is `none` wherever it's looked up.
 pub type Value =
-  | absent  // What a field has if it has no value. No other Value contains this.
   | null
   | bool(Bool)
   | number(Unbounded)
@@ -102,16 +102,23 @@ pub data Field {
   feature: Text,
   type_id: TypeId,
   stored_in: VersionSet,
-  // For each version, what a file means by leaving the field out, or none if it mustn't.
-  implied: List<Value?>,
+  implied: List<Implied>,  // One for each version.
 }
 
-// Returns what a file of this version means by leaving the field out, if that's a value.
+// What a file means by leaving a field out. It mustn't leave out one that's `required`.
+pub type Implied = required | no_value | value(Value)
+
+// Returns the value that a file of this version gives the field by leaving it out, if it gives one.
 pub fn Field.implied_value(self, version: Version) -> read Value? {
-  if @implied[version] is some(value) and value is not :absent { value } else { none }
+  if @implied[version] is :value(value) { value } else { none }
 }
 
-// Whether a file of this version that leaves the field out gives it exactly this value.
+// Whether a file of this version may leave the field out, and so gives it exactly this value.
 pub fn Field.implies(self, version: Version, value: Value) -> Bool {
-  version < @implied.size and @implied[version] is some(meant) and meant == value
+  version < @implied.size and @implied[version] is :value(meant) and meant == value
+}
+
+// Whether a file of this version may leave the field out, and so gives it no value.
+pub fn Field.implies_no_value(self, version: Version) -> Bool {
+  version < @implied.size and @implied[version] is :no_value
 }
