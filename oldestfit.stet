@@ -6,7 +6,7 @@ pub module
 import json { Tree }
 import ./src/bounds
 import ./src/decoding { decode }
-import ./src/depth
+import ./src/depth { is_within_limit, too_deep }
 import ./src/encoding { encode }
 import ./src/features { Blockers }
 import ./src/files
@@ -108,31 +108,26 @@ pub fn Schema.examine(self, document: Tree) -> Report fails InvalidDocument {
 // names. Fails if that document is too deep, or if the version can't hold it.
 pub fn Schema.read(self, file: Tree, version: Str) -> Tree
     fails InvalidDocument | UnknownVersion | DoesNotFit {
+  spec model = @model
+  spec root = model.root
+  spec at = position_of(model, version)
+  spec saved = decode(model, root, file, at)
+  spec filled_in = files.translate(model, root, saved, at, :from_file)
+
   // A legal file is read as what it stands for, and is only refused if that's too deep.
-  claim if @model.versions.has(version)
-      and decode(@model, @model.root, file, position_of(@model, version)) returns saved {
+  claim if model.versions.has(version) and saved succeeds {
     every meant: Value {
-      if stands_for(@model, @model.root, saved, meant, position_of(@model, version))
-          and depth.is_within_limit(meant) {
-        succeeds and result == encode(@model, @model.root, meant)
+      if stands_for(model, root, saved, meant, at) and is_within_limit(meant) {
+        succeeds and result == encode(model, root, meant)
       }
     }
   }
 
   // Whatever the file, what's returned is a document that the version can hold, within the limit.
-  claim if succeeds
-      and decode(@model, @model.root, file, position_of(@model, version)) returns saved {
-    if files.translate(
-      @model,
-      @model.root,
-      saved,
-      position_of(@model, version),
-      :from_file,
-    ) returns meant {
-      can_hold(@model, @model.root, meant, position_of(@model, version))
-        and depth.is_within_limit(meant)
-        and result == encode(@model, @model.root, meant)
-    }
+  claim if succeeds {
+    can_hold(model, root, filled_in, at)
+      and is_within_limit(filled_in)
+      and result == encode(model, root, filled_in)
   }
 
   position = position_of(@model, version)
@@ -145,7 +140,7 @@ pub fn Schema.read(self, file: Tree, version: Str) -> Tree
   }
 
   // What was filled in can make the document deeper than its file.
-  if not depth.is_within_limit(document) { fail depth.too_deep() }
+  if not is_within_limit(document) { fail too_deep() }
   ensure_fit(@model, document, position)
   encode(@model, @model.root, document)
 }
@@ -194,20 +189,21 @@ pub fn Report.obstacles(self, version: Str) -> List<Obstacle> fails UnknownVersi
 // Returns the file that says this document in this version's spellings. It leaves out each field
 // whose value is the version's default or fixed behavior. Fails unless the version is suitable.
 pub fn Report.write(self, version: Str) -> Tree fails UnknownVersion | DoesNotFit {
-  claim succeeds
-    == (@model.versions.has(version)
-      and can_hold(@model, @model.root, @document, position_of(@model, version)))
+  spec model = @model
+  spec root = model.root
+  spec at = position_of(model, version)
+
+  claim succeeds == (model.versions.has(version) and can_hold(model, root, @document, at))
+
+  // What's written is a legal file that stands for the document.
   claim if succeeds {
     any saved: Value {
-      stands_for(@model, @model.root, saved, @document, position_of(@model, version))
-        and result == encode(@model, @model.root, saved, position_of(@model, version))
+      stands_for(model, root, saved, @document, at) and result == encode(model, root, saved, at)
     }
   }
 
   // No version is given a choice that it lacks or a value past its limits, even by a default.
-  claim if succeeds {
-    is_allowed_throughout(@model, @model.root, @document, position_of(@model, version))
-  }
+  claim if succeeds { is_allowed_throughout(model, root, @document, at) }
 
   position = position_of(@model, version)
   ensure_fit(@model, @document, position)

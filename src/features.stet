@@ -95,6 +95,17 @@ pub spec fn Blockers.counts_from(self, feature: Text, oldest: Version?, version:
 // Returns `count` if the feature blocks every version. A version in which it's hidden may not allow
 // it at all, so that one only counts if no other does.
 fn Standing.first_allowing(self, count: Size) -> Version {
+  claim result <= count
+  claim if any version in 0..count { not @blocked.has(version) and not @hidden.has(version) } {
+    not @blocked.has(result)
+      and not @hidden.has(result)
+      and result < count
+      and every older in 0..result { @blocked.has(older) or @hidden.has(older) }
+  } else {
+    (result == count or not @blocked.has(result))
+      and every older in 0..result { @blocked.has(older) }
+  }
+
   for version in 0..count {
     if not @blocked.has(version) and not @hidden.has(version) { return version }
   }
