@@ -35,10 +35,12 @@ None.
 
 ### Defaults and fixed values
 - An object in a default or a fixed value takes that version's defaults for what it leaves out. The
-  schema is refused if one of those is required, or if the default would contain itself.
-- A version that lacks the field or the case around a default or a fixed value, and can't complete it
-  or doesn't allow it, simply doesn't have it. A limit is no such excuse, so a default inside a list
-  has to suit a version even if that version keeps the list empty.
+  schema is refused if one of those is required, or if the default would contain itself, in a version
+  that reaches it.
+- A version doesn't reach a default or a fixed value if it lacks the field or the case around it, or if
+  nothing uses the type that it's in. If it can't complete that value or doesn't allow it, it simply
+  doesn't have it. Limits don't count here, so a default inside a list has to suit a version even if
+  that version keeps the list empty.
 - `optional` only concerns versions that have the field, and can't overlap a default.
 
 ### Obstacles and features

@@ -1,10 +1,19 @@
 # oldestfit
-Finds which versions of a file format can hold a document, so that a program can save in the oldest
-one. You annotate one JSON schema with the versions that had each field, choice, limit and
-combination. For a document, you get the versions that fit, the features that block the others, the
-places that would have to change, and the file to save.
+This package finds which versions of a file format can hold a document. A program can then save in the
+oldest of them, so that more readers can open the file.
 
-Add it with `stet add PATH/TO/THIS/FOLDER formats/oldestfit`.
+You describe your format in one JSON schema, which says which versions had each field, choice, limit
+and combination of features. For any document, the package tells you which versions suit it, which
+features block the others, and which places would have to change. It also gives you the file to save
+in a version that suits, and reads such a file back.
+
+## Saving in the oldest version
+Add the package to your project with `stet add PATH/TO/THIS/FOLDER formats/oldestfit`. Then parse your
+schema, examine a document, and write it in the oldest version that suits.
+
+In this format, version 1 limits a note to 8 bytes. Only version 4 stores `wrap`, since versions 1 and 2
+always wrap and version 3 never does. Save the program as src/main.stet, and run it with `stet run`. The
+comments show what it prints.
 
 ```stet
 import json
@@ -60,26 +69,8 @@ An unknown field or choice, or a value of the wrong type, fails with `InvalidDoc
 isn't in the schema fails with `UnknownVersion`. `read` and `write` fail with `DoesNotFit` if the
 version can't hold the document.
 
-Memory follows what a document holds and the obstacles in its way. An optional field costs nothing in
-the objects that don't have it, but one that a version needs a value for is an obstacle in each of them.
-Each obstacle holds its whole place, so memory grows as the length of a map's key times the obstacles
-under it. Ordinary keys cost little, but a 125 KB document with a 50 KB key can take 1.2 GB to examine.
-If documents come from strangers, limit the length of their keys first.
-
-## The limit on depth
-A document may be nested **250 levels** deep, in every build, and a deeper one fails with
-`InvalidDocument`. The root is at level 1, and each item, field or tag is one level below what holds
-it. A file's groups don't count, but the defaults and fixed values that it takes do, so `read` refuses a
-file whose document would be too deep. A schema is refused if a default or a fixed value has over 250
-levels of its own, or if a condition's path leads past level 250.
-
-test/depth.py tries each kind of nesting, at the limit and past it, in these builds:
-- `stet build --js`, run by Node 22.
-- `stet build` and `stet build --dev`, each with a stack of 1 MiB, on x86-64 Linux.
-
-Parsing the JSON is left to you. `json.parse` reads only 100 levels, so give `json.parse_with` a
-`max_depth` of 1,000, which is room for any file with its groups. With a much higher one, `tree()` can
-itself run out of stack in JavaScript, before this package sees the document.
+Even a whole number may be written with an exponent, if it ends in a long run of zeros. 1e20 is written
+as `100000000000000000000`, but 1000000000000000000000 is written as `1e21`.
 
 ## The schema
 A schema has `versions`, which are names, oldest first, and the `root` type of a document. It may
@@ -99,6 +90,10 @@ left out. `feature` gives it a name for reports, and several things may share on
 | `variant` | `tag`, the field that names the case, and `cases`, by name. It may have `tag_saved_as`, and `fields` and `combinations` that all its cases share. A case may have `in`, `feature`, `saved_as`, `fields` and `combinations`. |
 | The name of one of `types` | |
 
+A named type has to be defined by a built-in type, so a schema is refused if one is only another's name.
+It's also refused if a field of a named type has `limits` or `saved_times`. Put those in the named
+type's own definition.
+
 A **field** is a type with any of these keys added:
 
 | Key | Meaning |
@@ -115,9 +110,6 @@ and combinations, and by the fields inside it. So a choice's `in` includes the v
 imply it. A version that could never use the value, since it lacks the case or the field around it,
 doesn't count, unless a fixed value of that version takes it.
 
-For a number that's 0 by default and otherwise at least 10, use a combination in place of a limit,
-with `"in": ""` and the tests `{"below": 10, "is_not": 0}`.
-
 **Limits** go on a type, as in `"limits": [{"in": "..1.1", "max": 4096, "feature": "large canvases"}]`.
 A value has to keep all the limits of a version. These are the bounds:
 
@@ -127,7 +119,11 @@ A value has to keep all the limits of a version. These are the bounds:
 | A text | `min_chars`, `max_chars` (code points), `min_bytes`, `max_bytes` (UTF-8) |
 | A list or a map | `min_items`, `max_items` |
 
-A **combination** is allowed only `in` some versions. A document uses it if all its conditions are met:
+`max_places` and the bounds on a text, a list or a map are counts. A schema is refused if a count has a
+point or an exponent, so write `8` and `1000`, and not `8.0` or `1e3`.
+
+A **combination** needs `feature`, `in` and `when`. It's allowed only `in` those versions, and a document
+uses it if all the conditions in `when` are met:
 
 ```json
 {
@@ -142,6 +138,16 @@ In a field's name, write `~` as `~0` and `/` as `~1`. A path can't name a field 
 The tests are `is` and `is_not`, which take a value or a list of them, `present`, which takes true or
 false, and the bounds. Each condition may be met by a different item, so to test two fields of the
 same item, put the combination on the item's type.
+
+A default has to keep its limits, so for a number that's 0 by default and otherwise at least 10, use a
+combination that no version allows:
+
+```json
+{"versions": ["1", "2"], "root": {"type": "object",
+  "fields": {"gap": {"type": "integer", "default": 0}},
+  "combinations": [{"feature": "small gaps", "in": "", "when": {"gap": {"below": 10, "is_not": 0}}}]
+}}
+```
 
 A bound has to apply to one of the types that its path leads to, so it's refused if those are all
 choices. If the field is a choice in only some of a variant's cases, the bound tests that choice's
@@ -240,6 +246,33 @@ convert between them yourself:
 - A tag inside a group, or a change in a map's keys.
 - Two spellings of one thing in the same version.
 
+## The limit on depth
+A document may be nested **250 levels** deep, in every build, and a deeper one fails with
+`InvalidDocument`. The root is at level 1, and each item, field or tag is one level below what holds
+it. A file's groups don't count, but the defaults and fixed values that it takes do, so `read` refuses a
+file whose document would be too deep. A schema is refused if a default or a fixed value has over 250
+levels of its own, or if a condition's path leads past level 250.
+
+test/depth.py tries each kind of nesting, at the limit and past it, in these builds:
+- `stet build --js`, run by Node 22.
+- `stet build` and `stet build --dev`, each with a stack of 1 MiB, on x86-64 Linux.
+
+Parsing the JSON is left to you. `json.parse` reads only 100 levels, so give `json.parse_with` a
+`max_depth` of 1,000, which is room for any file with its groups. With a much higher one, `tree()` can
+itself run out of stack in JavaScript, before this package sees the document.
+
+## Memory and time
+Memory follows what a document holds and the obstacles in its way. An optional field costs nothing in
+the objects that don't have it. These can cost more than you'd expect:
+- A field that a version needs a value for is an obstacle in each object that lacks it.
+- Each obstacle holds its whole place, and a map's keys may be of any length. Ordinary keys cost little,
+  but a 125 KB document with a 50 KB key can take 1.2 GB to examine. If documents come from strangers,
+  limit the length of their keys first.
+- A fixed value is copied into each of its obstacles. With a fixed list of 256 numbers, 100,000 items
+  that differ from it and nine versions that fix it, examining took 8 s and 1.2 GB.
+- Nested defaults are expanded when a schema is parsed. A chain of 22 types, each with two of the next
+  by default, took about 800 MB.
+
 ## What's proved
 The proofs cover the steps between reading JSON and writing it. **Turning JSON into a schema, a
 document or a file, and back, is only tested.** That includes spellings, groups, and multiplying and
@@ -270,7 +303,8 @@ src/meaning.stet defines these terms, including what each bound and each test me
 the standard library's word for how two numbers compare, and for a number's decimal places and a text's
 characters.
 
-These are only tested too:
+## What's only tested
+Besides turning JSON into a schema, a document or a file and back, these are only tested:
 - That an obstacle has the right places, reason and feature.
 - That a schema is understood as you wrote it. That includes its sets of versions, factors and
   conditions, filling in its defaults, and finding which of them a version could use.
